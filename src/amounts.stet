@@ -19,6 +19,8 @@ pub table Unit | size: Amount {
   billions     | 1_000_000_000_000_000
 }
 
+pub fn from_hundredths(hundredths: Int) -> Amount { i128(hundredths) * (one / 100) }
+
 // A number, and what its last digit is worth: 1.25 million has a `last_digit` of 10,000.
 pub data Written { value: Amount, last_digit: Amount }
 

@@ -12,7 +12,9 @@ pub type Step = Amount where it >= 1
 // A published number, which was rounded to a multiple of `step`.
 pub data Figure { value: Amount, step: Step, rounding: Rounding } where value % step == 0
 
-spec fn magnitude(n: Int) -> Int { if n < 0 { -n } else { n } }
+spec fn magnitude(n: Int) -> Int {
+  if n < 0 { -n } else { n }
+}
 
 // Says which totals a rounded value stands for, without working out any rounding.
 pub spec fn rounds_to(total: Int, value: Int, step: Step, rounding: Rounding) -> Bool {

@@ -1,0 +1,161 @@
+// The published table: what its rows and columns stand for, and the figure in each cell.
+import csv
+import json { Json }
+import unicode
+import ./amounts { Unit }
+import ./problem { Problem, next_row }
+import ./rounding { Figure, Rounding }
+import ./years
+
+type RoundedTo = Decimal(2) where it > 0
+
+// What staff say about the table. README.md explains each field.
+pub data Layout {
+  rows: List<Text> = [],
+  columns: Text? = none,
+  whole_table: Map<Text, Text> = Map(),
+  years: Text? = none,
+  unit: Unit = :ones,
+  rounded_to: RoundedTo? = none,
+  rounding: Rounding = :half_up,
+  total: List<Text> = ["Total"],
+  withheld: List<Text> = ["", "x", "[x]", "[c]", "(D)", "*", "..", "withheld", "suppressed"],
+  zero: List<Text> = [],
+}
+
+pub Layout is Json
+
+// Something that the table breaks its figures down by, such as Program or Year.
+pub data Heading {
+  name: Text,
+  labels: Map<Text, Size> = Map(),  // each label's position, by its name key or its year's number
+  is_years: Bool,
+  has_spans: Bool = false,  // whether its years are written as 2021-22
+}
+
+// Where a cell or a record stands under one heading. Only a cell can be a total, and only a record
+// can be unlisted.
+pub type Label = listed(Size) | total | unlisted
+
+// A label for each heading.
+pub type Place = List<Label>
+
+// A withheld cell has no figure, so there's nothing in it to use as evidence.
+pub data Cell { name: Text, place: Place, figure: Figure? }
+
+pub data Table {
+  unit: Unit,
+  headings: List<Heading>,  // the rows' headings, then the columns', then the whole table's
+  header: List<Text>,
+  row_labels: List<List<Text>> = [],
+  cells: List<Cell> = [],  // in reading order
+  cell_at: Map<Place, Size> = Map(),
+}
+
+pub fn is_same_name(a: Str, b: Str) -> Bool { unicode.name_key(a) == unicode.name_key(b) }
+
+fn is_among(text: Str, names: [Text]) -> Bool { names.any(name => is_same_name(name, text)) }
+
+pub fn Layout.headings(self) -> List<Heading> {
+  var names = copy @rows
+  if @columns is some(name) { names.push(name) }
+  names.append(@whole_table.keys())
+  for at, name in names {
+    if is_among(name, names[..at]) { fail Problem("the heading \"{name}\" is given twice") }
+  }
+
+  if @years is some(name) and not is_among(name, names) {
+    fail Problem("\"years\" is \"{name}\", which isn't one of the table's headings")
+  }
+
+  names.map(name => Heading { name, is_years: @years is some(year) and is_same_name(year, name) })
+}
+
+// Returns the label that the text stands for, and lists it if it's new.
+fn Heading.add_label(edit self, text: Str, layout: Layout) -> Label {
+  if text.is_empty() { fail Problem("a label for {@name} is blank") }
+  if is_among(text, layout.total) { return :total }
+  var key = unicode.name_key(text)
+  if @is_years {
+    year = years.read_label(text)
+      else fail Problem("\"{text}\" isn't a year, and isn't listed under \"total\"")
+    if not @labels.is_empty() and year.is_span != @has_spans {
+      fail Problem("\"{text}\" isn't written like the years before it")
+    }
+
+    @has_spans = year.is_span
+    key = "{year.number}"
+  }
+
+  position = @labels.size
+  :listed(@labels.get_or_insert(key, position))
+}
+
+// Returns none for a withheld cell.
+fn read_figure(text: Str, layout: Layout) -> Figure? {
+  rounding = layout.rounding
+  if is_among(text, layout.zero) { return Figure { value: 0, step: amounts.smallest, rounding } }
+  if is_among(text, layout.withheld) { return none }
+  written = amounts.read(text, layout.unit)
+    else fail Problem("\"{text}\" isn't a number, and isn't listed under \"withheld\" or \"zero\"")
+  step = layout.rounded_to.map(size => amounts.from_hundredths(size.units)) else written.last_digit
+  if written.value % step != 0 {
+    fail Problem("\"{text}\" isn't a multiple of \"rounded_to\"")
+  }
+
+  Figure { value: written.value, step, rounding }
+}
+
+fn check_header(header: [Text], layout: Layout) {
+  if header.size <= layout.rows.size { fail Problem("there's no column of figures") }
+  if layout.columns is none and header.size > layout.rows.size + 1 {
+    fail Problem("there are several columns of figures, so \"columns\" has to give their heading")
+  }
+
+  for at, name in layout.rows {
+    if not header[at].is_empty() and not is_same_name(header[at], name) {
+      fail Problem("column {at + 1} is headed \"{header[at]}\", but \"rows\" says \"{name}\"")
+    }
+  }
+}
+
+fn Table.add_row(edit self, row: [Text], layout: Layout) {
+  if row.size != @header.size {
+    fail Problem(
+      "the row has {row.size.with_noun("cell", "cells")}, but the header has {@header.size}"
+    )
+  }
+
+  row_labels = row[..layout.rows.size]
+  @row_labels.push(row_labels)
+  for column in row_labels.size..row.size {
+    var labels = copy row_labels
+    if layout.columns is not none { labels.push(@header[column]) }
+    labels.append(layout.whole_table.values())
+    var place = Place()
+    for at, label in labels { place.push(@headings[at].add_label(label, layout)) }
+    name = if labels.is_empty() { @header[column] } else { labels.join(" / ") }
+    if @cell_at.has(place) { fail Problem("there's already a cell for {name}") }
+    @cell_at[place] = @cells.size
+    @cells.push(Cell { name, place, figure: read_figure(row[column], layout) })
+  }
+}
+
+fn trimmed(row: [Text]) -> List<Text> { row.map(cell => copy unicode.trim(cell)) }
+
+pub fn read(text: Str, layout: Layout) -> Table {
+  var reader = csv.reader(text, ',')
+  if not next_row(edit reader) { fail Problem("the file is empty") }
+  header = trimmed(reader.row)
+  check_header(header, layout)
+  var summary = Table { unit: layout.unit, headings: layout.headings(), header }
+  while next_row(edit reader) {
+    summary.add_row(trimmed(reader.row), layout) catch e { fail e.within("line {reader.line}") }
+  }
+
+  if summary.cells.all(cell => cell.figure is none) {
+    fail Problem("there's no published figure to compare with")
+  }
+
+  summary
+}

@@ -1,0 +1,66 @@
+fn by_year() -> Layout { Layout { rows: ["Program"], columns: "Year", years: "Year" } }
+
+fn refusal(text: Str, layout: Layout) -> Text {
+  _ = read(text, layout) catch e { return e.message }
+  "it was read"
+}
+
+fn figures(text: Str, layout: Layout) -> List<Text> {
+  read(text, layout).cells.map(cell => {
+    figure = cell.figure else return "withheld"
+    "{figure.value / amounts.one} by {figure.step / amounts.one}"
+  })
+}
+
+test "each cell has a name and a place" {
+  summary = read("\u{feff}Program,2022,total\r\n Arts ,1,1\r\n,,\r\nTotal,1,1\r\n", by_year())
+  expect summary.cells.map(cell => cell.name)
+    == ["Arts / 2022", "Arts / total", "Total / 2022", "Total / total"]
+  expect summary.cells[1].place == [:listed(0), :total]
+  expect summary.cells[2].place == [:total, :listed(0)]
+}
+
+test "a table can have one column of figures, and a label that covers all of it" {
+  layout = Layout { rows: ["Program", "Region"], whole_table: Map.of_pairs([("Year", "2022")]) }
+  summary = read("Program,Region,Grants\nArts,North,1\nARTS,South,2\n", layout)
+  expect summary.cells[1].name == "ARTS / South / 2022"
+  expect summary.cells[1].place == [:listed(0), :listed(1), :listed(0)]
+}
+
+test "a figure is rounded at its last digit, unless the layout says otherwise" {
+  text = "Program,2021,2022,2023,2024,2025\nArts,\"1,200\",1.5,X,,-\n"
+  layout = Layout { ..by_year(), unit: :thousands, zero: ["-"] }
+  expect figures(text, layout)
+    == ["1200000 by 1000", "1500 by 100", "withheld", "withheld", "0 by 0"]
+  expect figures(text, Layout { ..layout, rounded_to: 500 })
+    == ["1200000 by 500", "1500 by 500", "withheld", "withheld", "0 by 0"]
+}
+
+test "a table that can't be understood is refused" {
+  expect refusal("", by_year()) == "the file is empty"
+  expect refusal("Program\nArts\n", by_year()) == "there's no column of figures"
+  expect refusal("Region,2022\n", by_year())
+    == `column 1 is headed "Region", but "rows" says "Program"`
+  expect refusal(",2022\nArts,x\n", by_year()) == "there's no published figure to compare with"
+  expect refusal(",2022\nArts\n", by_year()) == "line 2: the row has 1 cell, but the header has 2"
+  expect refusal(",2022\n,1\n", by_year()) == "line 2: a label for Program is blank"
+  expect refusal(",2022\nArts,1\narts,2\n", by_year())
+    == "line 3: there's already a cell for arts / 2022"
+  expect refusal(",2022\nArts,<5\n", by_year())
+    == `line 2: "<5" isn't a number, and isn't listed under "withheld" or "zero"`
+  expect refusal(",All\nArts,1\n", by_year())
+    == `line 2: "All" isn't a year, and isn't listed under "total"`
+  expect refusal(",2021,2022-23\nArts,1,2\n", by_year())
+    == `line 2: "2022-23" isn't written like the years before it`
+  expect refusal(",2022\nArts,12\n", Layout { ..by_year(), rounded_to: 5 })
+    == `line 2: "12" isn't a multiple of "rounded_to"`
+}
+
+test "a layout that doesn't suit the table is refused" {
+  expect refusal(",a,b\nArts,1,2\n", Layout { rows: ["Program"] })
+    == `there are several columns of figures, so "columns" has to give their heading`
+  expect refusal(",a\nArts,1\n", Layout { rows: ["Program"], columns: "program" })
+    == `the heading "program" is given twice`
+  expect refusal(",a\nArts,1\n", Layout { rows: ["Program"], years: "Year" })
+    == `"years" is "Year", which isn't one of the table's headings`
+}

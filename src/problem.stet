@@ -20,3 +20,10 @@ pub fn next_row(edit reader: csv.Reader) -> Bool {
 
   false
 }
+
+// A row of another width has values under the wrong columns, as when a comma wasn't quoted.
+pub fn check_width(row: [Text], header: [Text]) {
+  if row.size == header.size { return }
+  cells = row.size.with_noun("cell", "cells")
+  fail Problem("the row has {cells}, but the header has {header.size}")
+}

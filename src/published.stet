@@ -3,7 +3,7 @@ import csv
 import json { Json }
 import unicode
 import ./amounts { Unit }
-import ./problem { Problem, next_row }
+import ./problem { Problem, check_width, next_row }
 import ./rounding { Figure, Rounding }
 import ./years
 
@@ -120,12 +120,7 @@ fn check_header(header: [Text], layout: Layout) {
 }
 
 fn Table.add_row(edit self, row: [Text], layout: Layout) {
-  if row.size != @header.size {
-    fail Problem(
-      "the row has {row.size.with_noun("cell", "cells")}, but the header has {@header.size}"
-    )
-  }
-
+  check_width(row, @header)
   row_labels = row[..layout.rows.size]
   @row_labels.push(row_labels)
   for column in row_labels.size..row.size {

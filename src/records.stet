@@ -1,0 +1,147 @@
+// The downloadable records. Each column that a recipe needs is read once, and kept in a form that
+// thousands of recipes can use without parsing it again.
+import csv
+import time { Date }
+import unicode
+import ./amounts { Amount }
+import ./problem { Problem, check_width, next_row }
+import ./published { is_same_name }
+
+// How to read a date such as 03/04/2022. One such as 2022-04-03 is always accepted.
+pub type DateOrder = year_first | day_first | month_first
+
+// Labels are compared without regard to case, but ids are compared exactly.
+pub type Kind = label | id | amount | date
+
+pub data Need { column: Text, kind: Kind }
+
+// A column of text, with a number for each distinct value.
+pub data Coded {
+  codes: List<Size> = [],      // one for each record
+  spellings: List<Text> = [],  // one for each code, as it was first written
+  code_of: Map<Text, Size> = Map(),
+}
+
+fn Coded.push(edit self, key: Str, spelling: Str) {
+  next_code = @spellings.size
+  code = @code_of.get_or_insert(key, next_code)
+  if code == next_code { @spellings.push(spelling) }
+  @codes.push(code)
+}
+
+// A blank amount or date is none.
+type Column = labels(Coded) | ids(Coded) | amounts(List<Amount?>) | dates(List<Date?>)
+
+fn Column.new(kind: Kind) -> Column {
+  match kind {
+    :label => :labels(Coded {})
+    :id => :ids(Coded {})
+    :amount => :amounts([])
+    :date => :dates([])
+  }
+}
+
+fn Column.push(edit self, cell: Str, order: DateOrder) {
+  match edit self {
+    :labels(coded) => coded.push(unicode.name_key(cell), cell)
+    :ids(coded) => coded.push(cell, cell)
+    :amounts(values) => values.push(read_amount(cell))
+    :dates(values) => values.push(read_date(cell, order))
+  }
+}
+
+fn read_amount(cell: Str) -> Amount? {
+  if cell.is_empty() { return none }
+  written = amounts.read(cell, :ones)
+    else fail Problem("\"{cell}\" isn't an amount such as 1,234.50, with 6 decimals at most")
+  written.value
+}
+
+fn read_date(cell: Str, order: DateOrder) -> Date? {
+  if cell.is_empty() { return none }
+  day = without_time(cell)
+  if (Date.parse(day) else read_slashed_date(day, order)) is some(date) { return date }
+  hint = if order is :year_first and day.has('/') { ", and \"dates\" gives no order" } else { "" }
+  fail Problem("\"{cell}\" isn't a date such as 2022-03-31{hint}")
+}
+
+// The date counts as it's written, whatever the time and its zone.
+fn without_time(cell: Str) -> Str {
+  (day, rest) = cell.cut(if cell.has(' ') { ' ' } else { 'T' })
+  if rest is some(clock) and clock.has(':') { day } else { cell }
+}
+
+fn read_slashed_date(text: Str, order: DateOrder) -> Date? {
+  [first, second, year] = text.split('/').list() else return none
+  if first.size > 2 or second.size > 2 or year.size != 4 { return none }
+  (month, day) = match order {
+    :year_first => return none
+    :day_first => (second, first)
+    :month_first => (first, second)
+  }
+
+  Date.of(try year.to_int(), try month.to_int(), try day.to_int())
+}
+
+pub type Records { pub readonly size: Size, columns: Map<Need, Column> }
+
+pub fn Records.coded(self, need: Need) -> read Coded {
+  match @column(need) {
+    :labels(coded) | :ids(coded) => coded
+    :amounts(_) | :dates(_) => panic("only labels and ids have codes")
+  }
+}
+
+pub fn Records.amounts(self, column: Str) -> [Amount?] {
+  :amounts(values) = @column(Need { column, kind: :amount }) else panic("it was read as amounts")
+  values
+}
+
+pub fn Records.dates(self, column: Str) -> [Date?] {
+  :dates(values) = @column(Need { column, kind: :date }) else panic("it was read as dates")
+  values
+}
+
+fn Records.column(self, need: Need) -> read Column {
+  from self
+
+  @columns.get(need) else panic("each column that a recipe uses was among the needs")
+}
+
+fn find_column(header: [Text], name: Str) -> Size {
+  if header.count(title => is_same_name(title, name)) > 1 {
+    fail Problem("more than one column is named \"{name}\"")
+  }
+
+  header.find_where(title => is_same_name(title, name))
+    else fail Problem("there's no column \"{name}\". The columns are: {header.join(", ")}")
+}
+
+data Source { need: Need, position: Size, column: Column }
+
+pub fn read(text: Str, needs: Set<Need>, order: DateOrder) -> Records {
+  var reader = csv.reader(text, ',')
+  if not next_row(edit reader) { fail Problem("the file is empty") }
+  header = copy reader.row
+  var sources = needs.map(need => Source {
+    need,
+    position: find_column(header, need.column),
+    column: Column(need.kind),
+  })
+
+  var size = 0
+  while next_row(edit reader) {
+    check_width(reader.row, header) catch e { fail e.within("line {reader.line}") }
+    for edit source in sources {
+      source.column.push(unicode.trim(reader.row[source.position]), order) catch e {
+        fail e.within("line {reader.line}, column {source.need.column}")
+      }
+    }
+
+    size += 1
+  }
+
+  var columns = Map<Need, Column>()
+  for source in take sources { columns[source.need] = source.column }
+  Records { size, columns }
+}

@@ -71,6 +71,10 @@ pub fn Layout.headings(self) -> List<Heading> {
   names.map(name => Heading { name, is_years: @years is some(year) and is_same_name(year, name) })
 }
 
+pub fn Heading.label(self, key: Str) -> Label {
+  if @labels.get(key) is some(position) { :listed(position) } else { :unlisted }
+}
+
 // Returns the label that the text stands for, and lists it if it's new.
 fn Heading.add_label(edit self, text: Str, layout: Layout) -> Label {
   if text.is_empty() { fail Problem("a label for {@name} is blank") }

@@ -17,9 +17,9 @@ pub data Need { column: Text, kind: Kind }
 
 // A column of text, with a number for each distinct value.
 pub data Coded {
-  codes: List<Size> = [],      // one for each record
-  spellings: List<Text> = [],  // one for each code, as it was first written
-  code_of: Map<Text, Size> = Map(),
+  codes: List<Size> = [],            // one for each record
+  spellings: List<Text> = [],        // one for each code, as it was first written
+  code_of: Map<Text, Size> = Map(),  // in the order of the codes
 }
 
 fn Coded.push(edit self, key: Str, spelling: Str) {
@@ -86,6 +86,8 @@ fn read_slashed_date(text: Str, order: DateOrder) -> Date? {
 pub type Records { pub readonly size: Size, columns: Map<Need, Column> }
 
 pub fn Records.coded(self, need: Need) -> read Coded {
+  from self
+
   match @column(need) {
     :labels(coded) | :ids(coded) => coded
     :amounts(_) | :dates(_) => panic("only labels and ids have codes")

@@ -1,4 +1,28 @@
-// The years that a table's labels name.
+// Calendar and fiscal years, and the labels that name them.
+import time { Date }
+
+pub type Month = Int where 1 <= it <= 12
+
+// Whether a fiscal year has the number of the calendar year that it starts in, or ends in.
+pub type Naming = start | end
+
+pub data YearStyle { starts: Month, named_by: Naming }
+
+pub const calendar = YearStyle { starts: 1, named_by: :start }
+
+pub fn YearStyle.year_of(self, date: Date) -> Int {
+  // Counting in months, the date is among the twelve that make up the year with that number.
+  spec month = 12 * date.year + date.month
+  claim if @named_by is :start { 0 <= month - (12 * result + @starts) < 12 }
+  claim if @named_by is :end { 0 <= 12 * result + last_month(@starts) - month < 12 }
+
+  start = if date.month >= @starts { date.year } else { date.year - 1 }
+  if @named_by is :end and @starts > 1 { start + 1 } else { start }
+}
+
+spec fn last_month(first: Month) -> Int {
+  if first == 1 { 12 } else { first - 1 }
+}
 
 // `is_span` is true for a label such as 2021-22, whose `number` is 2021.
 pub data Label { number: Int, is_span: Bool }

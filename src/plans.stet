@@ -1,0 +1,122 @@
+// The rules that recipes are made of, and the plan for counting that a list of them adds up to.
+import json { Json }
+import ./problem { Problem }
+import ./published { Heading, is_same_name }
+import ./records { Need }
+import ./years { YearStyle }
+
+// README.md explains each rule. A Text is the name of a column of the records.
+pub type Rule = sum(Text) | date(Text) | fiscal_year(YearStyle) | group(Group)
+
+pub data Group { heading: Text, by: Text }
+
+pub Rule is Json
+
+// What each record adds to its cells.
+pub type Measure = sum(Text)
+
+// How records get their labels under one heading.
+pub type Grouping = by_year(ByYear) | by_column(ByColumn)
+
+pub data ByYear { date: Text, style: YearStyle }
+pub data ByColumn { column: Text }
+
+// A plan has nothing in it about any one cell, so it counts the whole table in the same way.
+pub data Plan {
+  measure: Measure,
+  groupings: List<Grouping>,  // one for each of the table's headings
+}
+
+// Fails if the rules leave something unsaid, contradict each other or don't suit the table. Their
+// order doesn't matter.
+pub fn Plan.new(rules: [Rule], headings: [Heading]) -> Plan {
+  for rule in rules { rule.check_suits(headings) }
+  Plan {
+    measure: measure_of(rules),
+    groupings: headings.map(heading => grouping_of(heading, rules)),
+  }
+}
+
+fn Rule.check_suits(self, headings: [Heading]) {
+  match self {
+    :sum(_) => {}
+    :date(_) | :fiscal_year(_) => if not headings.any(heading => heading.is_years) {
+      fail Problem("there's a rule about dates, but \"years\" names no heading")
+    }
+    :group(group) => check_has_labels(group.heading, headings)
+  }
+}
+
+fn find_heading(name: Str, headings: [Heading]) -> read Heading {
+  from headings
+
+  headings.first_where(heading => is_same_name(heading.name, name))
+    else fail Problem("the table has no heading \"{name}\"")
+}
+
+fn check_has_labels(name: Str, headings: [Heading]) {
+  if find_heading(name, headings).is_years {
+    fail Problem("\"{name}\" holds years, which come from the \"date\" rule")
+  }
+}
+
+// Returns what the one rule of some kind says, or none if there's no such rule.
+fn only<T: Copy + Owned>(rules: [Rule], kind: Str, pick: fn(Rule) -> T?) -> T? {
+  var picked = rules.filter_map(pick)
+  if picked.size > 1 { fail Problem("there's more than one {kind}") }
+  picked.pop()
+}
+
+fn measure_of(rules: [Rule]) -> Measure {
+  kind = `"sum" rule`
+  only(rules, kind, rule => if rule is :sum(column) { Measure.sum(column) } else { none })
+    else fail Problem("there's no {kind}")
+}
+
+fn grouping_of(heading: Heading, rules: [Rule]) -> Grouping {
+  if heading.is_years {
+    :by_year(by_year(heading, rules))
+  } else {
+    :by_column(by_column(heading, rules))
+  }
+}
+
+fn by_year(heading: Heading, rules: [Rule]) -> ByYear {
+  date = only(rules, `"date" rule`, rule => if rule is :date(column) { copy column } else { none })
+    else fail Problem("there's no \"date\" rule to give the years")
+  var style = only(rules, `"fiscal_year" rule`, rule => if rule is :fiscal_year(given) {
+    given
+  } else {
+    none
+  }) else years.calendar
+
+  // A label such as 2021-22 says for itself which year it starts in.
+  if heading.has_spans { style.named_by = :start }
+  ByYear { date, style }
+}
+
+fn by_column(heading: Heading, rules: [Rule]) -> ByColumn {
+  column = only(rules, "\"group\" rule for {heading.name}", rule => {
+    :group(group) = rule else return none
+    if is_same_name(group.heading, heading.name) { copy group.by } else { none }
+  })
+
+  ByColumn { column: column else heading.name }
+}
+
+// The columns that have to be read for this plan.
+pub fn Plan.needs(self) -> List<Need> {
+  var needs = List<Need>()
+  match @measure {
+    :sum(column) => needs.push(Need { column, kind: :amount })
+  }
+
+  for grouping in @groupings {
+    match grouping {
+      :by_year(by) => needs.push(Need { column: by.date, kind: :date })
+      :by_column(by) => needs.push(Need { column: by.column, kind: :label })
+    }
+  }
+
+  needs
+}

@@ -1,0 +1,62 @@
+import json
+import ./amounts
+import ./problem { Problem }
+import ./published { Layout }
+import ./records
+import ./plans { Rule }
+
+const grants = """
+  id,program,fund,awarded,paid,amount,refund,status
+  A,Arts,Sport,2021-12-31,2022-04-01,1,,open
+  A,Arts,Sport,2021-12-31,2022-03-31,2,1,open
+  B,ARTS,Arts,2022-01-01,,4,,Canceled
+  C,Sport,Arts,2022-04-01,2023-01-01,8,2,open
+  D,Parks,Arts,2022-06-01,2022-06-01,16,,open
+  ,Sport,Arts,2022-06-01,2022-06-01,,,open
+  """
+
+const grid = "Program,2021,2022,Total\nArts,0,0,0\nSport,0,0,0\nTotal,0,0,0"
+
+// Returns the table's totals, with a slash between its rows, or else why the rules are refused.
+fn counted(rule_list: Str, table_text: Str = grid) -> Text {
+  summary = published.read(table_text, Layout { rows: ["Program"], columns: "Year", years: "Year" })
+  plan = Plan(json.decode<List<Rule>>("[{rule_list}]"), summary.headings) catch Problem(e) {
+    return e.message
+  }
+
+  all = records.read(grants, Set.of(plan.needs()), :year_first)
+  sums = totals(plan, all, summary).map(total => "{total / amounts.one}")
+  sums.chunks(summary.header.size - 1).map(row => row.join(" ")).join(" / ")
+}
+
+const awards = `{"sum": "amount"}, {"date": "awarded"}`
+
+test "records are summed into their cells and totals" {
+  expect counted(awards) == "3 4 7 / 0 8 8 / 3 12 15"
+  expect counted(`{"sum": "amount"}, {"date": "paid"}`) == "0 3 3 / 0 0 0 / 0 3 3"
+  expect counted(awards + `, {"group": {"heading": "program", "by": "fund"}}`)
+    == "0 28 28 / 3 0 3 / 3 28 31"
+}
+
+test "a fiscal year is named by its start or its end, unless its label has both" {
+  by_start = awards + `, {"fiscal_year": {"starts": 4, "named_by": "start"}}`
+  by_end = by_start.replace(`"start"`, `"end"`)
+  expect counted(by_start) == "7 0 7 / 0 8 8 / 7 8 15"
+  expect counted(by_end) == "0 7 7 / 0 0 0 / 0 7 7"
+  expect counted(each(by_start, by_end), "Program,2021-22,2022-23\nArts,0,0\nSport,0,0")
+    == "7 0 / 0 8"
+}
+
+test "nothing is counted into a withheld cell, but its totals cover it" {
+  expect counted(awards, "Program,2021,2022,Total\nArts,x,0,0") == "0 4 7"
+}
+
+test "rules that don't add up to one way of counting are refused" {
+  expect counted(`{"date": "paid"}`) == `there's no "sum" rule`
+  expect counted(`{"sum": "amount"}`) == `there's no "date" rule to give the years`
+  expect counted(awards + `, {"date": "paid"}`) == `there's more than one "date" rule`
+  expect counted(awards + `, {"group": {"heading": "Fund", "by": "fund"}}`)
+    == `the table has no heading "Fund"`
+  expect counted(awards + `, {"group": {"heading": "Year", "by": "fund"}}`)
+    == `"Year" holds years, which come from the "date" rule`
+}

@@ -1,0 +1,70 @@
+// How well a recipe's exact totals fit the published figures.
+import ./amounts { Amount }
+import ./published { Cell }
+import ./rounding { rounds_to }
+
+// An outcome never holds an exact total, only one that's rounded as its cell was. Exact totals
+// would give a withheld cell away, by subtraction from the total that covers it.
+pub type Outcome = withheld | agrees | differs(Difference)
+
+pub data Difference { published: Amount, recomputed: Amount }
+
+pub fn Difference.amount(self) -> Amount { @recomputed - @published }
+
+spec fn is_right(outcome: Outcome, cell: Cell, total: Int) -> Bool {
+  figure = cell.figure else return outcome is :withheld
+  if rounds_to(total, figure.value, figure.step, figure.rounding) { return outcome is :agrees }
+  outcome is :differs(difference)
+    and difference.published == figure.value
+    and difference.recomputed % figure.step == 0
+    and rounds_to(total, difference.recomputed, figure.step, figure.rounding)
+}
+
+fn judge(cell: Cell, total: Amount) -> Outcome {
+  claim is_right(result, cell, total)
+
+  figure = cell.figure else return :withheld
+  recomputed = figure.round_alike(total)
+  if recomputed == figure.value { return :agrees }
+  :differs(Difference { published: figure.value, recomputed })
+}
+
+// Everything that's scored or shown about a recipe's figures comes from these outcomes.
+pub fn outcomes(cells: [Cell], totals: [Amount]) -> List<Outcome> {
+  require totals.size == cells.size
+
+  claim result.size == cells.size
+  claim every at, outcome in result { is_right(outcome, cells[at], totals[at]) }
+
+  List.filled_by(cells.size, at => judge(cells[at], totals[at]))
+}
+
+// Whatever the records add up to in the withheld cells, every outcome is the same.
+pub proof fn withheld_cells_are_no_evidence(cells: [Cell], totals: [Amount], others: [Amount]) {
+  require totals.size == cells.size, others.size == cells.size
+  require every at, cell in cells { cell.figure is none or totals[at] == others[at] }
+
+  claim outcomes(cells, totals) == outcomes(cells, others)
+}
+
+// `gap` adds up how far off the disagreeing cells are, in either direction.
+pub data Fit { disagreeing: Size, gap: Amount }
+
+spec fn distance(outcome: Outcome) -> Int {
+  :differs(off) = outcome else return 0
+  max(off.recomputed - off.published, off.published - off.recomputed)
+}
+
+pub fn Fit.of(judged: [Outcome]) -> Fit {
+  claim result.disagreeing == judged.count(outcome => outcome is :differs(_))
+  claim result.gap == judged.sum(outcome => distance(outcome))
+
+  var fit = Fit { disagreeing: 0, gap: 0 }
+  for outcome in judged {
+    :differs(difference) = outcome else continue
+    fit.disagreeing += 1
+    fit.gap += difference.amount().abs()
+  }
+
+  fit
+}

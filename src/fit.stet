@@ -5,7 +5,7 @@ import ./rounding { rounds_to }
 
 // An outcome never holds an exact total, only one that's rounded as its cell was. Exact totals
 // would give a withheld cell away, by subtraction from the total that covers it.
-pub type Outcome = withheld | agrees | differs(Difference)
+pub type Outcome = withheld | agrees(Amount) | differs(Difference)
 
 pub data Difference { published: Amount, recomputed: Amount }
 
@@ -13,7 +13,10 @@ pub fn Difference.amount(self) -> Amount { @recomputed - @published }
 
 spec fn is_right(outcome: Outcome, cell: Cell, total: Int) -> Bool {
   figure = cell.figure else return outcome is :withheld
-  if rounds_to(total, figure.value, figure.step, figure.rounding) { return outcome is :agrees }
+  if rounds_to(total, figure.value, figure.step, figure.rounding) {
+    return outcome is :agrees(shown) and shown == figure.value
+  }
+
   outcome is :differs(difference)
     and difference.published == figure.value
     and difference.recomputed % figure.step == 0
@@ -25,7 +28,7 @@ fn judge(cell: Cell, total: Amount) -> Outcome {
 
   figure = cell.figure else return :withheld
   recomputed = figure.round_alike(total)
-  if recomputed == figure.value { return :agrees }
+  if recomputed == figure.value { return :agrees(recomputed) }
   :differs(Difference { published: figure.value, recomputed })
 }
 
@@ -45,6 +48,24 @@ pub proof fn withheld_cells_are_no_evidence(cells: [Cell], totals: [Amount], oth
   require every at, cell in cells { cell.figure is none or totals[at] == others[at] }
 
   claim outcomes(cells, totals) == outcomes(cells, others)
+}
+
+// Lists each cell that disagrees, by its position, and no other.
+pub fn differences(judged: [Outcome]) -> List<(Size, Difference)> {
+  claim every entry in result {
+    entry.0 < judged.size and judged[entry.0] == :differs(entry.1)
+  }
+
+  claim every at, outcome in judged {
+    if outcome is :differs(difference) { result.has((at, difference)) }
+  }
+
+  var found = List<(Size, Difference)>()
+  for at, outcome in judged {
+    if outcome is :differs(difference) { found.push((at, difference)) }
+  }
+
+  found
 }
 
 // `gap` adds up how far off the disagreeing cells are, in either direction.

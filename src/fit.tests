@@ -10,7 +10,7 @@ fn cell(value: Amount?) -> Cell {
 
 test "a cell agrees, differs or is withheld" {
   expect outcomes([cell(20), cell(20), cell(none)], [24, 25, 99])
-    == [:agrees, :differs(Difference { published: 20, recomputed: 30 }), :withheld]
+    == [:agrees(20), :differs(Difference { published: 20, recomputed: 30 }), :withheld]
 }
 
 test "differences in opposite directions don't cancel" {

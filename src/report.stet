@@ -1,0 +1,111 @@
+// What's printed about a recipe and its figures.
+import printf
+import unicode { Align }
+import ./amounts { Amount }
+import ./fit { Outcome }
+import ./plans { Rule }
+import ./published { Cell, Table }
+import ./recipes { Recipe }
+
+const month_names: List<Text> = [
+  "January", "February", "March", "April", "May", "June",
+  "July", "August", "September", "October", "November", "December",
+]
+
+// Names come from other people's files, so they mustn't reach the terminal as they are.
+pub fn line(text: Str) -> Text { "{printf.replace_control_chars(text)}\n" }
+
+fn in_words(rule: Rule) -> Text {
+  match rule {
+    :sum(column) => "Add up {column}."
+    :date(column) => "Take the year from {column}."
+    :fiscal_year(style) => {
+      "Start each year in {month_names[style.starts - 1]}, and name it by its {style.named_by.name}."
+    }
+    :group(group) => "Take {group.heading} from {group.by}."
+  }
+}
+
+fn titled_rules(title: Str, rules: [Rule]) -> Text {
+  line("  {title}") + rules.map(rule => line("    {in_words(rule)}")).join("")
+}
+
+pub fn recipe_text(recipe: Recipe) -> Text {
+  var text = "Recipe\n"
+  if not recipe.always.is_empty() { text.add(titled_rules("Always", recipe.always)) }
+  for answer in recipe.answers {
+    text.add(titled_rules("{answer.question} {answer.answer}", answer.rules))
+  }
+
+  text
+}
+
+fn amount_text(amount: Amount, cell: Cell, summary: Table) -> Text {
+  figure = cell.figure else panic("a withheld cell has no amount to show")
+
+  // A sign for nothing at all has no last digit to follow.
+  last_digit = if figure.step == amounts.smallest { summary.unit.size } else { figure.step }
+  amounts.text(amount, summary.unit, last_digit)
+}
+
+// Each ends with a mark or with room for one, so that the digits line up.
+fn cell_text(outcome: Outcome, cell: Cell, summary: Table) -> Text {
+  match outcome {
+    :withheld => "withheld  "
+    :agrees(figure) => "{amount_text(figure, cell, summary)}  "
+    :differs(difference) => "{amount_text(difference.recomputed, cell, summary)} !"
+  }
+}
+
+// Lines up rows that have `label_count` labels, and then numbers.
+fn aligned(rows: [List<Text>], label_count: Size) -> Text {
+  alignments =
+    List.filled_by(rows[0].size, at => if at < label_count { Align.left } else { Align.right })
+  unicode.format_table(rows, alignments).lines().map(row => "  {row.trim_end()}\n").join("")
+}
+
+// The whole table, with the figures that the recipe gives.
+pub fn figures_text(judged: [Outcome], summary: Table) -> Text {
+  label_count = summary.row_labels[0].size
+  titles = summary.header[label_count..].map(title => "{title}  ")
+  var rows: List<List<Text>> = [summary.header[..label_count] + titles]
+  for row, labels in summary.row_labels {
+    first = row * titles.size
+    rows.push(
+      labels + List.filled_by(titles.size, column => {
+        cell_text(judged[first + column], summary.cells[first + column], summary)
+      })
+    )
+  }
+
+  unit = if summary.unit is :ones { "" } else { ", in {summary.unit.name}" }
+  "Figures from the records{unit}\n{aligned(rows, label_count)}"
+}
+
+// How many cells agree, and a list of those that don't.
+pub fn verdict_text(judged: [Outcome], summary: Table) -> Text {
+  withheld = judged.count(outcome => outcome is :withheld)
+  agreeing = judged.count(outcome => outcome is :agrees(_))
+  var text = "Published cells that agree: {agreeing} of {judged.size - withheld}\n"
+  if withheld > 0 {
+    text.add("Withheld cells, which weren't compared: {withheld}\n")
+  }
+
+  var rows: List<List<Text>> = [["Cell", "Published", "From the records", "Difference"]]
+  for (at, difference) in fit.differences(judged) {
+    cell = summary.cells[at]
+    sign = if difference.amount() > 0 { "+" } else { "" }
+    rows.push([
+      cell.name,
+      amount_text(difference.published, cell, summary),
+      amount_text(difference.recomputed, cell, summary),
+      "{sign}{amount_text(difference.amount(), cell, summary)}",
+    ])
+  }
+
+  if rows.size > 1 {
+    text.add("\nCells that still disagree (marked ! above)\n{aligned(rows, 1)}")
+  }
+
+  text
+}

@@ -3,19 +3,45 @@ import cli
 import io
 import json { Json }
 import system
+import ./choices { Choices, Limit }
 import ./fit { Fit }
 import ./problem { Problem }
 import ./published
 import ./recipes { Recipe }
 import ./records
 import ./report
+import ./search
 
 // Reconciles a published summary table with the records behind it. Exits with 0 if every published
 // cell agrees, 1 if some disagree, and 2 if it couldn't compare them.
 type Command =
-  | rerun(records: cli.File, table_file: cli.File, recipe: cli.File)  // count the table by a recipe
+  | search(SearchOptions)  // find the simplest recipe that fits best
+  | rerun(RerunOptions)    // count the table by a saved recipe
+
+data SearchOptions {
+  record_file: cli.File,
+  table_file: cli.File,
+  choice_file: cli.File,
+  out: cli.File,          // save the recipe here
+  limit: Limit = 10_000,  // try at most N combinations, simplest first
+}
+
+data RerunOptions { record_file: cli.File, table_file: cli.File, recipe_file: cli.File }
 
 Command is cli.Cli
+
+SearchOptions is cli.Cli {
+  record_file as "RECORDS"
+  table_file as "TABLE"
+  choice_file as "CHOICES"
+  out as "-o --out RECIPE"
+}
+
+RerunOptions is cli.Cli {
+  record_file as "RECORDS"
+  table_file as "TABLE"
+  recipe_file as "RECIPE"
+}
 
 // A file's text, with its name for messages.
 data Input { name: Text, text: Text }
@@ -53,9 +79,53 @@ fn rerun(record_file: Input, table_file: Input, recipe_file: Input) -> Findings 
   Findings { text: sections.join("\n"), fit: Fit.of(judged) }
 }
 
+data Found { recipe: Recipe, fit: Fit, account: Text }
+
+fn find_recipe(record_file: Input, table_file: Input, choice_file: Input, limit: Limit) -> Found {
+  offered = choice_file.parse(text => decode<Choices>(text))
+  tried = search.candidates(offered, limit) catch e { fail e.within(choice_file.name) }
+  summary = table_file.parse(text => published.read(text, offered.layout))
+  all = record_file.parse(text => records.read(text, search.needs(tried), offered.dates))
+  trials = search.try_all(tried, all, summary)
+  chosen = search.best(trials) else panic("there's always at least one combination")
+  Found {
+    recipe: offered.recipe(chosen.combination),
+    fit: chosen.fit,
+    account: report.tried_text(trials.size, offered.combination_count()),
+  }
+}
+
+fn search_and_save(options: SearchOptions) -> Findings {
+  for input in [options.record_file, options.table_file, options.choice_file] {
+    if io.is_same_file(options.out.path(), input.path()) {
+      fail Problem("the recipe would overwrite {input.text()}")
+    }
+  }
+
+  record_file = read_input(options.record_file)
+  table_file = read_input(options.table_file)
+  found = find_recipe(record_file, table_file, read_input(options.choice_file), options.limit)
+
+  // The figures that are shown come from rerunning the very text that's saved.
+  recipe_file = Input {
+    name: options.out.text(),
+    text: "{json.pretty(json.encode(found.recipe))}\n",
+  }
+
+  findings = rerun(record_file, table_file, recipe_file)
+  if findings.fit != found.fit { panic("the recipe doesn't fit as it did in the search") }
+  io.save(options.out.path(), recipe_file.text)
+  Findings { ..findings, text: "{findings.text}\n{found.account}" }
+}
+
 fn run(command: Command) -> u8 {
   findings = match command {
-    :rerun(all, summary, recipe) => rerun(read_input(all), read_input(summary), read_input(recipe))
+    :search(options) => search_and_save(options)
+    :rerun(options) => rerun(
+      read_input(options.record_file),
+      read_input(options.table_file),
+      read_input(options.recipe_file),
+    )
   }
 
   io.with_stdout(add => add(findings.text))

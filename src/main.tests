@@ -1,5 +1,7 @@
 // These tests run the real main on a simulated machine.
-import server/scenarios { CommandResult, run_command, start_command, write_file }
+import server/scenarios {
+  CommandResult, check_all_or_nothing, read_file, run_command, start_command, write_file,
+}
 
 const grants = """
   id,program,awarded,paid,amount,status
@@ -21,9 +23,29 @@ const layout =
 
 fn recipe_of(rules: Str) -> Text { "\{{layout}, \"always\": [{rules}]}" }
 
+fn choices_of(questions: Str) -> Text {
+  "\{{layout}, \"always\": [\{\"sum\": \"amount\"}], \"choices\": \{{questions}}}"
+}
+
+const which_date = `"Which date?": {"award": [{"date": "awarded"}], "payment": [{"date": "paid"}]}`
+
+const which_year = `"Which year?": {`
+  + `"from July": [{"fiscal_year": {"starts": 7, "named_by": "start"}}],`
+  + `"from April": [{"fiscal_year": {"starts": 4, "named_by": "start"}}],`
+  + `"from January": [{"fiscal_year": {"starts": 1, "named_by": "end"}}],`
+  + `"calendar": []}`
+
+const search_command = "search grants totals choices --out found"
+
 fn with_tool(scene: fn()) {
   by_payment = recipe_of(`{"sum": "amount"}, {"date": "paid"}`)
-  files: List<(Str, [u8])> = [("grants", grants), ("totals", totals), ("recipe", by_payment)]
+  offered = choices_of("{which_date}, {which_year}")
+  files: List<(Str, [u8])> = [
+    ("grants", grants),
+    ("totals", totals),
+    ("recipe", by_payment),
+    ("choices", offered),
+  ]
   scenarios.run(main, autostart: false, files: files, scene)
 }
 
@@ -97,4 +119,58 @@ test "a reader that goes away ends the tool with 141" with scenarios {
     process.close_output()
     expect process.wait_for_exit(1m) == 141
   })
+}
+
+test "a search saves the best recipe, and a rerun shows the same figures" with scenarios {
+  with_tool(() => {
+    searched = run_command(search_command)
+    expect searched.exit_code == 0
+    expect searched.stdout.contains("Which date? payment\n")
+    expect searched.stdout.contains("Which year? from April\n")
+    expect searched.stdout.contains("Combinations tried: all 8\n")
+    again = run_command("rerun grants totals found")
+    expect again.exit_code == 0 and again.stdout.contains("agree: 5 of 5")
+    expect searched.stdout.starts_with(again.stdout)
+  })
+}
+
+test "of two recipes that fit alike, the one with fewer rules wins" with scenarios {
+  with_tool(() => {
+    write_file("totals", totals.replace("53", "60"))
+    expect run_command(search_command).stdout.contains("Which year? calendar\n")
+  })
+}
+
+test "a search that reaches its limit says so" with scenarios {
+  with_tool(() => {
+    searched = run_command("{search_command} --limit 2")
+    expect searched.exit_code == 1
+    expect searched.stdout.contains("Which year? calendar\n")
+    expect searched.stdout.contains("only the simplest 2 of 8. Another may fit better")
+    expect run_command("{search_command} --limit 0").exit_code == 2
+  })
+}
+
+test "choices that clash are refused, and nothing is saved" with scenarios {
+  with_tool(() => {
+    write_file("choices", choices_of(which_date + `, "Again?": {"yes": [{"date": "paid"}]}`))
+    expect run_command(search_command)
+      == refused(`choices: with "award", "yes": there's more than one "date" rule`)
+    expect read_file("found") is none
+  })
+}
+
+test "the recipe never overwrites an input" with scenarios {
+  with_tool(() => {
+    for name in ["grants", "totals", "choices"] {
+      before = read_file(name)
+      expect run_command("search grants totals choices --out ./{name}")
+        == refused("the recipe would overwrite {name}")
+      expect read_file(name) == before
+    }
+  })
+}
+
+test "whatever fails, the recipe is the old one or the new one" with scenarios {
+  with_tool(() => check_all_or_nothing("search grants totals choices --out recipe"))
 }

@@ -109,3 +109,10 @@ pub fn verdict_text(judged: [Outcome], summary: Table) -> Text {
 
   text
 }
+
+pub fn tried_text(tried: Size, possible: Int?) -> Text {
+  if possible == tried { return "Combinations tried: all {tried.with_commas()}\n" }
+  total = possible.map(count => count.with_commas()) else "over 9 quintillion"
+  "Combinations tried: only the simplest {tried.with_commas()} of {total}. "
+    + "Another may fit better, so raise --limit.\n"
+}

@@ -1,0 +1,57 @@
+// Tries combinations of the choices, and picks the simplest of those that fit best.
+import cores
+import ./choices { Choices, Combination, Limit }
+import ./fit { Fit }
+import ./plans { Plan }
+import ./published { Table }
+import ./recipes
+import ./records { Need, Records }
+
+pub data Candidate { combination: Combination, plan: Plan }
+
+// Fails if any combination makes no sense, since skipping it would hide a mistake in the choices.
+pub fn candidates(offered: Choices, limit: Limit) -> List<Candidate> {
+  claim if succeeds { result.size <= limit }
+
+  _ = offered.layout.headings()  // A mistake here isn't the fault of any one combination.
+  offered.simplest(limit).map(combination => {
+    recipe = offered.recipe(combination)
+    plan = recipe.plan() catch e {
+      if recipe.answers.is_empty() { fail e }
+      fail e.within("with {recipe.answers.map(given => "\"{given.answer}\"").join(", ")}")
+    }
+
+    Candidate { combination, plan }
+  })
+}
+
+pub fn needs(tried: [Candidate]) -> Set<Need> {
+  var all = Set<Need>()
+  for candidate in tried { all.extend(candidate.plan.needs()) }
+  all
+}
+
+pub data Trial { combination: Combination, fit: Fit }
+
+pub fn try_all(tried: [Candidate], all: Records, summary: Table) -> List<Trial> {
+  cores.map(tried, candidate => Trial {
+    combination: candidate.combination,
+    fit: Fit.of(recipes.outcomes(candidate.plan, all, summary)),
+  })
+}
+
+// Returns none if there are no trials. Of several that are equally good, it returns the first.
+pub fn best(trials: [Trial]) -> Trial? {
+  claim (result is none) == trials.is_empty()
+  claim if result is some(chosen) { trials.has(chosen) }
+  claim if result is some(chosen) {
+    every other in trials {
+      chosen.fit.disagreeing <= other.fit.disagreeing
+        and (chosen.fit.disagreeing < other.fit.disagreeing or chosen.fit.gap <= other.fit.gap)
+        and (chosen.fit != other.fit
+          or chosen.combination.rule_count <= other.combination.rule_count)
+    }
+  }
+
+  trials.min_by(trial => (trial.fit.disagreeing, trial.fit.gap, trial.combination.rule_count))
+}

@@ -1,12 +1,19 @@
 // The rules that recipes are made of, and the plan for counting that a list of them adds up to.
 import json { Json }
+import ./conditions { Condition }
 import ./problem { Problem }
 import ./published { Heading, is_same_name }
 import ./records { Need }
 import ./years { YearStyle }
 
 // README.md explains each rule. A Text is the name of a column of the records.
-pub type Rule = sum(Text) | date(Text) | fiscal_year(YearStyle) | group(Group)
+pub type Rule =
+  | sum(Text)
+  | date(Text)
+  | fiscal_year(YearStyle)
+  | group(Group)
+  | leave_out(Condition)
+  | keep_only(Condition)
 
 pub data Group { heading: Text, by: Text }
 
@@ -21,9 +28,13 @@ pub type Grouping = by_year(ByYear) | by_column(ByColumn)
 pub data ByYear { date: Text, style: YearStyle }
 pub data ByColumn { column: Text }
 
+// A record counts only if its meeting the condition equals `keeps`.
+pub data Filter { condition: Condition, keeps: Bool }
+
 // A plan has nothing in it about any one cell, so it counts the whole table in the same way.
 pub data Plan {
   measure: Measure,
+  filters: List<Filter>,
   groupings: List<Grouping>,  // one for each of the table's headings
 }
 
@@ -33,13 +44,14 @@ pub fn Plan.new(rules: [Rule], headings: [Heading]) -> Plan {
   for rule in rules { rule.check_suits(headings) }
   Plan {
     measure: measure_of(rules),
+    filters: rules.filter_map(filter_of),
     groupings: headings.map(heading => grouping_of(heading, rules)),
   }
 }
 
 fn Rule.check_suits(self, headings: [Heading]) {
   match self {
-    :sum(_) => {}
+    :sum(_) | :leave_out(_) | :keep_only(_) => {}
     :date(_) | :fiscal_year(_) => if not headings.any(heading => heading.is_years) {
       fail Problem("there's a rule about dates, but \"years\" names no heading")
     }
@@ -71,6 +83,12 @@ fn measure_of(rules: [Rule]) -> Measure {
   kind = `"sum" rule`
   only(rules, kind, rule => if rule is :sum(column) { Measure.sum(column) } else { none })
     else fail Problem("there's no {kind}")
+}
+
+fn filter_of(rule: Rule) -> Filter? {
+  if rule is :leave_out(condition) { return Filter { condition, keeps: false } }
+  if rule is :keep_only(condition) { return Filter { condition, keeps: true } }
+  none
 }
 
 fn grouping_of(heading: Heading, rules: [Rule]) -> Grouping {
@@ -106,7 +124,7 @@ fn by_column(heading: Heading, rules: [Rule]) -> ByColumn {
 
 // The columns that have to be read for this plan.
 pub fn Plan.needs(self) -> List<Need> {
-  var needs = List<Need>()
+  var needs = @filters.map(filter => filter.condition.need())
   match @measure {
     :sum(column) => needs.push(Need { column, kind: :amount })
   }

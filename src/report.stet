@@ -23,6 +23,8 @@ fn in_words(rule: Rule) -> Text {
       "Start each year in {month_names[style.starts - 1]}, and name it by its {style.named_by.name}."
     }
     :group(group) => "Take {group.heading} from {group.by}."
+    :leave_out(condition) => "Leave out records whose {condition.in_words()}."
+    :keep_only(condition) => "Keep only records whose {condition.in_words()}."
   }
 }
 

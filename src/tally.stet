@@ -17,6 +17,17 @@ pub fn totals(plan: Plan, all: Records, summary: Table) -> List<Amount> {
   sums
 }
 
+// Returns the positions of the records that the plan counts.
+fn counted_records(plan: Plan, all: Records) -> List<Size> {
+  var counted = List.filled_by(all.size, record => Size(record))
+  for filter in plan.filters {
+    is_met = filter.condition.met_by(all)
+    counted.retain(record => is_met[record] == filter.keeps)
+  }
+
+  counted
+}
+
 // Calls `add` with each record that counts, once for each published cell that it counts toward.
 fn each_in_cells(plan: Plan, all: Records, summary: Table, add: fn(Size, Size)) {
   labels = List.filled_by(summary.headings.size, at => {
@@ -25,7 +36,7 @@ fn each_in_cells(plan: Plan, all: Records, summary: Table, add: fn(Size, Size)) 
 
   shapes = Set.of(summary.cells.map(cell => cell.place.map(label => label is :total)))
   var cells_for = Map<Place, List<Size>>(), place = Place()
-  for record in 0..all.size {
+  for record in counted_records(plan, all) {
     place.clear()
     for column in labels { place.push(column[record]) }
     cells = cells_for.get_or_insert_by(place, () => covering_cells(place, shapes, summary))

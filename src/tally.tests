@@ -47,6 +47,29 @@ test "a fiscal year is named by its start or its end, unless its label has both"
     == "7 0 / 0 8"
 }
 
+test "records are left out, or kept, by a label, an amount or a date" {
+  expect counted(awards + `, {"leave_out": {"column": "status", "is": ["canceled", "void"]}}`)
+    == "3 0 3 / 0 8 8 / 3 8 11"
+  expect counted(awards + `, {"keep_only": {"column": "fund", "is": ["arts"]}}`)
+    == "0 4 4 / 0 8 8 / 0 12 12"
+  expect counted(awards + `, {"leave_out": {"column": "amount", "below": 2}}`)
+    == "2 4 6 / 0 8 8 / 2 12 14"
+  expect counted(awards + `, {"leave_out": {"column": "paid", "after": "2022-03-31"}}`)
+    == "2 4 6 / 0 0 0 / 2 4 6"
+}
+
+test "a blank isn't below an amount, but can be named" {
+  expect counted(awards + `, {"keep_only": {"column": "refund", "below": 2}}`)
+    == "2 0 2 / 0 0 0 / 2 0 2"
+  expect counted(awards + `, {"keep_only": {"column": "paid", "is": [""]}}`)
+    == "0 4 4 / 0 0 0 / 0 4 4"
+}
+
+test "a condition has exactly one test" {
+  tests = each("", `, "is": []`, `, "is": ["a"], "below": 1`)
+  expect counted(`{"leave_out": {"column": "id"` + tests + "}}") fails json.Error { .. }
+}
+
 test "nothing is counted into a withheld cell, but its totals cover it" {
   expect counted(awards, "Program,2021,2022,Total\nArts,x,0,0") == "0 4 7"
 }

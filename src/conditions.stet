@@ -1,0 +1,61 @@
+// The conditions that a recipe can select records by.
+import json { Json }
+import time { Date }
+import unicode
+import ./amounts
+import ./records { Kind, Need, Records }
+
+pub type Threshold = Decimal(2)
+
+// A blank is never below an amount or after a date.
+pub data Condition {
+  column: Text,
+  values: List<Text> = [],
+  below: Threshold? = none,
+  after: Date? = none,
+}
+  where Int(values.size > 0) + Int(below is not none) + Int(after is not none) == 1,
+    "needs exactly one of is, below and after"
+
+pub Condition is Json {
+  values as "is"
+  omits_defaults = true
+}
+
+pub fn Condition.need(self) -> Need {
+  kind: Kind = if @below is not none {
+    :amount
+  } else if @after is not none {
+    :date
+  } else {
+    :label
+  }
+
+  Need { column: @column, kind }
+}
+
+// Returns whether each record meets the condition.
+pub fn Condition.met_by(self, all: Records) -> List<Bool> {
+  if @below is some(threshold) {
+    limit = amounts.from_hundredths(threshold.units)
+    return all.amounts(@column).map(value => value is some(amount) and amount < limit)
+  }
+
+  if @after is some(last_day) {
+    return all.dates(@column).map(value => value is some(date) and date > last_day)
+  }
+
+  coded = all.coded(@need())
+  var is_named = List.filled(coded.spellings.size, false)
+  for value in @values {
+    if coded.code_of.get(unicode.name_key(value)) is some(code) { is_named[code] = true }
+  }
+
+  coded.codes.map(code => is_named[code])
+}
+
+pub fn Condition.in_words(self) -> Text {
+  if @below is some(threshold) { return "{@column} is below {threshold.text().with_commas()}" }
+  if @after is some(last_day) { return "{@column} is after {last_day}" }
+  "{@column} is {@values.map(value => "\"{value}\"").join(" or ")}"
+}

@@ -98,7 +98,8 @@ test "a problem names its file" with scenarios {
       `grants: line 5, column amount: "7k" isn't an amount such as 1,234.50, with 6 decimals at most`
     )
     write_file("recipe", recipe_of(`{"date": "paid"}`))
-    expect run_command("rerun grants totals recipe") == refused(`recipe: there's no "sum" rule`)
+    expect run_command("rerun grants totals recipe")
+      == refused(`recipe: there's no "sum", "count_records" or "count_distinct" rule`)
     write_file("recipe", recipe_of("\n" + `{"fiscal_year": {"starts": 13, "named_by": "end"}}`))
     expect run_command("rerun grants totals recipe")
       == refused(`recipe: line 2: "always[0].fiscal_year.starts": must be 1 to 12`)

@@ -9,6 +9,10 @@ import ./years { YearStyle }
 // README.md explains each rule. A Text is the name of a column of the records.
 pub type Rule =
   | sum(Text)
+  | subtract(Text)
+  | count_records
+  | count_distinct(Text)
+  | once_per(Text)
   | date(Text)
   | fiscal_year(YearStyle)
   | group(Group)
@@ -20,7 +24,9 @@ pub data Group { heading: Text, by: Text }
 pub Rule is Json
 
 // What each record adds to its cells.
-pub type Measure = sum(Text)
+pub type Measure = sum(Sum) | records | distinct_values(Text)
+
+pub data Sum { column: Text, less: List<Text> }
 
 // How records get their labels under one heading.
 pub type Grouping = by_year(ByYear) | by_column(ByColumn)
@@ -35,6 +41,7 @@ pub data Filter { condition: Condition, keeps: Bool }
 pub data Plan {
   measure: Measure,
   filters: List<Filter>,
+  once_per: Text?,
   groupings: List<Grouping>,  // one for each of the table's headings
 }
 
@@ -45,13 +52,19 @@ pub fn Plan.new(rules: [Rule], headings: [Heading]) -> Plan {
   Plan {
     measure: measure_of(rules),
     filters: rules.filter_map(filter_of),
+    once_per: only(rules, `"once_per" rule`, rule => if rule is :once_per(id) {
+      copy id
+    } else {
+      none
+    }),
     groupings: headings.map(heading => grouping_of(heading, rules)),
   }
 }
 
 fn Rule.check_suits(self, headings: [Heading]) {
   match self {
-    :sum(_) | :leave_out(_) | :keep_only(_) => {}
+    :sum(_) | :subtract(_) | :count_records | :count_distinct(_) => {}
+    :once_per(_) | :leave_out(_) | :keep_only(_) => {}
     :date(_) | :fiscal_year(_) => if not headings.any(heading => heading.is_years) {
       fail Problem("there's a rule about dates, but \"years\" names no heading")
     }
@@ -80,9 +93,16 @@ fn only<T: Copy + Owned>(rules: [Rule], kind: Str, pick: fn(Rule) -> T?) -> T? {
 }
 
 fn measure_of(rules: [Rule]) -> Measure {
-  kind = `"sum" rule`
-  only(rules, kind, rule => if rule is :sum(column) { Measure.sum(column) } else { none })
-    else fail Problem("there's no {kind}")
+  less = rules.filter_map(rule => if rule is :subtract(column) { copy column } else { none })
+  kind = `"sum", "count_records" or "count_distinct" rule`
+  measure = only(rules, kind, rule => {
+    if rule is :sum(column) { return Measure.sum(Sum { column, less }) }
+    if rule is :count_distinct(column) { return Measure.distinct_values(column) }
+    if rule is :count_records { Measure.records } else { none }
+  }) else fail Problem("there's no {kind}")
+
+  if measure is not :sum(_) and not less.is_empty() { fail Problem(`"subtract" needs a "sum"`) }
+  measure
 }
 
 fn filter_of(rule: Rule) -> Filter? {
@@ -126,9 +146,14 @@ fn by_column(heading: Heading, rules: [Rule]) -> ByColumn {
 pub fn Plan.needs(self) -> List<Need> {
   var needs = @filters.map(filter => filter.condition.need())
   match @measure {
-    :sum(column) => needs.push(Need { column, kind: :amount })
+    :sum(sum) => for column in [sum.column] + sum.less {
+      needs.push(Need { column, kind: :amount })
+    }
+    :records => {}
+    :distinct_values(column) => needs.push(Need { column, kind: :id })
   }
 
+  if @once_per is some(column) { needs.push(Need { column, kind: :id }) }
   for grouping in @groupings {
     match grouping {
       :by_year(by) => needs.push(Need { column: by.date, kind: :date })

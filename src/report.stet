@@ -18,6 +18,10 @@ pub fn line(text: Str) -> Text { "{printf.replace_control_chars(text)}\n" }
 fn in_words(rule: Rule) -> Text {
   match rule {
     :sum(column) => "Add up {column}."
+    :subtract(column) => "Subtract {column}."
+    :count_records => "Count the records."
+    :count_distinct(column) => "Count the different values of {column}."
+    :once_per(column) => "Use only the earliest record for each {column}."
     :date(column) => "Take the year from {column}."
     :fiscal_year(style) => {
       "Start each year in {month_names[style.starts - 1]}, and name it by its {style.named_by.name}."

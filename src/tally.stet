@@ -1,20 +1,41 @@
 // Counts the records into the table's cells, as a plan says.
+import time { Date }
 import ./amounts { Amount }
 import ./published { Heading, Label, Place, Table }
-import ./records { Need, Records }
-import ./plans { ByColumn, ByYear, Grouping, Plan }
+import ./records { Coded, Need, Records }
+import ./plans { ByColumn, ByYear, Grouping, Plan, Sum }
 
 // Returns the exact total for each of the table's cells. Nothing is counted into a withheld cell.
 pub fn totals(plan: Plan, all: Records, summary: Table) -> List<Amount> {
   var sums = List.filled(summary.cells.size, Amount(0))
   match plan.measure {
-    :sum(column) => {
-      values = all.amounts(column)
-      each_in_cells(plan, all, summary, (record, cell) => sums[cell] += (values[record] else 0))
+    :sum(sum) => {
+      values = net_amounts(sum, all)
+      each_in_cells(plan, all, summary, (record, cell) => sums[cell] += values[record])
+    }
+    :records => each_in_cells(plan, all, summary, (_, cell) => sums[cell] += amounts.one)
+    :distinct_values(column) => {
+      ids = all.coded(Need { column, kind: :id })
+      var seen = Set<(Size, Size)>()
+      each_in_cells(plan, all, summary, (record, cell) => {
+        if not ids.is_blank(record) and seen.add((cell, ids.codes[record])) {
+          sums[cell] += amounts.one
+        }
+      })
     }
   }
 
   sums
+}
+
+// A blank amount adds nothing.
+fn net_amounts(sum: Sum, all: Records) -> List<Amount> {
+  var net = all.amounts(sum.column).map(value => value else 0)
+  for column in sum.less {
+    for record, value in all.amounts(column) { net[record] -= (value else 0) }
+  }
+
+  net
 }
 
 // Returns the positions of the records that the plan counts.
@@ -25,7 +46,39 @@ fn counted_records(plan: Plan, all: Records) -> List<Size> {
     counted.retain(record => is_met[record] == filter.keeps)
   }
 
+  if plan.once_per is some(column) {
+    keep_earliest(edit counted, all.coded(Need { column, kind: :id }), dates_of(plan, all))
+  }
+
   counted
+}
+
+// Returns each record's date, which is none throughout if the table has no years.
+fn dates_of(plan: Plan, all: Records) -> List<Date?> {
+  for grouping in plan.groupings {
+    if grouping is :by_year(by) { return copy all.dates(by.date) }
+  }
+
+  List.filled(all.size, none)
+}
+
+// Keeps one record for each id: the earliest, and of those the first in the file. Records with a
+// blank id have nothing to do with each other, so they're all kept.
+fn keep_earliest(edit counted: List<Size>, ids: Coded, dates: [Date?]) {
+  var earliest = List<Size?>.filled(ids.spellings.size, none)
+  for record in counted {
+    edit kept = earliest[ids.codes[record]]
+    if kept is some(other) and not is_earlier(dates[record], dates[other]) { continue }
+    kept = record
+  }
+
+  counted.retain(record => ids.is_blank(record) or earliest[ids.codes[record]] == record)
+}
+
+// A blank date comes after all others.
+fn is_earlier(date: Date?, other: Date?) -> Bool {
+  day = date else return false
+  day < (other else return true)
 }
 
 // Calls `add` with each record that counts, once for each published cell that it counts toward.

@@ -70,12 +70,32 @@ test "a condition has exactly one test" {
   expect counted(`{"leave_out": {"column": "id"` + tests + "}}") fails json.Error { .. }
 }
 
+test "amounts can be net, and records can be counted" {
+  expect counted(awards + `, {"subtract": "refund"}`) == "2 4 6 / 0 6 6 / 2 10 12"
+  expect counted(`"count_records", {"date": "awarded"}`) == "2 1 3 / 0 2 2 / 2 3 5"
+}
+
+test "a distinct value counts once in each cell, even in a total, and a blank doesn't count" {
+  expect counted(`{"count_distinct": "id"}, {"date": "awarded"}`) == "1 1 2 / 0 1 1 / 1 2 3"
+  expect counted(`{"count_distinct": "fund"}, {"date": "awarded"}`) == "1 1 2 / 0 1 1 / 1 1 2"
+}
+
+test "of the records that are left, each id's earliest is used, or else its first" {
+  once = `, {"once_per": "id"}`
+  by_payment = `{"sum": "amount"}, {"date": "paid"}`
+  expect counted(awards + once) == "1 4 5 / 0 8 8 / 1 12 13"
+  expect counted(by_payment + once) == "0 2 2 / 0 0 0 / 0 2 2"
+  expect counted(awards + once + `, {"leave_out": {"column": "amount", "below": 2}}`)
+    == "2 4 6 / 0 8 8 / 2 12 14"
+}
+
 test "nothing is counted into a withheld cell, but its totals cover it" {
   expect counted(awards, "Program,2021,2022,Total\nArts,x,0,0") == "0 4 7"
 }
 
 test "rules that don't add up to one way of counting are refused" {
-  expect counted(`{"date": "paid"}`) == `there's no "sum" rule`
+  expect counted(`{"date": "paid"}`) == `there's no "sum", "count_records" or "count_distinct" rule`
+  expect counted(`"count_records", {"subtract": "refund"}`) == `"subtract" needs a "sum"`
   expect counted(`{"sum": "amount"}`) == `there's no "date" rule to give the years`
   expect counted(awards + `, {"date": "paid"}`) == `there's more than one "date" rule`
   expect counted(awards + `, {"group": {"heading": "Fund", "by": "fund"}}`)

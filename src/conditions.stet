@@ -57,5 +57,7 @@ pub fn Condition.met_by(self, all: Records) -> List<Bool> {
 pub fn Condition.in_words(self) -> Text {
   if @below is some(threshold) { return "{@column} is below {threshold.text().with_commas()}" }
   if @after is some(last_day) { return "{@column} is after {last_day}" }
-  "{@column} is {@values.map(value => "\"{value}\"").join(" or ")}"
+  "{@column} is {any_of(@values)}"
 }
+
+pub fn any_of(values: [Text]) -> Text { values.map(value => "\"{value}\"").join(" or ") }

@@ -6,7 +6,7 @@ import system
 import ./choices { Choices, Limit }
 import ./fit { Fit }
 import ./problem { Problem }
-import ./published
+import ./published { Layout, Table }
 import ./recipes { Recipe }
 import ./records
 import ./report
@@ -62,12 +62,17 @@ fn decode<T: Json + Owned>(text: Str) -> T {
   }
 }
 
+fn read_table(table_file: Input, layout: Layout, layout_file: Input) -> Table {
+  layout.check() catch e { fail e.within(layout_file.name) }
+  table_file.parse(text => published.read(text, layout))
+}
+
 data Findings { text: Text, fit: Fit }
 
 fn rerun(record_file: Input, table_file: Input, recipe_file: Input) -> Findings {
   recipe = recipe_file.parse(text => decode<Recipe>(text))
-  plan = recipe.plan() catch e { fail e.within(recipe_file.name) }
-  summary = table_file.parse(text => published.read(text, recipe.layout))
+  summary = read_table(table_file, recipe.layout, recipe_file)
+  plan = recipe.plan(summary) catch e { fail e.within(recipe_file.name) }
   all = record_file.parse(text => records.read(text, Set.of(plan.needs()), recipe.dates))
   judged = recipes.outcomes(plan, all, summary)
   sections = [
@@ -83,8 +88,8 @@ data Found { recipe: Recipe, fit: Fit, account: Text }
 
 fn find_recipe(record_file: Input, table_file: Input, choice_file: Input, limit: Limit) -> Found {
   offered = choice_file.parse(text => decode<Choices>(text))
-  tried = search.candidates(offered, limit) catch e { fail e.within(choice_file.name) }
-  summary = table_file.parse(text => published.read(text, offered.layout))
+  summary = read_table(table_file, offered.layout, choice_file)
+  tried = search.candidates(offered, summary, limit) catch e { fail e.within(choice_file.name) }
   all = record_file.parse(text => records.read(text, search.needs(tried), offered.dates))
   trials = search.try_all(tried, all, summary)
   chosen = search.best(trials) else panic("there's always at least one combination")

@@ -1,8 +1,9 @@
 // The rules that recipes are made of, and the plan for counting that a list of them adds up to.
 import json { Json }
+import unicode
 import ./conditions { Condition }
 import ./problem { Problem }
-import ./published { Heading, is_same_name }
+import ./published { Heading, Label, is_same_name }
 import ./records { Need }
 import ./years { YearStyle }
 
@@ -16,12 +17,19 @@ pub type Rule =
   | date(Text)
   | fiscal_year(YearStyle)
   | group(Group)
+  | relabel(Relabel)
+  | others_under(Others)
   | leave_out(Condition)
   | keep_only(Condition)
+  | totals_include_unlisted(Text)  // This one names a heading.
+  | totals_leave_out_withheld
 
 pub data Group { heading: Text, by: Text }
+pub data Relabel { heading: Text, values: List<Text>, to: Text }
+pub data Others { heading: Text, label: Text }
 
 pub Rule is Json
+pub Relabel is Json { values as "from" }
 
 // What each record adds to its cells.
 pub type Measure = sum(Sum) | records | distinct_values(Text)
@@ -32,7 +40,12 @@ pub data Sum { column: Text, less: List<Text> }
 pub type Grouping = by_year(ByYear) | by_column(ByColumn)
 
 pub data ByYear { date: Text, style: YearStyle }
-pub data ByColumn { column: Text }
+
+pub data ByColumn {
+  column: Text,
+  labels: Map<Text, Label>,  // by the name key of the column's value
+  others: Label,             // for any other value
+}
 
 // A record counts only if its meeting the condition equals `keeps`.
 pub data Filter { condition: Condition, keeps: Bool }
@@ -42,7 +55,9 @@ pub data Plan {
   measure: Measure,
   filters: List<Filter>,
   once_per: Text?,
-  groupings: List<Grouping>,  // one for each of the table's headings
+  groupings: List<Grouping>,            // one for each of the table's headings
+  totals_include_unlisted: List<Bool>,  // the same
+  totals_leave_out_withheld: Bool,
 }
 
 // Fails if the rules leave something unsaid, contradict each other or don't suit the table. Their
@@ -58,17 +73,26 @@ pub fn Plan.new(rules: [Rule], headings: [Heading]) -> Plan {
       none
     }),
     groupings: headings.map(heading => grouping_of(heading, rules)),
+    totals_include_unlisted: headings.map(
+      heading => rules.any(
+        rule => rule is :totals_include_unlisted(name) and is_same_name(name, heading.name)
+      )
+    ),
+    totals_leave_out_withheld: rules.any(rule => rule is :totals_leave_out_withheld),
   }
 }
 
 fn Rule.check_suits(self, headings: [Heading]) {
   match self {
     :sum(_) | :subtract(_) | :count_records | :count_distinct(_) => {}
-    :once_per(_) | :leave_out(_) | :keep_only(_) => {}
+    :once_per(_) | :leave_out(_) | :keep_only(_) | :totals_leave_out_withheld => {}
     :date(_) | :fiscal_year(_) => if not headings.any(heading => heading.is_years) {
       fail Problem("there's a rule about dates, but \"years\" names no heading")
     }
     :group(group) => check_has_labels(group.heading, headings)
+    :relabel(change) => check_has_labels(change.heading, headings)
+    :others_under(others) => check_has_labels(others.heading, headings)
+    :totals_include_unlisted(name) => _ = find_heading(name, headings)
   }
 }
 
@@ -139,7 +163,42 @@ fn by_column(heading: Heading, rules: [Rule]) -> ByColumn {
     if is_same_name(group.heading, heading.name) { copy group.by } else { none }
   })
 
-  ByColumn { column: column else heading.name }
+  others = only(rules, "\"others_under\" rule for {heading.name}", rule => {
+    :others_under(given) = rule else return none
+    if is_same_name(given.heading, heading.name) { copy given.label } else { none }
+  })
+
+  ByColumn {
+    column: column else heading.name,
+    labels: relabeled(heading, rules),
+    others: if others is some(name) { listed_label(heading, name) } else { :unlisted },
+  }
+}
+
+fn listed_label(heading: Heading, name: Str) -> Label {
+  label = heading.label(unicode.name_key(name))
+  if label is :unlisted {
+    fail Problem("the table has no \"{name}\" under {heading.name}")
+  }
+
+  label
+}
+
+fn relabeled(heading: Heading, rules: [Rule]) -> Map<Text, Label> {
+  var labels = Map<Text, Label>()
+  for rule in rules {
+    :relabel(change) = rule else continue
+    if not is_same_name(change.heading, heading.name) { continue }
+    label = listed_label(heading, change.to)
+    for value in change.values {
+      if labels.get_or_insert(unicode.name_key(value), label) != label {
+        fail Problem("\"{value}\" is relabeled in two ways")
+      }
+    }
+  }
+
+  for key, position in heading.labels { _ = labels.get_or_insert(key, :listed(position)) }
+  labels
 }
 
 // The columns that have to be read for this plan.

@@ -56,10 +56,15 @@ pub fn is_same_name(a: Str, b: Str) -> Bool { unicode.name_key(a) == unicode.nam
 
 fn is_among(text: Str, names: [Text]) -> Bool { names.any(name => is_same_name(name, text)) }
 
-pub fn Layout.headings(self) -> List<Heading> {
+fn Layout.heading_names(self) -> List<Text> {
   var names = copy @rows
   if @columns is some(name) { names.push(name) }
-  names.append(@whole_table.keys())
+  names + @whole_table.keys()
+}
+
+// Fails if the layout makes no sense, whatever the table holds.
+pub fn Layout.check(self) {
+  names = @heading_names()
   for at, name in names {
     if is_among(name, names[..at]) { fail Problem("the heading \"{name}\" is given twice") }
   }
@@ -67,8 +72,12 @@ pub fn Layout.headings(self) -> List<Heading> {
   if @years is some(name) and not is_among(name, names) {
     fail Problem("\"years\" is \"{name}\", which isn't one of the table's headings")
   }
+}
 
-  names.map(name => Heading { name, is_years: @years is some(year) and is_same_name(year, name) })
+fn Layout.headings(self) -> List<Heading> {
+  @check()
+  @heading_names()
+    .map(name => Heading { name, is_years: @years is some(year) and is_same_name(year, name) })
 }
 
 pub fn Heading.label(self, key: Str) -> Label {

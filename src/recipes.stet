@@ -21,8 +21,8 @@ pub Recipe is Json {
   is_saved = true
 }
 
-pub fn Recipe.plan(self) -> Plan {
-  Plan(@always + @answers.flat_map(answer => answer.rules), @layout.headings())
+pub fn Recipe.plan(self, summary: Table) -> Plan {
+  Plan(@always + @answers.flat_map(answer => answer.rules), summary.headings)
 }
 
 // The search and a rerun both get their figures here.

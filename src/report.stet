@@ -2,6 +2,7 @@
 import printf
 import unicode { Align }
 import ./amounts { Amount }
+import ./conditions
 import ./fit { Outcome }
 import ./plans { Rule }
 import ./published { Cell, Table }
@@ -27,6 +28,13 @@ fn in_words(rule: Rule) -> Text {
       "Start each year in {month_names[style.starts - 1]}, and name it by its {style.named_by.name}."
     }
     :group(group) => "Take {group.heading} from {group.by}."
+    :relabel(change) =>
+      "Count {change.heading} {conditions.any_of(change.values)} as \"{change.to}\"."
+    :others_under(others) =>
+      "Count any {others.heading} that the table doesn't list as \"{others.label}\"."
+    :totals_include_unlisted(heading) =>
+      "In totals, include any {heading} that the table doesn't list."
+    :totals_leave_out_withheld => "In totals, leave out the withheld cells."
     :leave_out(condition) => "Leave out records whose {condition.in_words()}."
     :keep_only(condition) => "Keep only records whose {condition.in_words()}."
   }

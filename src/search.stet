@@ -10,13 +10,12 @@ import ./records { Need, Records }
 pub data Candidate { combination: Combination, plan: Plan }
 
 // Fails if any combination makes no sense, since skipping it would hide a mistake in the choices.
-pub fn candidates(offered: Choices, limit: Limit) -> List<Candidate> {
+pub fn candidates(offered: Choices, summary: Table, limit: Limit) -> List<Candidate> {
   claim if succeeds { result.size <= limit }
 
-  _ = offered.layout.headings()  // A mistake here isn't the fault of any one combination.
   offered.simplest(limit).map(combination => {
     recipe = offered.recipe(combination)
-    plan = recipe.plan() catch e {
+    plan = recipe.plan(summary) catch e {
       if recipe.answers.is_empty() { fail e }
       fail e.within("with {recipe.answers.map(given => "\"{given.answer}\"").join(", ")}")
     }

@@ -92,15 +92,20 @@ fn each_in_cells(plan: Plan, all: Records, summary: Table, add: fn(Size, Size)) 
   for record in counted_records(plan, all) {
     place.clear()
     for column in labels { place.push(column[record]) }
-    cells = cells_for.get_or_insert_by(place, () => covering_cells(place, shapes, summary))
+    cells = cells_for.get_or_insert_by(place, () => covering_cells(place, shapes, plan, summary))
     for cell in cells { add(record, cell) }
   }
 }
 
 // A shape says which of a cell's labels are totals. A table has few shapes, and at most one cell of
 // each can cover a place.
-fn covering_cells(place: Place, shapes: Set<List<Bool>>, summary: Table) -> List<Size> {
-  if place.has(:unlisted) { return [] }
+fn covering_cells(place: Place, shapes: Set<List<Bool>>, plan: Plan, summary: Table) -> List<Size> {
+  for at, label in place {
+    if label is :unlisted and not plan.totals_include_unlisted[at] { return [] }
+  }
+
+  is_withheld = summary.cell_at.get(place) is some(own) and summary.cells[own].figure is none
+  if is_withheld and plan.totals_leave_out_withheld { return [] }
   shapes.filter_map(is_total => {
     wider: Place =
       List.filled_by(place.size, at => if is_total[at] { Label.total } else { place[at] })
@@ -113,7 +118,7 @@ fn covering_cells(place: Place, shapes: Set<List<Bool>>, summary: Table) -> List
 fn labels_under(heading: Heading, grouping: Grouping, all: Records) -> List<Label> {
   match grouping {
     :by_year(by) => year_labels(heading, by, all)
-    :by_column(by) => column_labels(heading, by, all)
+    :by_column(by) => column_labels(by, all)
   }
 }
 
@@ -125,8 +130,8 @@ fn year_labels(heading: Heading, by: ByYear, all: Records) -> List<Label> {
   })
 }
 
-fn column_labels(heading: Heading, by: ByColumn, all: Records) -> List<Label> {
+fn column_labels(by: ByColumn, all: Records) -> List<Label> {
   coded = all.coded(Need { column: by.column, kind: :label })
-  label_of = coded.code_of.map((key, _) => heading.label(key))
+  label_of = coded.code_of.map((key, _) => by.labels.get(key) else by.others)
   coded.codes.map(code => label_of[code])
 }

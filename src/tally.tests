@@ -89,6 +89,29 @@ test "of the records that are left, each id's earliest is used, or else its firs
     == "2 4 6 / 0 8 8 / 2 12 14"
 }
 
+fn relabel(value: Str, label: Str) -> Text {
+  `, {"relabel": {"heading": "Program", "from": ["` + value + `"], "to": "` + label + `"}}`
+}
+
+test "a label can be counted as another" {
+  expect counted(awards + relabel("parks", "Sport")) == "3 4 7 / 0 24 24 / 3 28 31"
+  expect counted(awards + relabel("Arts", "Sport") + relabel("Sport", "Arts"))
+    == "0 8 8 / 3 4 7 / 3 12 15"
+  expect counted(awards + `, {"others_under": {"heading": "Program", "label": "arts"}}`)
+    == "3 20 23 / 0 8 8 / 3 28 31"
+  expect counted(awards + relabel("Parks", "Total")) == `the table has no "Total" under Program`
+  expect counted(awards + relabel("Parks", "Arts") + relabel("PARKS", "Sport"))
+    == `"PARKS" is relabeled in two ways`
+}
+
+test "totals can include what the table doesn't list, or leave out what it withholds" {
+  expect counted(awards + `, {"totals_include_unlisted": "Program"}`) == "3 4 7 / 0 8 8 / 3 28 31"
+  expect counted(`{"sum": "amount"}, {"date": "paid"}, {"totals_include_unlisted": "Year"}`)
+    == "0 3 7 / 0 0 8 / 0 3 15"
+  expect counted(awards + `, "totals_leave_out_withheld"`, "Program,2021,2022,Total\nArts,x,0,0")
+    == "0 4 4"
+}
+
 test "nothing is counted into a withheld cell, but its totals cover it" {
   expect counted(awards, "Program,2021,2022,Total\nArts,x,0,0") == "0 4 7"
 }

@@ -96,7 +96,8 @@ fn find_recipe(record_file: Input, table_file: Input, choice_file: Input, limit:
   Found {
     recipe: offered.recipe(chosen.combination),
     fit: chosen.fit,
-    account: report.tried_text(trials.size, offered.combination_count()),
+    account: report.tried_text(trials.size, offered.combination_count())
+      + report.rivals_text(search.rivals(offered, trials, chosen), chosen.fit),
   }
 }
 

@@ -142,12 +142,34 @@ test "of two recipes that fit alike, the one with fewer rules wins" with scenari
   })
 }
 
+test "a search says how the other answers fit" with scenarios {
+  account = """
+    Combinations tried: all 8
+
+    The other answers, each at its best
+      Which date?  award         3 more cells disagree
+      Which year?  from July     4 more cells disagree
+      Which year?  from April    1 more cell disagrees
+      Which year?  from January  fits just as well
+
+    """
+
+  with_tool(() => {
+    write_file("totals", totals.replace("53", "60"))
+    expect run_command(search_command).stdout.cut_text("compared: 1\n\n").1 == account
+    write_file("totals", totals.replace("53", "58"))
+    expect run_command(search_command).stdout
+      .contains("April    as many cells disagree, and by more")
+  })
+}
+
 test "a search that reaches its limit says so" with scenarios {
   with_tool(() => {
     searched = run_command("{search_command} --limit 2")
     expect searched.exit_code == 1
     expect searched.stdout.contains("Which year? calendar\n")
     expect searched.stdout.contains("only the simplest 2 of 8. Another may fit better")
+    expect searched.stdout.contains("from April    wasn't tried")
     expect run_command("{search_command} --limit 0").exit_code == 2
   })
 }

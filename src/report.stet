@@ -3,10 +3,11 @@ import printf
 import unicode { Align }
 import ./amounts { Amount }
 import ./conditions
-import ./fit { Outcome }
+import ./fit { Fit, Outcome }
 import ./plans { Rule }
 import ./published { Cell, Table }
 import ./recipes { Recipe }
+import ./search { Rival }
 
 const month_names: List<Text> = [
   "January", "February", "March", "April", "May", "June",
@@ -129,4 +130,19 @@ pub fn tried_text(tried: Size, possible: Int?) -> Text {
   total = possible.map(count => count.with_commas()) else "over 9 quintillion"
   "Combinations tried: only the simplest {tried.with_commas()} of {total}. "
     + "Another may fit better, so raise --limit.\n"
+}
+
+fn comparison(rival: Fit?, chosen: Fit) -> Text {
+  other = rival else return "wasn't tried"
+  if other == chosen { return "fits just as well" }
+  if other.disagreeing == chosen.disagreeing { return "as many cells disagree, and by more" }
+  (other.disagreeing - chosen.disagreeing).with_noun("more cell disagrees", "more cells disagree")
+}
+
+// Shows which choices the table settles, so that a mere tie isn't taken for a finding.
+pub fn rivals_text(rivals: [Rival], chosen: Fit) -> Text {
+  if rivals.is_empty() { return "" }
+  rows: List<List<Text>> =
+    rivals.map(rival => [rival.question, rival.answer, comparison(rival.fit, chosen)])
+  "\nThe other answers, each at its best\n{aligned(rows, 3)}"
 }

@@ -54,3 +54,21 @@ pub fn best(trials: [Trial]) -> Trial? {
 
   trials.min_by(trial => (trial.fit.disagreeing, trial.fit.gap, trial.combination.rule_count))
 }
+
+// An answer that wasn't chosen, and the best fit of any recipe with it, if one was tried.
+pub data Rival { question: Text, answer: Text, fit: Fit? }
+
+pub fn rivals(offered: Choices, trials: [Trial], chosen: Trial) -> List<Rival> {
+  var found = List<Rival>(), at = 0
+  for question, answers in offered.questions {
+    for pick, answer in answers.keys() {
+      if pick == chosen.combination.picks[at] { continue }
+      closest = best(trials.filter(trial => trial.combination.picks[at] == pick))
+      found.push(Rival { question, answer, fit: closest?.fit })
+    }
+
+    at += 1
+  }
+
+  found
+}

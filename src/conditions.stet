@@ -54,6 +54,11 @@ pub fn Condition.met_by(self, all: Records) -> List<Bool> {
   coded.codes.map(code => is_named[code])
 }
 
+// Returns the values that it names but no record has, which may be misspelled.
+pub fn Condition.absent_values(self, all: Records) -> List<Text> {
+  @values.filter(value => not all.coded(@need()).code_of.has(unicode.name_key(value)))
+}
+
 pub fn Condition.in_words(self) -> Text {
   if @below is some(threshold) { return "{@column} is below {threshold.text().with_commas()}" }
   if @after is some(last_day) { return "{@column} is after {last_day}" }

@@ -11,6 +11,7 @@ import ./recipes { Recipe }
 import ./records
 import ./report
 import ./search
+import ./tally
 
 // Reconciles a published summary table with the records behind it. Exits with 0 if every published
 // cell agrees, 1 if some disagree, and 2 if it couldn't compare them.
@@ -75,13 +76,21 @@ fn rerun(record_file: Input, table_file: Input, recipe_file: Input) -> Findings 
   plan = recipe.plan(summary) catch e { fail e.within(recipe_file.name) }
   all = record_file.parse(text => records.read(text, Set.of(plan.needs()), recipe.dates))
   judged = recipes.outcomes(plan, all, summary)
+  unlisted = List.filled_by(summary.headings.size, at => {
+    report.unlisted_text(summary.headings[at].name, tally.unlisted(plan, all, summary, at))
+  })
+
   sections = [
     report.recipe_text(recipe),
     report.figures_text(judged, summary),
     report.verdict_text(judged, summary),
+    unlisted.join(""),
   ]
 
-  Findings { text: sections.join("\n"), fit: Fit.of(judged) }
+  Findings {
+    text: sections.filter(section => not section.is_empty()).join("\n"),
+    fit: Fit.of(judged),
+  }
 }
 
 data Found { recipe: Recipe, fit: Fit, account: Text }
@@ -93,12 +102,13 @@ fn find_recipe(record_file: Input, table_file: Input, choice_file: Input, limit:
   all = record_file.parse(text => records.read(text, search.needs(tried), offered.dates))
   trials = search.try_all(tried, all, summary)
   chosen = search.best(trials) else panic("there's always at least one combination")
-  Found {
-    recipe: offered.recipe(chosen.combination),
-    fit: chosen.fit,
-    account: report.tried_text(trials.size, offered.combination_count())
-      + report.rivals_text(search.rivals(offered, trials, chosen), chosen.fit),
-  }
+  warnings =
+    search.absent_values(tried, all).map(((column, value)) => report.absent_text(column, value))
+  account = report.tried_text(trials.size, offered.combination_count())
+    + warnings.join("")
+    + report.rivals_text(search.rivals(offered, trials, chosen), chosen.fit)
+
+  Found { recipe: offered.recipe(chosen.combination), fit: chosen.fit, account }
 }
 
 fn search_and_save(options: SearchOptions) -> Findings {

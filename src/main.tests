@@ -174,6 +174,29 @@ test "a search that reaches its limit says so" with scenarios {
   })
 }
 
+test "records that the table has no place for are named" with scenarios {
+  strays = List.filled_by(11, n => "\nF,P{n.zero_pad(2)},2021-01-01,2021-01-01,1,open").join("")
+  with_tool(() => {
+    write_file(
+      "grants",
+      grants + "\nF,Arts,2021-01-01,,1,open\nG,Arts,2021-01-01,2023-01-01,1,open" + strays,
+    )
+    expect run_command("rerun grants totals recipe").stdout.cut_text("+7\n\n").1
+      == "In the records but not the table, under Program: "
+        + "P00, P01, P02, P03, P04, P05, P06, P07, P08, P09, and 1 more\n"
+        + "In the records but not the table, under Year: (blank), 2023\n"
+  })
+}
+
+test "a value that no record has gets a warning" with scenarios {
+  canceled =
+    `"Canceled?": {"in": [], "out": [{"leave_out": {"column": "status", "is": ["cancelled"]}}]}`
+  with_tool(() => {
+    write_file("choices", choices_of("{which_date}, {canceled}"))
+    expect run_command(search_command).stdout.contains(`no record's status is "cancelled".`)
+  })
+}
+
 test "choices that clash are refused, and nothing is saved" with scenarios {
   with_tool(() => {
     write_file("choices", choices_of(which_date + `, "Again?": {"yes": [{"date": "paid"}]}`))

@@ -22,7 +22,8 @@ pub data Coded {
   code_of: Map<Text, Size> = Map(),  // in the order of the codes
 }
 
-pub fn Coded.is_blank(self, record: Size) -> Bool { @spellings[@codes[record]].is_empty() }
+pub fn Coded.spelling(self, record: Size) -> Str { @spellings[@codes[record]] }
+pub fn Coded.is_blank(self, record: Size) -> Bool { @spelling(record).is_empty() }
 
 fn Coded.push(edit self, key: Str, spelling: Str) {
   next_code = @spellings.size

@@ -15,7 +15,7 @@ const month_names: List<Text> = [
 ]
 
 // Names come from other people's files, so they mustn't reach the terminal as they are.
-pub fn line(text: Str) -> Text { "{printf.replace_control_chars(text)}\n" }
+fn line(text: Str) -> Text { "{printf.replace_control_chars(text)}\n" }
 
 fn in_words(rule: Rule) -> Text {
   match rule {
@@ -123,6 +123,22 @@ pub fn verdict_text(judged: [Outcome], summary: Table) -> Text {
   }
 
   text
+}
+
+const max_values_shown = 10
+
+// Names the records' values that have no row or column, since a misspelled label is a common
+// reason for a difference. It gives no counts or amounts, which might be those of a withheld cell.
+pub fn unlisted_text(heading: Str, values: [Text]) -> Text {
+  if values.is_empty() { return "" }
+  shown = values.first_items(max_values_shown)
+    .map(value => if value.is_empty() { "(blank)" } else { value })
+  more = if values.size > shown.size { ", and {values.size - shown.size} more" } else { "" }
+  line("In the records but not the table, under {heading}: {shown.join(", ")}{more}")
+}
+
+pub fn absent_text(column: Str, value: Str) -> Text {
+  line("Check the spelling in the choices: no record's {column} is \"{value}\".")
 }
 
 pub fn tried_text(tried: Size, possible: Int?) -> Text {

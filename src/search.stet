@@ -72,3 +72,17 @@ pub fn rivals(offered: Choices, trials: [Trial], chosen: Trial) -> List<Rival> {
 
   found
 }
+
+// Returns each column and value that a condition names but no record has.
+pub fn absent_values(tried: [Candidate], all: Records) -> Set<(Text, Text)> {
+  var absent = Set<(Text, Text)>()
+  for candidate in tried {
+    for filter in candidate.plan.filters {
+      for value in filter.condition.absent_values(all) {
+        absent.add((filter.condition.column, value))
+      }
+    }
+  }
+
+  absent
+}

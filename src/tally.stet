@@ -135,3 +135,23 @@ fn column_labels(by: ByColumn, all: Records) -> List<Label> {
   label_of = coded.code_of.map((key, _) => by.labels.get(key) else by.others)
   coded.codes.map(code => label_of[code])
 }
+
+// Returns the values that counted records have under a heading, but that the table has no label
+// for. A blank is "".
+pub fn unlisted(plan: Plan, all: Records, summary: Table, heading: Size) -> List<Text> {
+  grouping = plan.groupings[heading]
+  labels = labels_under(summary.headings[heading], grouping, all)
+  var values = Set<Text>()
+  for record in counted_records(plan, all) {
+    if labels[record] is :unlisted { values.add(value_under(grouping, all, record)) }
+  }
+
+  values.keys().sorted()
+}
+
+fn value_under(grouping: Grouping, all: Records, record: Size) -> Text {
+  match grouping {
+    :by_year(by) => all.dates(by.date)[record].map(date => "{by.style.year_of(date)}") else ""
+    :by_column(by) => all.coded(Need { column: by.column, kind: :label }).spelling(record)
+  }
+}

@@ -7,7 +7,7 @@ import ./choices { Choices, Limit }
 import ./fit { Fit }
 import ./problem { Problem }
 import ./published { Layout, Table }
-import ./recipes { Recipe }
+import ./recipes { Fingerprints, Recipe }
 import ./records
 import ./report
 import ./search
@@ -80,7 +80,9 @@ fn rerun(record_file: Input, table_file: Input, recipe_file: Input) -> Findings 
     report.unlisted_text(summary.headings[at].name, tally.unlisted(plan, all, summary, at))
   })
 
+  now = Fingerprints.of(record_file.text, table_file.text)
   sections = [
+    recipe.found_with.map(before => report.changed_text(before, now)) else "",
     report.recipe_text(recipe),
     report.figures_text(judged, summary),
     report.verdict_text(judged, summary),
@@ -108,7 +110,9 @@ fn find_recipe(record_file: Input, table_file: Input, choice_file: Input, limit:
     + warnings.join("")
     + report.rivals_text(search.rivals(offered, trials, chosen), chosen.fit)
 
-  Found { recipe: offered.recipe(chosen.combination), fit: chosen.fit, account }
+  found_with = Fingerprints.of(record_file.text, table_file.text)
+  recipe = Recipe { ..offered.recipe(chosen.combination), found_with }
+  Found { recipe, fit: chosen.fit, account }
 }
 
 fn search_and_save(options: SearchOptions) -> Findings {

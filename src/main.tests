@@ -135,6 +135,16 @@ test "a search saves the best recipe, and a rerun shows the same figures" with s
   })
 }
 
+test "a rerun says when a file has changed since the search" with scenarios {
+  with_tool(() => {
+    expect run_command(search_command).stdout.starts_with("Recipe\n")
+    write_file("revised", grants.replace("7000", "7001"))
+    expect run_command("rerun revised totals found").stdout.starts_with("These aren't the records")
+    write_file("revised", totals.replace("53", "54"))
+    expect run_command("rerun grants revised found").stdout.starts_with("This isn't the table")
+  })
+}
+
 test "of two recipes that fit alike, the one with fewer rules wins" with scenarios {
   with_tool(() => {
     write_file("totals", totals.replace("53", "60"))

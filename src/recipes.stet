@@ -1,5 +1,7 @@
 // A recipe holds all that's needed to count a table again, apart from the two CSV files.
+import codec
 import json { Json }
+import sha256
 import ./fit { Outcome }
 import ./plans { Plan, Rule }
 import ./published { Layout, Table }
@@ -11,7 +13,17 @@ pub data Recipe {
   dates: DateOrder = :year_first,
   always: List<Rule> = [],
   answers: List<Answer> = [],
+  found_with: Fingerprints? = none,
 }
+
+// The SHA-256 of each file that a search used, in hex.
+pub data Fingerprints { records_sha256: Text, table_sha256: Text }
+
+pub fn Fingerprints.of(record_text: Str, table_text: Str) -> Fingerprints {
+  Fingerprints { records_sha256: fingerprint(record_text), table_sha256: fingerprint(table_text) }
+}
+
+fn fingerprint(text: Str) -> Text { codec.hex(sha256.sha256(text)) }
 
 // How one counting choice was settled, and the rules that this adds.
 pub data Answer { question: Text, answer: Text, rules: List<Rule> }

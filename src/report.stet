@@ -6,7 +6,7 @@ import ./conditions
 import ./fit { Fit, Outcome }
 import ./plans { Rule }
 import ./published { Cell, Table }
-import ./recipes { Recipe }
+import ./recipes { Fingerprints, Recipe }
 import ./search { Rival }
 
 const month_names: List<Text> = [
@@ -120,6 +120,21 @@ pub fn verdict_text(judged: [Outcome], summary: Table) -> Text {
 
   if rows.size > 1 {
     text.add("\nCells that still disagree (marked ! above)\n{aligned(rows, 1)}")
+  }
+
+  text
+}
+
+pub fn changed_text(before: Fingerprints, now: Fingerprints) -> Text {
+  var text = ""
+  if now.records_sha256 != before.records_sha256 {
+    text.add(
+      "These aren't the records that the recipe was found with, so the figures may differ.\n"
+    )
+  }
+
+  if now.table_sha256 != before.table_sha256 {
+    text.add("This isn't the table that the recipe was found with.\n")
   }
 
   text

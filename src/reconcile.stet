@@ -1,0 +1,98 @@
+// The two commands, from the text of their files to the text that they print and save.
+import json { Json }
+import ./choices { Choices, Limit }
+import ./fit { Fit }
+import ./problem { Problem }
+import ./published { Layout, Table }
+import ./recipes { Fingerprints, Recipe }
+import ./records
+import ./report
+import ./search
+import ./tally
+
+// A file's text, with its name for messages.
+pub data Input { name: Text, text: Text }
+
+// Runs `parse` on the text, and names the file in any problem.
+fn Input.parse<T>(self, parse: fn(Str) -> T fails Problem) -> T {
+  parse(@text) catch e { fail e.within(@name) }
+}
+
+fn decode<T: Json + Owned>(text: Str) -> T {
+  json.decode_strict<T>(text) catch e {
+    offset = e.offset else fail Problem("{e}")
+    fail Problem("line {text.bytes[..offset].count(byte => byte == '\n') + 1}: {e}")
+  }
+}
+
+fn read_table(table_file: Input, layout: Layout, layout_file: Input) -> Table {
+  layout.check() catch e { fail e.within(layout_file.name) }
+  table_file.parse(text => published.read(text, layout))
+}
+
+pub data Findings { text: Text, fit: Fit }
+
+pub fn rerun(record_file: Input, table_file: Input, recipe_file: Input) -> Findings {
+  recipe = recipe_file.parse(text => decode<Recipe>(text))
+  summary = read_table(table_file, recipe.layout, recipe_file)
+  plan = recipe.plan(summary) catch e { fail e.within(recipe_file.name) }
+  all = record_file.parse(text => records.read(text, Set.of(plan.needs()), recipe.dates))
+  judged = recipes.outcomes(plan, all, summary)
+  unlisted = List.filled_by(summary.headings.size, at => {
+    report.unlisted_text(summary.headings[at].name, tally.unlisted(plan, all, summary, at))
+  })
+
+  now = Fingerprints.of(record_file.text, table_file.text)
+  sections = [
+    recipe.found_with.map(before => report.changed_text(before, now)) else "",
+    report.recipe_text(recipe),
+    report.figures_text(judged, summary),
+    report.verdict_text(judged, summary),
+    unlisted.join(""),
+  ]
+
+  Findings {
+    text: sections.filter(section => not section.is_empty()).join("\n"),
+    fit: Fit.of(judged),
+  }
+}
+
+data Found { recipe: Recipe, fit: Fit, account: Text }
+
+fn best_recipe(record_file: Input, table_file: Input, choice_file: Input, limit: Limit) -> Found {
+  offered = choice_file.parse(text => decode<Choices>(text))
+  summary = read_table(table_file, offered.layout, choice_file)
+  tried = search.candidates(offered, summary, limit) catch e { fail e.within(choice_file.name) }
+  all = record_file.parse(text => records.read(text, search.needs(tried), offered.dates))
+  trials = search.try_all(tried, all, summary)
+  chosen = search.best(trials) else panic("there's always at least one combination")
+  warnings =
+    search.absent_values(tried, all).map(((column, value)) => report.absent_text(column, value))
+  account = report.tried_text(trials.size, offered.combination_count())
+    + warnings.join("")
+    + report.rivals_text(search.rivals(offered, trials, chosen), chosen.fit)
+
+  found_with = Fingerprints.of(record_file.text, table_file.text)
+  recipe = Recipe { ..offered.recipe(chosen.combination), found_with }
+  Found { recipe, fit: chosen.fit, account }
+}
+
+pub data Searched { recipe_text: Text, findings: Findings }
+
+pub fn find_recipe(
+  record_file: Input,
+  table_file: Input,
+  choice_file: Input,
+  limit: Limit,
+) -> Searched {
+  found = best_recipe(record_file, table_file, choice_file, limit)
+
+  // The figures that are shown come from rerunning the very text that's saved.
+  recipe_text = "{json.pretty(json.encode(found.recipe))}\n"
+  findings = rerun(record_file, table_file, Input { name: "the new recipe", text: recipe_text })
+  if findings.fit != found.fit { panic("the recipe doesn't fit as it did in the search") }
+  Searched {
+    recipe_text,
+    findings: Findings { ..findings, text: "{findings.text}\n{found.account}" },
+  }
+}

@@ -1,0 +1,62 @@
+#!/bin/sh
+# Searches many records for a known recipe. awk makes the records, and works out the table by itself.
+# Set RECORDS for a larger run.
+set -eu
+
+awk -v count="${RECORDS:-200000}" 'BEGIN {
+  srand(1)
+  print "id,program,awarded,paid,amount,status,kind" > "records.csv"
+  for (id = 1; id <= count; id++) {
+    program = int(rand() * 200)
+    awarded = 12 * 2014 + int(rand() * 132)
+    paid = awarded + int(rand() * 14)
+    cents = int(rand() * 50000000)
+    status = rand() < 0.1 ? "canceled" : "active"
+    kind = int(rand() * 20)
+    printf "G%d,P%d,%d-%02d-15,%d-%02d-15,%d.%02d,%s,K%d\n", id, program,
+      awarded / 12, awarded % 12 + 1, paid / 12, paid % 12 + 1,
+      cents / 100, cents % 100, status, kind > "records.csv"
+    if (status == "active" && kind != 2) total[program, int((paid - 3) / 12)] += cents
+  }
+
+  printf "Program" > "table.csv"
+  for (year = 2015; year <= 2024; year++) printf ",%d", year > "table.csv"
+  print ",Total" > "table.csv"
+  for (program = 0; program < 200; program++) {
+    printf "P%d", program > "table.csv"
+    row = 0
+    for (year = 2015; year <= 2024; year++) {
+      row += total[program, year]
+      if (program == year - 2015) printf ",x" > "table.csv"
+      else printf ",%d", (total[program, year] + 50000) / 100000 > "table.csv"
+    }
+    printf ",%d\n", (row + 50000) / 100000 > "table.csv"
+  }
+}'
+
+leave_out() {
+  echo "\"Does $2 count?\": {\"yes\": [], \"no\": [{\"leave_out\": {\"column\": \"$1\", \"is\": [\"$2\"]}}]}"
+}
+
+cat > choices.json <<END
+{
+  "table": {"rows": ["Program"], "columns": "Year", "years": "Year", "unit": "thousands"},
+  "always": [{"sum": "amount"}],
+  "choices": {
+    "Which date?": {"award": [{"date": "awarded"}], "payment": [{"date": "paid"}]},
+    "Which year?": {"calendar": [], "fiscal": [{"fiscal_year": {"starts": 4, "named_by": "start"}}]},
+    "Once each?": {"yes": [{"once_per": "id"}], "no": []},
+    $(leave_out status canceled), $(leave_out kind K1), $(leave_out kind K2),
+    $(leave_out kind K3), $(leave_out kind K4)
+  }
+}
+END
+
+"$PROGRAM" search records.csv table.csv choices.json --out recipe.json > searched
+for expected in 'agree: 2190 of 2190' 'tried: all 256' 'Which date? payment' 'Which year? fiscal' \
+  'Once each? no' 'Does canceled count? no' 'Does K1 count? yes' 'Does K2 count? no'; do
+  grep -qF "$expected" searched || { echo "expected '$expected'"; tail -n 20 searched; exit 1; }
+done
+
+"$PROGRAM" rerun records.csv table.csv recipe.json > rerun
+head -n "$(wc -l < rerun)" searched | diff - rerun

@@ -43,8 +43,8 @@ pub data ByYear { date: Text, style: YearStyle }
 
 pub data ByColumn {
   column: Text,
-  labels: Map<Text, Label>,  // by the name key of the column's value
-  others: Label,             // for any other value
+  relabeled: Map<Text, Label>,  // by the name key of the column's value
+  others: Label,                // for any other value that the table doesn't list
 }
 
 // A record counts only if its meeting the condition equals `keeps`.
@@ -170,7 +170,7 @@ fn by_column(heading: Heading, rules: [Rule]) -> ByColumn {
 
   ByColumn {
     column: column else heading.name,
-    labels: relabeled(heading, rules),
+    relabeled: relabeled(heading, rules),
     others: if others is some(name) { listed_label(heading, name) } else { :unlisted },
   }
 }
@@ -197,7 +197,6 @@ fn relabeled(heading: Heading, rules: [Rule]) -> Map<Text, Label> {
     }
   }
 
-  for key, position in heading.labels { _ = labels.get_or_insert(key, :listed(position)) }
   labels
 }
 

@@ -118,7 +118,7 @@ fn covering_cells(place: Place, shapes: Set<List<Bool>>, plan: Plan, summary: Ta
 fn labels_under(heading: Heading, grouping: Grouping, all: Records) -> List<Label> {
   match grouping {
     :by_year(by) => year_labels(heading, by, all)
-    :by_column(by) => column_labels(by, all)
+    :by_column(by) => column_labels(heading, by, all)
   }
 }
 
@@ -130,9 +130,14 @@ fn year_labels(heading: Heading, by: ByYear, all: Records) -> List<Label> {
   })
 }
 
-fn column_labels(by: ByColumn, all: Records) -> List<Label> {
+fn column_labels(heading: Heading, by: ByColumn, all: Records) -> List<Label> {
   coded = all.coded(Need { column: by.column, kind: :label })
-  label_of = coded.code_of.map((key, _) => by.labels.get(key) else by.others)
+  label_of = coded.code_of.map((key, _) => {
+    if by.relabeled.get(key) is some(label) { return label }
+    label = heading.label(key)
+    if label is :unlisted { by.others } else { label }
+  })
+
   coded.codes.map(code => label_of[code])
 }
 

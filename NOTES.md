@@ -19,3 +19,31 @@
 6. The search tries no more combinations than its limit, and tells me if it left any untried.
 7. A value that can't be read is never counted as something else, and my files are never overwritten
    by the recipe.
+
+## Other rules
+- Labels, markers and column names are compared without regard to case or surrounding spaces. The
+  ids of `once_per` and `count_distinct` do depend on case.
+- Amounts are exact, with up to 18 digits before the point and 6 after. They may have thousands
+  commas, a leading $, £, € or ¥, and a minus sign or parentheses before that. A decimal comma isn't
+  supported.
+- An amount or a date that can't be read stops the run, if any combination that's tried uses its
+  column. So does a row of the wrong width. Rows with nothing in them are skipped.
+- A blank amount adds nothing, and a blank date is in no year. Neither is `below` or `after`
+  anything. A blank id isn't counted as a distinct value, and `once_per` keeps all such records.
+- A date with a time counts on the day that's written, whatever its zone.
+- `once_per` applies after `leave_out` and `keep_only`, and over all the records, even those outside
+  the table's years. Earliest is by the recipe's date, with blanks last, and then by file order.
+- A year such as 2021-22 is the one that starts in 2021, whatever `named_by` says. A table can't mix
+  those with single years.
+- A total covers the records whose labels each appear somewhere in the table, even if no row has
+  that combination of labels.
+- Without `rounded_to`, 12 is rounded to ones and 12.0 to tenths. So a table whose trailing zeros
+  were dropped by a spreadsheet needs `rounded_to`.
+- Exact totals aren't shown, since they'd give away a withheld cell by subtraction. The exception is
+  a cell that's marked as exactly zero, and isn't.
+- A combination whose rules clash, or leave something unsaid, stops the search. It isn't skipped.
+- A table with no published figure is refused.
+- The search saves its recipe even if cells disagree, and replaces any earlier file of that name.
+- A rerun on files that differ from the search's says so first, and carries on.
+- The report names up to 10 values under each heading that the table has no place for, and any
+  value that an `is` in the choices names but no record has.

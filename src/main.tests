@@ -230,3 +230,20 @@ test "the recipe never overwrites an input" with scenarios {
 test "whatever fails, the recipe is the old one or the new one" with scenarios {
   with_tool(() => check_all_or_nothing("search grants totals choices --out recipe"))
 }
+
+const demo_grants: [u8] = embed "../demo/grants.csv"
+const demo_table: [u8] = embed "../demo/table.csv"
+const demo_choices: [u8] = embed "../demo/choices.json"
+const demo_report: [u8] = embed "../demo/report.txt"
+
+// The demo's table was made by payment date and fiscal year, without canceled grants, and with
+// 18,000 for Sport in 2023 that isn't in the records.
+test "the demo prints its report" with scenarios {
+  with_tool(() => {
+    write_file("grants", demo_grants)
+    write_file("totals", demo_table)
+    write_file("choices", demo_choices)
+    expect run_command(search_command)
+      == CommandResult { exit_code: 1, stdout: demo_report.utf8_lossy() }
+  })
+}

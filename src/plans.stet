@@ -67,17 +67,9 @@ pub fn Plan.new(rules: [Rule], headings: [Heading]) -> Plan {
   Plan {
     measure: measure_of(rules),
     filters: rules.filter_map(filter_of),
-    once_per: only(rules, `"once_per" rule`, rule => if rule is :once_per(id) {
-      copy id
-    } else {
-      none
-    }),
+    once_per: once_per_of(rules),
     groupings: headings.map(heading => grouping_of(heading, rules)),
-    totals_include_unlisted: headings.map(
-      heading => rules.any(
-        rule => rule is :totals_include_unlisted(name) and is_same_name(name, heading.name)
-      )
-    ),
+    totals_include_unlisted: headings.map(heading => includes_unlisted(heading, rules)),
     totals_leave_out_withheld: rules.any(rule => rule is :totals_leave_out_withheld),
   }
 }
@@ -133,6 +125,14 @@ fn filter_of(rule: Rule) -> Filter? {
   if rule is :leave_out(condition) { return Filter { condition, keeps: false } }
   if rule is :keep_only(condition) { return Filter { condition, keeps: true } }
   none
+}
+
+fn once_per_of(rules: [Rule]) -> Text? {
+  only(rules, `"once_per" rule`, rule => if rule is :once_per(id) { copy id } else { none })
+}
+
+fn includes_unlisted(heading: Heading, rules: [Rule]) -> Bool {
+  rules.any(rule => rule is :totals_include_unlisted(name) and is_same_name(name, heading.name))
 }
 
 fn grouping_of(heading: Heading, rules: [Rule]) -> Grouping {

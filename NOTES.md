@@ -42,6 +42,9 @@
 - Exact totals aren't shown, since they'd give away a withheld cell by subtraction. The exception is
   a cell that's marked as exactly zero, and isn't.
 - A combination whose rules clash, or leave something unsaid, stops the search. It isn't skipped.
+- A marker that's under both `withheld` and `zero` is refused. But the usual markers for a withheld
+  cell give way to `zero`, whether `withheld` is left out or has exactly that list, as a saved
+  recipe does.
 - A table with no published figure is refused.
 - The search saves its recipe even if cells disagree, and replaces any earlier file of that name.
 - A rerun on files that differ from the search's says so first, and carries on.

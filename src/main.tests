@@ -216,6 +216,29 @@ test "choices that clash are refused, and nothing is saved" with scenarios {
   })
 }
 
+test "a marker that's both withheld and zero is refused by both commands" with scenarios {
+  clash = `"withheld": ["x"], "zero": ["X"], "unit"`
+  message = `"X" is listed under both "withheld" and "zero"`
+  with_tool(() => {
+    write_file("choices", choices_of(which_date).replace(`"unit"`, clash))
+    expect run_command(search_command) == refused("choices: {message}")
+    expect read_file("found") is none
+    write_file("recipe", recipe_of(`{"sum": "amount"}, {"date": "paid"}`).replace(`"unit"`, clash))
+    expect run_command("rerun grants totals recipe") == refused("recipe: {message}")
+  })
+}
+
+test "a recipe that reads a blank as zero can be rerun" with scenarios {
+  with_tool(() => {
+    write_file("totals", totals.replace("53", ""))
+    write_file("choices", choices_of(which_date).replace(`"unit"`, `"zero": [""], "unit"`))
+    searched = run_command(search_command)
+    again = run_command("rerun grants totals found")
+    expect again.stdout.contains(" of 5\nWithheld cells, which weren't compared: 1\n")
+    expect searched.stdout.starts_with(again.stdout)
+  })
+}
+
 test "the recipe never overwrites an input" with scenarios {
   with_tool(() => {
     for name in ["grants", "totals", "choices"] {

@@ -9,6 +9,10 @@ import ./years
 
 type RoundedTo = Decimal(2) where it > 0
 
+const usual_withheld: List<Text> = [
+  "", "x", "[x]", "[c]", "(D)", "*", "..", "withheld", "suppressed",
+]
+
 // What staff say about the table. README.md explains each field.
 pub data Layout {
   rows: List<Text> = [],
@@ -19,7 +23,7 @@ pub data Layout {
   rounded_to: RoundedTo? = none,
   rounding: Rounding = :half_up,
   total: List<Text> = ["Total"],
-  withheld: List<Text> = ["", "x", "[x]", "[c]", "(D)", "*", "..", "withheld", "suppressed"],
+  withheld: List<Text> = usual_withheld,
   zero: List<Text> = [],
 }
 
@@ -62,6 +66,12 @@ fn Layout.heading_names(self) -> List<Text> {
   names + @whole_table.keys()
 }
 
+// The usual markers are only a guess, so they give way to `zero`. A list of staff's own never does.
+// A saved recipe spells the usual ones out, so they're known by their value.
+fn Layout.marks_withheld(self, text: Str) -> Bool {
+  is_among(text, @withheld) and not (@withheld == usual_withheld and is_among(text, @zero))
+}
+
 // Fails if the layout makes no sense, whatever the table holds.
 pub fn Layout.check(self) {
   names = @heading_names()
@@ -71,6 +81,10 @@ pub fn Layout.check(self) {
 
   if @years is some(name) and not is_among(name, names) {
     fail Problem("\"years\" is \"{name}\", which isn't one of the table's headings")
+  }
+
+  if @zero.first_where(marker => @marks_withheld(marker)) is some(marker) {
+    fail Problem("\"{marker}\" is listed under both \"withheld\" and \"zero\"")
   }
 }
 
@@ -106,9 +120,16 @@ fn Heading.add_label(edit self, text: Str, layout: Layout) -> Label {
 
 // Returns none for a withheld cell.
 fn read_figure(text: Str, layout: Layout) -> Figure? {
+  // No marker of staff's own for a withheld cell is read as a figure, whatever else it looks like.
+  claim if is_among(text, layout.withheld) and layout.withheld != usual_withheld {
+    succeeds and result is none
+  }
+
+  claim if succeeds and result is none { is_among(text, layout.withheld) }
+
+  if layout.marks_withheld(text) { return none }
   rounding = layout.rounding
   if is_among(text, layout.zero) { return Figure { value: 0, step: amounts.smallest, rounding } }
-  if is_among(text, layout.withheld) { return none }
   written = amounts.read(text, layout.unit)
     else fail Problem("\"{text}\" isn't a number, and isn't listed under \"withheld\" or \"zero\"")
   step = layout.rounded_to.map(size => amounts.from_hundredths(size.units)) else written.last_digit

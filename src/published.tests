@@ -36,6 +36,19 @@ test "a figure is rounded at its last digit, unless the layout says otherwise" {
     == ["1200000 by 500", "1500 by 500", "withheld", "withheld", "0 by 0"]
 }
 
+test "a marker can't mean both withheld and zero" {
+  layout = Layout { ..by_year(), withheld: ["x", "n/a"], zero: ["-", " N/A"] }
+  expect refusal(",2021,2022\nArts,1,n/a\n", layout)
+    == `" N/A" is listed under both "withheld" and "zero"`
+}
+
+test "a usual marker for a withheld cell can be given to zero, and a number can be a marker" {
+  text = ",2021,2022,2023\nArts,,x,0\n"
+  expect figures(text, Layout { ..by_year(), zero: [""] }) == ["0 by 0", "withheld", "0 by 1"]
+  expect figures(text, Layout { ..by_year(), zero: [""], withheld: ["x", "0"] })
+    == ["0 by 0", "withheld", "withheld"]
+}
+
 test "a table that can't be understood is refused" {
   expect refusal("", by_year()) == "the file is empty"
   expect refusal("Program\nArts\n", by_year()) == "there's no column of figures"

@@ -50,7 +50,8 @@ pub proof fn withheld_cells_are_no_evidence(cells: [Cell], totals: [Amount], oth
   claim outcomes(cells, totals) == outcomes(cells, others)
 }
 
-// Lists each cell that disagrees, by its position, and no other.
+// Lists each cell that disagrees, by its position, and no other. Each is there once, in the table's
+// order.
 pub fn differences(judged: [Outcome]) -> List<(Size, Difference)> {
   claim every entry in result {
     entry.0 < judged.size and judged[entry.0] == :differs(entry.1)
@@ -59,6 +60,13 @@ pub fn differences(judged: [Outcome]) -> List<(Size, Difference)> {
   claim every at, outcome in judged {
     if outcome is :differs(difference) { result.has((at, difference)) }
   }
+
+  claim every later in 0..result.size {
+    every earlier in 0..later { result[earlier].0 < result[later].0 }
+  }
+
+  // So the list is as long as the score says.
+  claim result.size == judged.count(outcome => outcome is :differs(_))
 
   var found = List<(Size, Difference)>()
   for at, outcome in judged {

@@ -1,15 +1,24 @@
 // Compares whole searches with a slow model that shares no code with the program.
 
-type Program = arts | sport | parks  // The table has no row for parks.
-type Month = Int where 0 <= it < 42  // counted from January 2020
+type Program = arts | sport | parks   // No table lists parks.
+type Region = north | south | abroad  // Nor abroad.
+type Month = Int where 0 <= it < 42   // counted from January 2020
+type DayOfMonth = first | fifteenth | sixteenth | last
 type Dollars = Int where -30 <= it <= 120
 type Id = Int where 0 <= it <= 4  // 0 is blank
+
+data Day { month: Month, of_month: DayOfMonth }
+
+fn Day.rank(self) -> Int { 4 * @month + Int(@of_month) }
 
 data Grant {
   id: Id,
   program: Program,
-  awarded: Month,
-  paid: Month?,
+  fund: Program,
+  region: Region,
+  awarded: Day,
+  paid: Day?,
+  closed: Day?,
   amount: Dollars,
   refund: Dollars?,
   is_canceled: Bool,
@@ -17,10 +26,55 @@ data Grant {
 
 type Grants = List<Grant> where it.size <= 14
 
-type Question = measure | date | year | selection | repeats | parks | totals
+// The ways that the table is laid out, and how the choices describe each.
+table Shape | layout: Str {
+  by_year   | `"rows": ["Program"], "columns": "Year", "years": "Year"`
+  subtotals | `"rows": ["Program", "Region"], "columns": "Year", "years": "Year"`
+  one_year  | `"rows": ["Program"], "columns": "Region", "whole_table": {"Year": "YEAR"}, "years": "Year"`
+  no_years  | `"rows": ["Region", "Program"]`
+}
+
+fn Shape.has_regions(self) -> Bool { self is not :by_year }
+fn Shape.has_years(self) -> Bool { self is not :no_years }
+
+fn Shape.column_count(self) -> Int {
+  if self is :no_years { 1 } else { 3 }
+}
+
+// What a cell covers, where none stands for a total, or for a heading that the table doesn't have.
+data Spot { program: Program?, region: Region?, year: Int? }
+
+// The cells in reading order.
+fn Shape.spots(self) -> List<Spot> {
+  programs: List<Program?> = [:arts, :sport, none]
+  regions: List<Region?> = [:north, :south, none]
+  years: List<Int?> = [2021, 2022, none]
+
+  // There's no row for sport in the south, and no total for the south.
+  pairs = programs
+    .flat_map(program => regions.map(region => (program, region)))
+    .filter(((program, region)) => program == :arts or region != :south)
+  match self {
+    :by_year =>
+      programs.flat_map(program => years.map(year => Spot { program, region: none, year }))
+    :subtotals =>
+      pairs.flat_map(((program, region)) => years.map(year => Spot { program, region, year }))
+    :one_year =>
+      programs.flat_map(program => regions.map(region => Spot { program, region, year: 2021 }))
+    :no_years => pairs.map(((program, region)) => Spot { program, region, year: none })
+  }
+}
+
+fn Spot.covers(self, inner: Spot) -> Bool {
+  (@program is none or @program == inner.program)
+    and (@region is none or @region == inner.region)
+    and (@year is none or @year == inner.year)
+}
+
+type Question = measure | date | year | selection | repeats | labels | totals
 
 // Each answer's name, and its rules.
-fn Question.answers(self) -> List<(Text, List<Text>)> {
+fn Question.answers(self, shape: Shape) -> List<(Text, List<Text>)> {
   match self {
     :measure => [
       ("net", [`{"sum": "amount"}`, `{"subtract": "refund"}`]),
@@ -28,6 +82,7 @@ fn Question.answers(self) -> List<(Text, List<Text>)> {
       ("rows", [`"count_records"`]),
       ("ids", [`{"count_distinct": "id"}`]),
     ]
+    :date | :year if not shape.has_years() => [("undated", [])]
     :date => [("award", [`{"date": "awarded"}`]), ("payment", [`{"date": "paid"}`])]
     :year => [
       ("april", [`{"fiscal_year": {"starts": 4, "named_by": "start"}}`]),
@@ -38,17 +93,24 @@ fn Question.answers(self) -> List<(Text, List<Text>)> {
       ("live", [`{"leave_out": {"column": "canceled", "is": ["true"]}}`]),
       ("small", [`{"keep_only": {"column": "amount", "below": 50}}`]),
       ("any", []),
+      ("early", [`{"leave_out": {"column": "closed", "after": "2020-01-15"}}`]),
     ]
     :repeats => [("each", []), ("once", [`{"once_per": "id"}`])]
-    :parks => [
+    :labels => [
       ("apart", []),
       ("merged", [`{"relabel": {"heading": "Program", "from": ["parks"], "to": "sport"}}`]),
+      ("funds", [`{"group": {"heading": "Program", "by": "fund"}}`]),
+      ("others", [`{"others_under": {"heading": "Program", "label": "arts"}}`]),
     ]
-    :totals => [
-      ("listed", []),
-      ("wide", [`{"totals_include_unlisted": "Program"}`]),
-      ("shown", [`"totals_leave_out_withheld"`]),
-    ]
+    :totals => {
+      wider = if shape is :by_year { "Year" } else { "Region" }
+      [
+        ("listed", []),
+        ("wide", [`{"totals_include_unlisted": "Program"}`]),
+        ("shown", [`"totals_leave_out_withheld"`]),
+        ("all_{wider}", ["\{\"totals_include_unlisted\": \"{wider}\"}"]),
+      ]
+    }
   }
 }
 
@@ -56,43 +118,45 @@ fn Question.answers(self) -> List<(Text, List<Text>)> {
 type Edit = kept | raised | lowered | withheld
 
 data World {
+  shape: Shape,
+  has_spans: Bool,  // whether years are written as 2021-22
   grants: Grants,
   truth: [u8; 7],      // picks the answer that the publisher used for each question
   is_open: [Bool; 7],  // whether the search is offered the other answers too
-  edits: [Edit; 9],
+  edits: [Edit; 21],
   is_in_tens: Bool,
 }
-
-// The cells in reading order, where none stands for a total.
-fn places() -> List<(Program?, Int?)> {
-  programs: List<Program?> = [:arts, :sport, none]
-  years: List<Int?> = [2021, 2022, none]
-  programs.flat_map(program => years.map(year => (program, year)))
-}
-
-// The first cell is always published, since a table needs one figure.
-fn World.is_withheld(self, cell: Int) -> Bool { cell > 0 and @edits[cell] is :withheld }
 
 fn World.step(self) -> Int {
   if @is_in_tens { 10 } else { 1 }
 }
 
-fn month_of(grant: Grant, way: [Text]) -> Int? {
-  if way.has("award") { grant.awarded } else { Int(try grant.paid) }
+fn day_of(grant: Grant, way: [Text]) -> Day? {
+  if way.has("award") { grant.awarded } else if way.has("payment") { grant.paid } else { none }
 }
 
-fn year_of(grant: Grant, way: [Text]) -> Int? {
-  shift = if way.has("april") { -3 } else if way.has("october") { 3 } else { 0 }
-  2020 + ((try month_of(grant, way)) + shift).floor_div(12)
+fn year_of(grant: Grant, world: World, way: [Text]) -> Int? {
+  october = if world.has_spans { -9 } else { 3 }
+  shift = if way.has("april") { -3 } else if way.has("october") { october } else { 0 }
+  2020 + ((try day_of(grant, way)).month + shift).floor_div(12)
+}
+
+fn program_of(grant: Grant, way: [Text]) -> Program {
+  if way.has("funds") { return grant.fund }
+  if grant.program is :parks and way.has("merged") { return :sport }
+  if grant.program is :parks and way.has("others") { return :arts }
+  grant.program
 }
 
 fn used_grants(world: World, way: [Text]) -> List<Grant> {
+  cutoff = Day { month: 0, of_month: :fifteenth }
   selected = world.grants
     .filter(grant => not (way.has("live") and grant.is_canceled))
     .filter(grant => not way.has("small") or grant.amount < 50)
+    .filter(grant => not way.has("early") or (grant.closed else cutoff).rank() <= cutoff.rank())
 
   var used = List<Grant>()
-  for grant in selected.sorted_by(each_one => month_of(each_one, way) else 999) {
+  for grant in selected.sorted_by(each_one => day_of(each_one, way)?.rank() else 999) {
     is_repeat = grant.id != 0 and used.any(earlier => earlier.id == grant.id)
     if not (way.has("once") and is_repeat) { used.push(grant) }
   }
@@ -100,52 +164,62 @@ fn used_grants(world: World, way: [Text]) -> List<Grant> {
   used
 }
 
-fn is_in_cell(grant: Grant, place: (Program?, Int?), world: World, way: [Text]) -> Bool {
-  program = if way.has("merged") and grant.program is :parks {
-    Program.sport
-  } else {
-    grant.program
+// Where a grant stands, or none if even the totals leave it out. A blank date is in the year 0.
+fn spot_of(grant: Grant, world: World, spots: [Spot], way: [Text]) -> Spot? {
+  own = Spot {
+    program: program_of(grant, way),
+    region: if world.shape.has_regions() { grant.region } else { none },
+    year: if world.shape.has_years() { year_of(grant, world, way) else 0 } else { none },
   }
 
-  year = year_of(grant, way) else return false
-  if year is not 2021 | 2022 or (program is :parks and not way.has("wide")) { return false }
-  if way.has("shown") and world.is_withheld(3 * Int(program) + year - 2021) { return false }
-  (place.0 is none or place.0 == program) and (place.1 is none or place.1 == year)
+  if own.program == :parks and not way.has("wide") { return none }
+  if own.region == :abroad and not way.has("all_Region") { return none }
+  if not spots.any(spot => spot.year == own.year) and not way.has("all_Year") { return none }
+  if way.has("shown") and spots.find(own) is some(cell) and world.edits[cell] is :withheld {
+    return none
+  }
+
+  own
 }
 
-// Every cell's rounded figure, where `way` has the name of an answer to each question.
-fn figures(world: World, way: [Text]) -> List<Int> {
-  used = used_grants(world, way)
-  places().map(place => {
-    inside = used.filter(grant => is_in_cell(grant, place, world, way))
-    var total = inside.sum(grant => Int(grant.amount))
-    if way.has("net") { total -= inside.sum(grant => Int(grant.refund else 0)) }
-    if way.has("rows") { total = inside.size }
+// Every cell's exact total, where `way` has the name of an answer to each question.
+fn totals(world: World, way: [Text]) -> List<Int> {
+  spots = world.shape.spots()
+  placed =
+    used_grants(world, way).filter_map(grant => (grant, try spot_of(grant, world, spots, way)))
+  spots.map(spot => {
+    inside = placed.filter_map(((grant, own)) => if spot.covers(own) { grant } else { none })
+    if way.has("rows") { return inside.size }
     if way.has("ids") {
-      total = [1, 2, 3, 4].count(id => inside.any(grant => grant.id == id))
+      return [1, 2, 3, 4].count(id => inside.any(grant => grant.id == id))
     }
 
-    total.sign() * ((total.abs() + world.step() / 2) / world.step() * world.step())
+    refunds = if way.has("net") { inside.sum(grant => Int(grant.refund else 0)) } else { 0 }
+    inside.sum(grant => Int(grant.amount)) - refunds
   })
 }
 
+fn figures(world: World, way: [Text]) -> List<Int> {
+  totals(world, way)
+    .map(total => total.sign() * ((total.abs() + world.step() / 2) / world.step() * world.step()))
+}
+
 fn World.true_answer(self, question: Question) -> (Text, List<Text>) {
-  question.answers()[Int(@truth[Int(question)]) % question.answers().size]
+  answers = question.answers(@shape)
+  answers[Int(@truth[Int(question)]) % answers.size]
 }
 
 fn World.offered(self, question: Question) -> List<(Text, List<Text>)> {
-  if @is_open[Int(question)] { question.answers() } else { [@true_answer(question)] }
+  if @is_open[Int(question)] { question.answers(@shape) } else { [@true_answer(question)] }
 }
 
 fn World.printed(self) -> List<Int?> {
   true_figures = figures(self, Question.all.map(question => @true_answer(question).0))
-  List.filled_by(9, cell => {
-    if @is_withheld(cell) { return none }
-    match @edits[cell] {
-      :raised => true_figures[cell] + @step()
-      :lowered => true_figures[cell] - 3 * @step()
-      :kept | :withheld => true_figures[cell]
-    }
+  List.filled_by(true_figures.size, cell => match @edits[cell] {
+    :kept => true_figures[cell]
+    :raised => true_figures[cell] + @step()
+    :lowered => true_figures[cell] - 3 * @step()
+    :withheld => none
   })
 }
 
@@ -160,41 +234,76 @@ fn best_way(world: World, printed: [Int?]) -> List<Text> {
 
   best = ways.min_by(((way, rule_count)) => {
     counted = figures(world, way)
-    gaps =
-      List.filled_by(9, cell => printed[cell].map(figure => (figure - counted[cell]).abs()) else 0)
+    gaps = List.filled_by(printed.size, cell => {
+      printed[cell].map(figure => (figure - counted[cell]).abs()) else 0
+    })
+
     (gaps.count(gap => gap > 0), gaps.sum(), rule_count)
   })
 
   (best else panic("there's always a way")).0
 }
 
-fn date_text(month: Month) -> Text { "{2020 + month / 12}-{(month % 12 + 1).zero_pad(2)}-01" }
+fn date_text(given: Day?) -> Text {
+  day = given else return ""
+  (year, month) = (2020 + day.month / 12, day.month % 12 + 1)
+  lengths = [31, if year == 2020 { 29 } else { 28 }, 31, 30, 31, 30, 31, 31, 30, 31, 30, 31]
+  number = [1, 15, 16, lengths[month - 1]][Int(day.of_month)]
+  "{year}-{month.zero_pad(2)}-{number.zero_pad(2)}"
+}
 
 fn records_file(grants: [Grant]) -> Input {
-  var text = "id,program,awarded,paid,amount,refund,canceled\n"
+  var text = "id,program,fund,region,awarded,paid,closed,amount,refund,canceled\n"
   for grant in grants {
     id = if grant.id == 0 { "" } else { "G{grant.id}" }
-    dates = "{date_text(grant.awarded)},{grant.paid.map(month => date_text(month)) else ""}"
+    labels = "{grant.program.name},{grant.fund.name},{grant.region.name}"
+    dates = "{date_text(grant.awarded)},{date_text(grant.paid)},{date_text(grant.closed)}"
     refund = grant.refund.map(dollars => "{dollars}") else ""
-    text.add("{id},{grant.program.name},{dates},{grant.amount},{refund},{grant.is_canceled}\n")
+    text.add("{id},{labels},{dates},{grant.amount},{refund},{grant.is_canceled}\n")
   }
 
   Input { name: "records", text }
 }
 
-const row_names: List<Text> = ["Arts", "Sport", "Total"]
-const column_names: List<Text> = ["2021", "2022", "Total"]
-
-fn grid_lines(cells: [Text], separator: Str) -> List<Text> {
-  List.filled_by(
-    3,
-    row => "{row_names[row]}{separator}{cells[3 * row..3 * row + 3].join(separator)}",
-  )
+fn World.year_text(self, year: Int) -> Text {
+  if @has_spans { "{year}-{year % 100 + 1}" } else { "{year}" }
 }
 
-fn table_file(printed: [Int?]) -> Input {
+// A cell's labels: those of its row, then its column's, and then the whole table's.
+fn World.labels(self, spot: Spot) -> List<Text> {
+  program = spot.program.map(given => given.name.upper_ascii()) else "Total"
+  region = spot.region.map(given => given.name.upper_ascii()) else "Total"
+  year = spot.year.map(given => @year_text(given)) else "Total"
+  match @shape {
+    :by_year => [program, year]
+    :subtotals | :one_year => [program, region, year]
+    :no_years => [region, program]
+  }
+}
+
+// The table's lines, with its header first.
+fn World.grid_lines(self, cells: [Text], separator: Str) -> List<Text> {
+  years: List<Text> = [@year_text(2021), @year_text(2022), "Total"]
+  header: List<Text> = match @shape {
+    :by_year => ["Program"] + years
+    :subtotals => ["Program", "Region"] + years
+    :one_year => ["Program", "NORTH", "SOUTH", "Total"]
+    :no_years => ["Region", "Program", "Grants"]
+  }
+
+  width = @shape.column_count()
+  var lines: List<Text> = [header.join(separator)]
+  for first in 0..cells.size by width {
+    labels = @labels(@shape.spots()[first])
+    lines.push((labels[..header.size - width] + cells[first..first + width]).join(separator))
+  }
+
+  lines
+}
+
+fn table_file(world: World, printed: [Int?]) -> Input {
   cells = printed.map(figure => figure.map(number => "{number}") else "x")
-  Input { name: "table", text: "Program,2021,2022,Total\n{grid_lines(cells, ",").join("\n")}" }
+  Input { name: "table", text: world.grid_lines(cells, ",").join("\n") }
 }
 
 fn choices_file(world: World) -> Input {
@@ -204,7 +313,7 @@ fn choices_file(world: World) -> Input {
   })
 
   layout =
-    `"rows": ["Program"], "columns": "Year", "years": "Year", "rounded_to": ` + "{world.step()}"
+    world.shape.layout.replace("YEAR", world.year_text(2021)) + ", \"rounded_to\": {world.step()}"
   Input {
     name: "choices",
     text: "\{\"table\": \{{layout}}, \"choices\": \{{questions.join(",")}}}",
@@ -219,6 +328,15 @@ fn section(text: Str, title: Str) -> List<Text> {
 
 fn check_against_model(world: World) {
   printed = world.printed()
+  (grants, summary) = (records_file(world.grants), table_file(world, printed))
+  if printed.all(figure => figure is none) {
+    expect find_recipe(grants, summary, choices_file(world), 10_000) fails Problem {
+      message: "table: there's no published figure to compare with",
+    }
+
+    return
+  }
+
   way = best_way(world, printed)
   counted = figures(world, way)
   var cells = List<Text>(), differences = List<Text>()
@@ -230,24 +348,22 @@ fn check_against_model(world: World) {
 
     cells.push(if official == figure { "{figure}" } else { "{figure} !" })
     if official == figure { continue }
-    name = "{row_names[cell / 3]} / {column_names[cell % 3]}"
+    name = world.labels(world.shape.spots()[cell]).join(" / ")
     differences.push(
       "{name} {official} {figure} {if figure > official { "+" } else { "" }}{figure - official}"
     )
   }
 
-  searched = find_recipe(records_file(world.grants), table_file(printed), choices_file(world), 1000)
+  searched = find_recipe(grants, summary, choices_file(world), 10_000)
   text = searched.findings.text
   expect section(text, "Recipe").filter_map(line => line.cut_text("? ").1.map(name => copy name))
     == way
-  expect section(text, "Figures")[1..] == grid_lines(cells, " ")
+  expect section(text, "Figures") == world.grid_lines(cells, " ")
   expect section(text, "Cells that still").filter(line => line.has('/')) == differences
   expect searched.findings.fit.disagreeing == differences.size
 
   saved = Input { name: "recipe", text: searched.recipe_text }
-  expect text.starts_with(
-    rerun(records_file(world.grants), table_file(printed), saved).text + "\nCombinations"
-  )
+  expect text.starts_with(rerun(grants, summary, saved).text + "\nCombinations")
 }
 
 test "a search finds the model's recipe, figures and differences" (world: World) {
@@ -258,20 +374,25 @@ test "a search finds the model's recipe, figures and differences" (world: World)
 // This grant is in Sport / 2021 under every recipe, and the totals over that cell are withheld too.
 test "what's in a withheld cell changes nothing that's printed" (drawn: World, amount: Dollars) {
   set_time_limit(120s)
-  var world = copy drawn
+  var world = World { ..drawn, shape: :by_year, has_spans: false }
+  world.edits[0] = :kept
   for cell in [3, 5, 6, 8] { world.edits[cell] = :withheld }
+  june = Day { month: 17, of_month: :first }
   secret = Grant {
     id: 0,
     program: :sport,
-    awarded: 17,
-    paid: 17,
+    fund: :sport,
+    region: :north,
+    awarded: june,
+    paid: june,
+    closed: none,
     amount,
     refund: none,
     is_canceled: false,
   }
 
-  summary = table_file(world.printed())
-  before = find_recipe(records_file(world.grants), summary, choices_file(world), 1000)
-  after = find_recipe(records_file(world.grants + [secret]), summary, choices_file(world), 1000)
+  summary = table_file(world, world.printed())
+  before = find_recipe(records_file(world.grants), summary, choices_file(world), 10_000)
+  after = find_recipe(records_file(world.grants + [secret]), summary, choices_file(world), 10_000)
   expect after.findings == before.findings
 }

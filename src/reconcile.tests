@@ -114,8 +114,20 @@ fn Question.answers(self, shape: Shape) -> List<(Text, List<Text>)> {
   }
 }
 
+// How finely the figures are written. `step` is in dollars, and `decimals` in the table's unit.
+table Precision | step: Int | unit: Int | decimals: Int | layout: Str {
+  ones          | 1         | 1         | 0             | `"unit": "ones"`
+  tens          | 10        | 1         | 0             | `"rounded_to": 10`
+  last_digit    | 10        | 1000      | 2             | `"unit": "thousands"`
+  twos          | 2         | 1000      | 3             | `"unit": "thousands", "rounded_to": 2`
+}
+
+type Rounding = half_up | half_even | down
+
 // What the publisher did to a cell's true figure.
-type Edit = kept | raised | lowered | withheld
+type Edit = kept | raised | lowered | withheld | zeroed
+
+type Printed = number(Int) | nothing | withheld
 
 data World {
   shape: Shape,
@@ -124,11 +136,9 @@ data World {
   truth: [u8; 7],      // picks the answer that the publisher used for each question
   is_open: [Bool; 7],  // whether the search is offered the other answers too
   edits: [Edit; 21],
-  is_in_tens: Bool,
-}
-
-fn World.step(self) -> Int {
-  if @is_in_tens { 10 } else { 1 }
+  precision: Precision,
+  rounding: Rounding,
+  marks_nothing: Bool,  // whether a total of exactly nothing gets a sign in place of 0
 }
 
 fn day_of(grant: Grant, way: [Text]) -> Day? {
@@ -199,9 +209,31 @@ fn totals(world: World, way: [Text]) -> List<Int> {
   })
 }
 
-fn figures(world: World, way: [Text]) -> List<Int> {
-  totals(world, way)
-    .map(total => total.sign() * ((total.abs() + world.step() / 2) / world.step() * world.step()))
+fn World.rounded(self, total: Int) -> Int {
+  step = @precision.step
+  (steps, rest) = (total.abs() / step, total.abs() % step)
+  goes_up = match @rounding {
+    :half_up => 2 * rest >= step
+    :half_even => 2 * rest > step or (2 * rest == step and steps % 2 == 1)
+    :down => false
+  }
+
+  total.sign() * (steps + Int(goes_up)) * step
+}
+
+// A published cell's figure, and the one that the records give.
+data Pair { official: Int, counted: Int }
+
+fn Pair.gap(self) -> Int { (@counted - @official).abs() }
+
+// There's no pair for a withheld cell.
+fn pairs(world: World, printed: [Printed], way: [Text]) -> List<Pair?> {
+  exact = totals(world, way)
+  List.filled_by(printed.size, cell => match printed[cell] {
+    :number(official) => Pair { official, counted: world.rounded(exact[cell]) }
+    :nothing => Pair { official: 0, counted: exact[cell] }
+    :withheld => none
+  })
 }
 
 fn World.true_answer(self, question: Question) -> (Text, List<Text>) {
@@ -213,17 +245,19 @@ fn World.offered(self, question: Question) -> List<(Text, List<Text>)> {
   if @is_open[Int(question)] { question.answers(@shape) } else { [@true_answer(question)] }
 }
 
-fn World.printed(self) -> List<Int?> {
-  true_figures = figures(self, Question.all.map(question => @true_answer(question).0))
-  List.filled_by(true_figures.size, cell => match @edits[cell] {
-    :kept => true_figures[cell]
-    :raised => true_figures[cell] + @step()
-    :lowered => true_figures[cell] - 3 * @step()
-    :withheld => none
+fn World.printed(self) -> List<Printed> {
+  exact = totals(self, Question.all.map(question => @true_answer(question).0))
+  List.filled_by(exact.size, cell => match @edits[cell] {
+    :kept if @marks_nothing and exact[cell] == 0 => Printed.nothing
+    :kept => Printed.number(@rounded(exact[cell]))
+    :raised => Printed.number(@rounded(exact[cell]) + @precision.step)
+    :lowered => Printed.number(@rounded(exact[cell]) - 3 * @precision.step)
+    :withheld => Printed.withheld
+    :zeroed => Printed.nothing
   })
 }
 
-fn best_way(world: World, printed: [Int?]) -> List<Text> {
+fn best_way(world: World, printed: [Printed]) -> List<Text> {
   var ways: List<(List<Text>, Int)> = [([], 0)]
   for question in Question.all {
     offered = world.offered(question)
@@ -233,11 +267,7 @@ fn best_way(world: World, printed: [Int?]) -> List<Text> {
   }
 
   best = ways.min_by(((way, rule_count)) => {
-    counted = figures(world, way)
-    gaps = List.filled_by(printed.size, cell => {
-      printed[cell].map(figure => (figure - counted[cell]).abs()) else 0
-    })
-
+    gaps = pairs(world, printed, way).map(pair => pair?.gap() else 0)
     (gaps.count(gap => gap > 0), gaps.sum(), rule_count)
   })
 
@@ -301,8 +331,23 @@ fn World.grid_lines(self, cells: [Text], separator: Str) -> List<Text> {
   lines
 }
 
-fn table_file(world: World, printed: [Int?]) -> Input {
-  cells = printed.map(figure => figure.map(number => "{number}") else "x")
+// Writes dollars in the table's unit, as finely as the cell was printed, or finer if that's needed.
+fn World.amount_text(self, dollars: Int, cell: Printed) -> Text {
+  unit = @precision.unit
+  thousandths = (dollars.abs() % unit).zero_pad(3)
+  var decimals = if cell is :nothing { 0 } else { @precision.decimals }
+  while thousandths[decimals..].bytes.any(digit => digit != '0') { decimals += 1 }
+  whole = "{if dollars < 0 { "-" } else { "" }}{dollars.abs() / unit}"
+  if decimals == 0 { whole } else { "{whole}.{thousandths[..decimals]}" }
+}
+
+fn table_file(world: World, printed: [Printed]) -> Input {
+  cells: List<Text> = printed.map(cell => match cell {
+    :number(figure) => world.amount_text(figure, cell)
+    :nothing => "-"
+    :withheld => "x"
+  })
+
   Input { name: "table", text: world.grid_lines(cells, ",").join("\n") }
 }
 
@@ -312,8 +357,8 @@ fn choices_file(world: World) -> Input {
     "\"{question.name}?\": \{{answers.join(",")}}"
   })
 
-  layout =
-    world.shape.layout.replace("YEAR", world.year_text(2021)) + ", \"rounded_to\": {world.step()}"
+  layout = world.shape.layout.replace("YEAR", world.year_text(2021))
+    + ", {world.precision.layout}, \"rounding\": \"{world.rounding.name}\", \"zero\": [\"-\"]"
   Input {
     name: "choices",
     text: "\{\"table\": \{{layout}}, \"choices\": \{{questions.join(",")}}}",
@@ -329,7 +374,7 @@ fn section(text: Str, title: Str) -> List<Text> {
 fn check_against_model(world: World) {
   printed = world.printed()
   (grants, summary) = (records_file(world.grants), table_file(world, printed))
-  if printed.all(figure => figure is none) {
+  if printed.all(cell => cell is :withheld) {
     expect find_recipe(grants, summary, choices_file(world), 10_000) fails Problem {
       message: "table: there's no published figure to compare with",
     }
@@ -338,20 +383,21 @@ fn check_against_model(world: World) {
   }
 
   way = best_way(world, printed)
-  counted = figures(world, way)
   var cells = List<Text>(), differences = List<Text>()
-  for cell, figure in counted {
-    official = printed[cell] else {
+  for cell, compared in pairs(world, printed, way) {
+    pair = compared else {
       cells.push("withheld")
       continue
     }
 
-    cells.push(if official == figure { "{figure}" } else { "{figure} !" })
-    if official == figure { continue }
+    official = world.amount_text(pair.official, printed[cell])
+    counted = world.amount_text(pair.counted, printed[cell])
+    cells.push(if pair.gap() == 0 { counted } else { "{counted} !" })
+    if pair.gap() == 0 { continue }
     name = world.labels(world.shape.spots()[cell]).join(" / ")
-    differences.push(
-      "{name} {official} {figure} {if figure > official { "+" } else { "" }}{figure - official}"
-    )
+    sign = if pair.counted > pair.official { "+" } else { "" }
+    difference = world.amount_text(pair.counted - pair.official, printed[cell])
+    differences.push("{name} {official} {counted} {sign}{difference}")
   }
 
   searched = find_recipe(grants, summary, choices_file(world), 10_000)

@@ -1,4 +1,6 @@
 // Compares whole searches with a slow model that shares no code with the program.
+import arrays
+import random { Rng }
 
 type Program = arts | sport | parks   // No table lists parks.
 type Region = north | south | abroad  // Nor abroad.
@@ -129,6 +131,8 @@ type Edit = kept | raised | lowered | withheld | zeroed
 
 type Printed = number(Int) | nothing | withheld
 
+type ShortLimit = Int where 1 <= it <= 40
+
 data World {
   shape: Shape,
   has_spans: Bool,  // whether years are written as 2021-22
@@ -139,7 +143,10 @@ data World {
   precision: Precision,
   rounding: Rounding,
   marks_nothing: Bool,  // whether a total of exactly nothing gets a sign in place of 0
+  short_limit: ShortLimit?,
 }
+
+fn World.limit(self) -> Limit { @short_limit.map(given => Int(given)) else 10_000 }
 
 fn day_of(grant: Grant, way: [Text]) -> Day? {
   if way.has("award") { grant.awarded } else if way.has("payment") { grant.paid } else { none }
@@ -257,21 +264,54 @@ fn World.printed(self) -> List<Printed> {
   })
 }
 
-fn best_way(world: World, printed: [Printed]) -> List<Text> {
+// Every combination of the offered answers, simplest first, and otherwise as they were listed.
+fn World.ways(self) -> List<List<Text>> {
   var ways: List<(List<Text>, Int)> = [([], 0)]
   for question in Question.all {
-    offered = world.offered(question)
+    offered = @offered(question)
     ways = ways.flat_map(
       ((way, count)) => offered.map(((name, rules)) => (way + [name], count + rules.size))
     )
   }
 
-  best = ways.min_by(((way, rule_count)) => {
+  ways.sorted_by(((_, count)) => count).map(((way, _)) => copy way)
+}
+
+data Score { way: List<Text>, wrong: Int, gap: Int }
+
+// The combinations that are within the limit, from the best fit to the worst.
+fn ranking(world: World, printed: [Printed]) -> List<Score> {
+  scores = world.ways().first_items(world.limit()).map(way => {
     gaps = pairs(world, printed, way).map(pair => pair?.gap() else 0)
-    (gaps.count(gap => gap > 0), gaps.sum(), rule_count)
+    Score { way, wrong: gaps.count(gap => gap > 0), gap: gaps.sum() }
   })
 
-  (best else panic("there's always a way")).0
+  scores.sorted_by(score => (score.wrong, score.gap))
+}
+
+fn tried_line(world: World) -> Text {
+  possible = world.ways().size
+  if possible <= world.limit() { return "Combinations tried: all {possible.with_commas()}" }
+  "Combinations tried: only the simplest {world.limit()} of {possible.with_commas()}. "
+    + "Another may fit better, so raise --limit."
+}
+
+fn standing(rival: Score?, winner: Score) -> Text {
+  score = rival else return "wasn't tried"
+  match score.wrong - winner.wrong {
+    0 if score.gap == winner.gap => "fits just as well"
+    0 => "as many cells disagree and by more"
+    1 => "1 more cell disagrees"
+    else => "{score.wrong - winner.wrong} more cells disagree"
+  }
+}
+
+fn rival_lines(world: World, ranked: [Score]) -> List<Text> {
+  Question.all.flat_map(question => world.offered(question).filter_map(((name, _)) => {
+    if ranked[0].way.has(name) { return none }
+    rival = ranked.first_where(score => score.way.has(name))
+    "{question.name}? {name} {standing(rival, ranked[0])}"
+  }))
 }
 
 fn date_text(given: Day?) -> Text {
@@ -375,14 +415,15 @@ fn check_against_model(world: World) {
   printed = world.printed()
   (grants, summary) = (records_file(world.grants), table_file(world, printed))
   if printed.all(cell => cell is :withheld) {
-    expect find_recipe(grants, summary, choices_file(world), 10_000) fails Problem {
+    expect find_recipe(grants, summary, choices_file(world), world.limit()) fails Problem {
       message: "table: there's no published figure to compare with",
     }
 
     return
   }
 
-  way = best_way(world, printed)
+  ranked = ranking(world, printed)
+  way = ranked[0].way
   var cells = List<Text>(), differences = List<Text>()
   for cell, compared in pairs(world, printed, way) {
     pair = compared else {
@@ -400,13 +441,18 @@ fn check_against_model(world: World) {
     differences.push("{name} {official} {counted} {sign}{difference}")
   }
 
-  searched = find_recipe(grants, summary, choices_file(world), 10_000)
+  searched = find_recipe(grants, summary, choices_file(world), world.limit())
   text = searched.findings.text
   expect section(text, "Recipe").filter_map(line => line.cut_text("? ").1.map(name => copy name))
     == way
   expect section(text, "Figures") == world.grid_lines(cells, " ")
   expect section(text, "Cells that still").filter(line => line.has('/')) == differences
   expect searched.findings.fit.disagreeing == differences.size
+  expect text.lines().filter(line => line.starts_with("Combinations")) == [tried_line(world)]
+  expect section(text, "The other answers") == rival_lines(world, ranked)
+
+  compared = printed.count(cell => cell is not :withheld)
+  expect text.contains("Published cells that agree: {compared - differences.size} of {compared}\n")
 
   saved = Input { name: "recipe", text: searched.recipe_text }
   expect text.starts_with(rerun(grants, summary, saved).text + "\nCombinations")
@@ -415,6 +461,54 @@ fn check_against_model(world: World) {
 test "a search finds the model's recipe, figures and differences" (world: World) {
   set_time_limit(120s)
   check_against_model(world)
+}
+
+fn pick<T: Copy>(edit rng: Rng, items: [T]) -> T { rng.choice(items) else panic("there are some") }
+
+// Most are within the table's years.
+fn any_day(edit rng: Rng) -> Day {
+  Day { month: rng.between(8, 38), of_month: pick(edit rng, DayOfMonth.all) }
+}
+
+fn any_grant(edit rng: Rng) -> Grant {
+  Grant {
+    id: rng.below(5),
+    program: pick(edit rng, Program.all),
+    fund: pick(edit rng, Program.all),
+    region: pick(edit rng, Region.all),
+    awarded: any_day(edit rng),
+    paid: if rng.chance(0.8) { any_day(edit rng) } else { none },
+    closed: if rng.chance(0.6) { Day { ..any_day(edit rng), month: 0 } } else { none },
+    amount: 5 * rng.between(-6, 24),  // Many totals are then halfway between two figures.
+    refund: if rng.chance(0.5) { Dollars(rng.below(9)) } else { none },
+    is_canceled: rng.chance(0.3),
+  }
+}
+
+// Generated worlds lean toward few grants and the first of each case, where most recipes tie.
+fn busy_world(seed: u64) -> World {
+  var rng = random.new(seed)
+  World {
+    shape: pick(edit rng, Shape.all),
+    has_spans: rng.chance(0.5),
+    grants: List.filled_by(14, _ => any_grant(edit rng)),
+    truth: arrays.map([0; 7], _ => u8(rng.below(12))),
+    is_open: arrays.map([0; 7], _ => rng.chance(0.5)),
+    edits: arrays.map([0; 21], _ => if rng.chance(0.3) {
+      pick(edit rng, Edit.all)
+    } else {
+      Edit.kept
+    }),
+    precision: pick(edit rng, Precision.all),
+    rounding: pick(edit rng, Rounding.all),
+    marks_nothing: rng.chance(0.5),
+    short_limit: if rng.chance(0.5) { ShortLimit(rng.between(1, 40)) } else { none },
+  }
+}
+
+test "a search agrees with the model when the table is busy" (seed: u64) {
+  set_time_limit(120s)
+  check_against_model(busy_world(seed))
 }
 
 // This grant is in Sport / 2021 under every recipe, and the totals over that cell are withheld too.
@@ -438,7 +532,8 @@ test "what's in a withheld cell changes nothing that's printed" (drawn: World, a
   }
 
   summary = table_file(world, world.printed())
-  before = find_recipe(records_file(world.grants), summary, choices_file(world), 10_000)
-  after = find_recipe(records_file(world.grants + [secret]), summary, choices_file(world), 10_000)
+  before = find_recipe(records_file(world.grants), summary, choices_file(world), world.limit())
+  after =
+    find_recipe(records_file(world.grants + [secret]), summary, choices_file(world), world.limit())
   expect after.findings == before.findings
 }

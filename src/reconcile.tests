@@ -1,13 +1,14 @@
 // Compares whole searches with a slow model that shares no code with the program.
 import arrays
 import random { Rng }
+import sim
 
 type Program = arts | sport | parks   // No table lists parks.
 type Region = north | south | abroad  // Nor abroad.
 type Month = Int where 0 <= it < 42   // counted from January 2020
 type DayOfMonth = first | fifteenth | sixteenth | last
 type Dollars = Int where -30 <= it <= 120
-type Id = Int where 0 <= it <= 4  // 0 is blank
+type Id = Int where 0 <= it <= 5  // 0 is blank
 
 data Day { month: Month, of_month: DayOfMonth }
 
@@ -208,7 +209,7 @@ fn totals(world: World, way: [Text]) -> List<Int> {
     inside = placed.filter_map(((grant, own)) => if spot.covers(own) { grant } else { none })
     if way.has("rows") { return inside.size }
     if way.has("ids") {
-      return [1, 2, 3, 4].count(id => inside.any(grant => grant.id == id))
+      return [1, 2, 3, 4, 5].count(id => inside.any(grant => grant.id == id))
     }
 
     refunds = if way.has("net") { inside.sum(grant => Int(grant.refund else 0)) } else { 0 }
@@ -511,29 +512,94 @@ test "a search agrees with the model when the table is busy" (seed: u64) {
   check_against_model(busy_world(seed))
 }
 
-// This grant is in Sport / 2021 under every recipe, and the totals over that cell are withheld too.
-test "what's in a withheld cell changes nothing that's printed" (drawn: World, amount: Dollars) {
-  set_time_limit(120s)
-  var world = World { ..drawn, shape: :by_year, has_spans: false }
-  world.edits[0] = :kept
-  for cell in [3, 5, 6, 8] { world.edits[cell] = :withheld }
-  june = Day { month: 17, of_month: :first }
-  secret = Grant {
-    id: 0,
-    program: :sport,
-    fund: :sport,
-    region: :north,
-    awarded: june,
-    paid: june,
+// The cells that aren't totals.
+fn Shape.inner_spots(self) -> List<Spot> {
+  spots = @spots()
+  spots.filter(spot => spots.count(other => spot.covers(other)) == 1)
+}
+
+// Withholds the cells that are picked, and publishes the others.
+fn World.withhold(edit self, is_picked: fn(Spot) -> Bool) {
+  for cell, spot in @shape.spots() {
+    if is_picked(spot) { @edits[cell] = :withheld }
+    if not is_picked(spot) and @edits[cell] is :withheld { @edits[cell] = :kept }
+  }
+}
+
+// Returns a grant that's in this cell under every recipe. Its id is 5, which a busy world's own
+// grants never have, so that it can't stand in for one of them.
+fn World.grant_in(self, spot: Spot, amount: Dollars) -> Grant {
+  program = spot.program else panic("it's an inner cell")
+  june_or_november = if @has_spans { 10 } else { 5 }
+  day = Day { month: 12 * ((spot.year else 2021) - 2020) + june_or_november, of_month: :first }
+  Grant {
+    id: 5,
+    program,
+    fund: program,
+    region: spot.region else :north,
+    awarded: day,
+    paid: day,
     closed: none,
     amount,
     refund: none,
     is_canceled: false,
   }
+}
 
-  summary = table_file(world, world.printed())
-  before = find_recipe(records_file(world.grants), summary, choices_file(world), world.limit())
-  after =
-    find_recipe(records_file(world.grants + [secret]), summary, choices_file(world), world.limit())
-  expect after.findings == before.findings
+// What a search prints, if the records have these grants too and the table stays as it is.
+fn World.findings_with(self, secrets: [Grant]) -> Findings {
+  summary = table_file(self, @printed())
+  find_recipe(records_file(@grants + secrets), summary, choices_file(self), @limit()).findings
+}
+
+// Checks each inner cell in turn, with every total over it withheld too.
+fn check_cells_are_hidden(drawn: World, id: Id, amount: Dollars) {
+  for hidden in drawn.shape.inner_spots() {
+    var world = copy drawn
+    for cell, spot in world.shape.spots() {
+      if spot.covers(hidden) { world.edits[cell] = :withheld }
+    }
+
+    if world.printed().all(cell => cell is :withheld) { continue }
+    secret = Grant { ..world.grant_in(hidden, amount), id }
+    expect world.findings_with([secret]) == world.findings_with([])
+  }
+}
+
+test "what's in a withheld cell changes nothing that's printed" (world: World, amount: Dollars) {
+  set_time_limit(120s)
+  check_cells_are_hidden(world, 0, amount)
+}
+
+test "nor does it when the table is busy" (seed: u64, amount: Dollars) {
+  set_time_limit(120s)
+  check_cells_are_hidden(busy_world(seed), 5, amount)
+}
+
+// Only the cells that cover one of the two and not the other are withheld.
+test "a published total doesn't tell which withheld cell a grant is in" (
+  seed: u64,
+  amount: Dollars,
+) {
+  set_time_limit(120s)
+  var world = busy_world(seed)
+  inner = world.shape.inner_spots()
+  here = sim.one_of(inner)
+  for there in inner.filter(spot => spot != here) {
+    world.withhold(spot => spot.covers(here) != spot.covers(there))
+    expect world.findings_with([world.grant_in(here, amount)])
+      == world.findings_with([world.grant_in(there, amount)])
+  }
+}
+
+test "totals that leave out a withheld cell tell nothing of it" (seed: u64, amount: Dollars) {
+  set_time_limit(120s)
+  var world = busy_world(seed)
+  world.is_open[Int(Question.totals)] = false
+  world.truth[Int(Question.totals)] = 2
+  expect world.true_answer(:totals).0 == "shown"
+  for hidden in world.shape.inner_spots() {
+    world.withhold(spot => spot == hidden)
+    expect world.findings_with([world.grant_in(hidden, amount)]) == world.findings_with([])
+  }
 }

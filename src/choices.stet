@@ -170,6 +170,15 @@ pub fn Choices.combination_count(self) -> Int? {
 }
 
 pub fn Choices.recipe(self, combination: Combination) -> Recipe {
+  claim identical(result.layout, @layout) and result.dates == @dates and result.always == @always
+  claim result.answers.size == @questions.size
+  claim every at, question in @questions.entry_list() {
+    question.value.entry_list().get(combination.picks[at]) is some(picked)
+      and result.answers[at].question == question.key
+      and result.answers[at].answer == picked.key
+      and result.answers[at].rules == picked.value
+  }
+
   var answers = List<Answer>()
   for question, possible in @questions {
     answer = possible.keys()[combination.picks[answers.size]]

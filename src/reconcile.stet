@@ -5,9 +5,9 @@ import ./fit { Fit }
 import ./problem { Problem }
 import ./published { Layout, Table }
 import ./recipes { Fingerprints, Recipe }
-import ./records
+import ./records { Records }
 import ./report
-import ./search
+import ./search { Candidate, Trial }
 import ./tally
 
 // A file's text, with its name for messages.
@@ -57,24 +57,89 @@ pub fn rerun(record_file: Input, table_file: Input, recipe_file: Input) -> Findi
   }
 }
 
-data Found { recipe: Recipe, fit: Fit, account: Text }
+// A finished search, with all that it read.
+data Search {
+  offered: Choices,
+  summary: Table,
+  all: Records,
+  tried: List<Candidate>,
+  trials: List<Trial>,
+  chosen: Trial,
+}
 
-fn best_recipe(record_file: Input, table_file: Input, choice_file: Input, limit: Limit) -> Found {
+fn run_search(record_file: Input, table_file: Input, choice_file: Input, limit: Limit) -> Search {
+  // The simplest combinations are tried, as many as the limit allows, and each of them once.
+  claim if succeeds {
+    choices.are_simplest(
+      result.trials.map(trial => trial.combination),
+      result.offered.questions.values(),
+      limit,
+    )
+  }
+
+  // Each is scored by counting the whole table with its own recipe.
+  claim if succeeds {
+    every trial in result.trials {
+      trial.fit == Fit.of(
+        recipes.outcomes(
+          result.offered.recipe(trial.combination).plan(result.summary),
+          result.all,
+          result.summary,
+        )
+      )
+    }
+  }
+
+  claim if succeeds {
+    result.trials.has(result.chosen) and search.is_unbeaten(result.chosen, result.trials)
+  }
+
   offered = choice_file.parse(text => decode<Choices>(text))
   summary = read_table(table_file, offered.layout, choice_file)
   tried = search.candidates(offered, summary, limit) catch e { fail e.within(choice_file.name) }
   all = record_file.parse(text => records.read(text, search.needs(tried), offered.dates))
   trials = search.try_all(tried, all, summary)
   chosen = search.best(trials) else panic("there's always at least one combination")
-  warnings =
-    search.absent_values(tried, all).map(((column, value)) => report.absent_text(column, value))
-  account = report.tried_text(trials.size, offered.combination_count())
+  Search { offered, summary, all, tried, trials, chosen }
+}
+
+data Found { recipe: Recipe, fit: Fit, account: Text }
+
+fn best_recipe(record_file: Input, table_file: Input, choice_file: Input, limit: Limit) -> Found {
+  // The recipe is the one that was picked.
+  claim if succeeds {
+    last run_search(_, _, _, given) returned done
+      and given == limit
+      and result.fit == done.chosen.fit
+      and identical(result.recipe, Recipe {
+        ..done.offered.recipe(done.chosen.combination),
+        found_with: result.recipe.found_with,
+      })
+  }
+
+  // The report only says that all were tried if every possible combination was scored.
+  claim before report.tried_text(count, possible) {
+    last run_search returned done
+      and count == done.trials.size
+      and if possible == count {
+        every picks: List<Size> {
+          if choices.is_possible(picks, done.offered.questions.values()) {
+            choices.is_listed(picks, done.trials.map(trial => trial.combination))
+          }
+        }
+      }
+  }
+
+  done = run_search(record_file, table_file, choice_file, limit)
+  warnings = search.absent_values(done.tried, done.all)
+    .map(((column, value)) => report.absent_text(column, value))
+  account = report.tried_text(done.trials.size, done.offered.combination_count())
     + warnings.join("")
-    + report.rivals_text(search.rivals(offered, trials, chosen), chosen.fit)
+    + report.rivals_text(search.rivals(done.offered, done.trials, done.chosen), done.chosen.fit)
 
   found_with = Fingerprints.of(record_file.text, table_file.text)
-  recipe = Recipe { ..offered.recipe(chosen.combination), found_with }
-  Found { recipe, fit: chosen.fit, account }
+  recipe = Recipe { ..done.offered.recipe(done.chosen.combination), found_with }
+  Found { recipe, fit: done.chosen.fit, account }
 }
 
 pub data Searched { recipe_text: Text, findings: Findings }

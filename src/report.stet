@@ -157,6 +157,9 @@ pub fn absent_text(column: Str, value: Str) -> Text {
 }
 
 pub fn tried_text(tried: Size, possible: Int?) -> Text {
+  claim if possible == tried { result.starts_with("Combinations tried: all ") }
+  claim if possible != tried { result.starts_with("Combinations tried: only ") }
+
   if possible == tried { return "Combinations tried: all {tried.with_commas()}\n" }
   total = possible.map(count => count.with_commas()) else "over 9 quintillion"
   "Combinations tried: only the simplest {tried.with_commas()} of {total}. "

@@ -12,6 +12,15 @@ pub data Candidate { combination: Combination, plan: Plan }
 // Fails if any combination makes no sense, since skipping it would hide a mistake in the choices.
 pub fn candidates(offered: Choices, summary: Table, limit: Limit) -> List<Candidate> {
   claim if succeeds { result.size <= limit }
+  claim if succeeds {
+    choices.are_simplest(result.map(one => one.combination), offered.questions.values(), limit)
+  }
+
+  claim if succeeds {
+    every candidate in result {
+      identical(candidate.plan, offered.recipe(candidate.combination).plan(summary))
+    }
+  }
 
   offered.simplest(limit).map(combination => {
     recipe = offered.recipe(combination)
@@ -33,24 +42,33 @@ pub fn needs(tried: [Candidate]) -> Set<Need> {
 pub data Trial { combination: Combination, fit: Fit }
 
 pub fn try_all(tried: [Candidate], all: Records, summary: Table) -> List<Trial> {
+  // Each is scored, by its own plan.
+  claim result.size == tried.size
+  claim every at, trial in result {
+    trial.combination == tried[at].combination
+      and trial.fit == Fit.of(recipes.outcomes(tried[at].plan, all, summary))
+  }
+
   cores.map(tried, candidate => Trial {
     combination: candidate.combination,
     fit: Fit.of(recipes.outcomes(candidate.plan, all, summary)),
   })
 }
 
+// None fits better, and none that fits as well has fewer rules.
+pub spec fn is_unbeaten(chosen: Trial, trials: [Trial]) -> Bool {
+  every other in trials {
+    chosen.fit.disagreeing <= other.fit.disagreeing
+      and (chosen.fit.disagreeing < other.fit.disagreeing or chosen.fit.gap <= other.fit.gap)
+      and (chosen.fit != other.fit or chosen.combination.rule_count <= other.combination.rule_count)
+  }
+}
+
 // Returns none if there are no trials. Of several that are equally good, it returns the first.
 pub fn best(trials: [Trial]) -> Trial? {
   claim (result is none) == trials.is_empty()
   claim if result is some(chosen) { trials.has(chosen) }
-  claim if result is some(chosen) {
-    every other in trials {
-      chosen.fit.disagreeing <= other.fit.disagreeing
-        and (chosen.fit.disagreeing < other.fit.disagreeing or chosen.fit.gap <= other.fit.gap)
-        and (chosen.fit != other.fit
-          or chosen.combination.rule_count <= other.combination.rule_count)
-    }
-  }
+  claim if result is some(chosen) { is_unbeaten(chosen, trials) }
 
   trials.min_by(trial => (trial.fit.disagreeing, trial.fit.gap, trial.combination.rule_count))
 }

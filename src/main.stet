@@ -37,6 +37,18 @@ RerunOptions is cli.Cli {
   recipe_file as "RECIPE"
 }
 
+// All that's ever written is the recipe that a search has just found.
+claim never uses files except [files.read, io.save]
+
+claim before io.save(_, text, _) {
+  last reconcile.find_recipe returned searched and text == searched.recipe_text
+}
+
+// It's only saved to a path that was found to be none of the files that were read.
+claim before io.save(out, _, _) {
+  every io.read_text(input, _) returned _ { io.is_same_file(out, input) returned false }
+}
+
 fn read_input(file: cli.File) -> Input {
   Input { name: file.text(), text: io.read_text(file.path()) }
 }

@@ -142,6 +142,12 @@ fn best_recipe(record_file: Input, table_file: Input, choice_file: Input, limit:
   Found { recipe, fit: done.chosen.fit, account }
 }
 
+fn saved_text(recipe: Recipe) -> Text {
+  claim json.means(result, recipe)
+
+  "{json.pretty(json.encode(recipe))}\n"
+}
+
 pub data Searched { recipe_text: Text, findings: Findings }
 
 pub fn find_recipe(
@@ -150,10 +156,25 @@ pub fn find_recipe(
   choice_file: Input,
   limit: Limit,
 ) -> Searched {
+  // The text to save is the recipe that was picked.
+  claim if succeeds {
+    last best_recipe(_, _, _, given) returned found
+      and given == limit
+      and json.means(result.recipe_text, found.recipe)
+  }
+
+  // The report begins with what a rerun of that text on the same files prints.
+  claim if succeeds {
+    last rerun(same_records, same_table, saved) returned again
+      and (same_records, same_table, saved.text) == (record_file, table_file, result.recipe_text)
+      and result.findings.text.starts_with(again.text)
+      and result.findings.fit == again.fit
+  }
+
   found = best_recipe(record_file, table_file, choice_file, limit)
 
   // The figures that are shown come from rerunning the very text that's saved.
-  recipe_text = "{json.pretty(json.encode(found.recipe))}\n"
+  recipe_text = saved_text(found.recipe)
   findings = rerun(record_file, table_file, Input { name: "the new recipe", text: recipe_text })
   if findings.fit != found.fit { panic("the recipe doesn't fit as it did in the search") }
   Searched {

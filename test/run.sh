@@ -27,5 +27,14 @@ expect_text out 'agree: 1 of 1'
 expect_exit 2 "$PROGRAM" rerun missing table.csv recipe.json
 expect_text err 'no such file or folder'
 
+# Another name for an input is still that input.
+echo '{"table": {"rows": ["Program"]}, "always": [{"sum": "amount"}], "choices": {}}' > choices.json
+ln -s records.csv soft
+ln table.csv hard
+for link in soft hard; do
+  expect_exit 2 "$PROGRAM" search records.csv table.csv choices.json --out "$link"
+  expect_text err 'the recipe would overwrite'
+done
+
 expect_exit 0 "$PROGRAM" --help
 expect_text out usage

@@ -47,14 +47,21 @@ pub type Place = List<Label>
 // A withheld cell has no figure, so there's nothing in it to use as evidence.
 pub data Cell { name: Text, place: Place, figure: Figure? }
 
-pub data Table {
-  unit: Unit,
-  headings: List<Heading>,  // the rows' headings, then the columns', then the whole table's
-  header: List<Text>,
-  row_labels: List<List<Text>> = [],
-  cells: List<Cell> = [],  // in reading order
-  cell_at: Map<Place, Size> = Map(),
+pub type Table {
+  pub readonly unit: Unit,
+  pub readonly headings: List<Heading>,  // the rows' headings, the columns', then the whole table's
+  pub readonly header: List<Text>,
+  pub readonly row_labels: List<List<Text>> = [],
+  pub readonly cells: List<Cell> = [],  // in reading order
+  pub readonly cell_at: Map<Place, Size> = Map(),
 }
+  claim every cell in @cells {
+    cell.place.size == @headings.size and not cell.place.has(:unlisted)
+  }
+
+  // No two cells have the same place, and `cell_at` finds each by its own.
+  claim every at, cell in @cells { @cell_at.get(cell.place) == at }
+  claim every place, at in @cell_at { at < @cells.size and @cells[at].place == place }
 
 pub fn is_same_name(a: Str, b: Str) -> Bool { unicode.name_key(a) == unicode.name_key(b) }
 
@@ -162,11 +169,12 @@ fn Table.add_row(edit self, row: [Text], layout: Layout) {
     if layout.columns is not none { labels.push(@header[column]) }
     labels.append(layout.whole_table.values())
     var place = Place()
-    for at, label in labels { place.push(@headings[at].add_label(label, layout)) }
+    for at, edit heading in @headings { place.push(heading.add_label(labels[at], layout)) }
     name = if labels.is_empty() { @header[column] } else { labels.join(" / ") }
     if @cell_at.has(place) { fail Problem("there's already a cell for {name}") }
+    figure = read_figure(row[column], layout)
     @cell_at[place] = @cells.size
-    @cells.push(Cell { name, place, figure: read_figure(row[column], layout) })
+    @cells.push(Cell { name, place, figure })
   }
 }
 

@@ -16,16 +16,25 @@ pub type Kind = label | id | amount | date
 pub data Need { column: Text, kind: Kind }
 
 // A column of text, with a number for each distinct value.
-pub data Coded {
-  codes: List<Size> = [],            // one for each record
-  spellings: List<Text> = [],        // one for each code, as it was first written
-  code_of: Map<Text, Size> = Map(),  // in the order of the codes
+pub type Coded {
+  pub readonly codes: List<Size> = [],            // one for each record
+  pub readonly spellings: List<Text> = [],        // one for each code, as it was first written
+  pub readonly code_of: Map<Text, Size> = Map(),  // in the order of the codes
 }
+  claim @spellings.size == @code_of.size
+  claim every code in @codes { code < @code_of.size }
+  claim every at, entry in @code_of.entry_list() { entry.value == at }
+
+// The value that a record's code stands for.
+pub spec fn Coded.key(self, record: Int) -> Text? { @code_of.keys().get(try @codes.get(record)) }
 
 pub fn Coded.spelling(self, record: Size) -> Str { @spellings[@codes[record]] }
 pub fn Coded.is_blank(self, record: Size) -> Bool { @spelling(record).is_empty() }
 
 fn Coded.push(edit self, key: Str, spelling: Str) {
+  claim @codes.size == old @codes.size + 1 and @key(@codes.size - 1) == key
+  claim every record in 0..old @codes.size { @key(record) == (old self).key(record) }
+
   next_code = @spellings.size
   code = @code_of.get_or_insert(key, next_code)
   if code == next_code { @spellings.push(spelling) }

@@ -34,8 +34,23 @@ pub fn Condition.need(self) -> Need {
   Need { column: @column, kind }
 }
 
+pub spec fn Condition.is_met(self, all: Records, record: Int) -> Bool {
+  if @below is some(threshold) {
+    return all.amount_at(@column, record) is some(amount)
+      and 100 * amount < threshold.units * amounts.one
+  }
+
+  if @after is some(last_day) {
+    return all.date_at(@column, record) is some(date) and date > last_day
+  }
+
+  any value in @values { all.label_at(@column, record) == unicode.name_key(value) }
+}
+
 // Returns whether each record meets the condition.
 pub fn Condition.met_by(self, all: Records) -> List<Bool> {
+  claim every record, is_met in result { is_met == @is_met(all, record) }
+
   if @below is some(threshold) {
     limit = amounts.from_hundredths(threshold.units)
     return all.amounts(@column).map(value => value is some(amount) and amount < limit)
@@ -47,7 +62,12 @@ pub fn Condition.met_by(self, all: Records) -> List<Bool> {
 
   coded = all.coded(@need())
   var is_named = List.filled(coded.spellings.size, false)
-  for value in @values {
+  for at, value in @values {
+    invariant is_named.size == coded.spellings.size
+    invariant every code, named in is_named {
+      named == any done in @values[..at] { coded.code_of.keys()[code] == unicode.name_key(done) }
+    }
+
     if coded.code_of.get(unicode.name_key(value)) is some(code) { is_named[code] = true }
   }
 

@@ -28,6 +28,11 @@ pub type Coded {
 // The value that a record's code stands for.
 pub spec fn Coded.key(self, record: Int) -> Text? { @code_of.keys().get(try @codes.get(record)) }
 
+pub spec fn Coded.id(self, record: Int) -> Size? {
+  code = try @codes.get(record)
+  if (try @spellings.get(code)).is_empty() { none } else { code }
+}
+
 pub fn Coded.spelling(self, record: Size) -> Str { @spellings[@codes[record]] }
 pub fn Coded.is_blank(self, record: Size) -> Bool { @spelling(record).is_empty() }
 
@@ -96,6 +101,34 @@ fn read_slashed_date(text: Str, order: DateOrder) -> Date? {
 }
 
 pub type Records { pub readonly size: Size, columns: Map<Need, Column> }
+
+// What one record has in a column, for claims. A blank amount, date or id is none.
+pub spec fn Records.amount_at(self, column: Text, record: Int) -> Amount? {
+  :amounts(values) = try @columns.get(Need { column, kind: :amount }) else return none
+  try values.get(record)
+}
+
+pub spec fn Records.date_at(self, column: Text, record: Int) -> Date? {
+  :dates(values) = try @columns.get(Need { column, kind: :date }) else return none
+  try values.get(record)
+}
+
+// The label's name key.
+pub spec fn Records.label_at(self, column: Text, record: Int) -> Text? {
+  (try @codes_for(Need { column, kind: :label })).key(record)
+}
+
+// The id's code, which stands for no other id.
+pub spec fn Records.id_at(self, column: Text, record: Int) -> Size? {
+  (try @codes_for(Need { column, kind: :id })).id(record)
+}
+
+pub spec fn Records.codes_for(self, need: Need) -> Coded? {
+  match try @columns.get(need) {
+    :labels(coded) | :ids(coded) => coded
+    :amounts(_) | :dates(_) => none
+  }
+}
 
 pub fn Records.coded(self, need: Need) -> read Coded {
   from self

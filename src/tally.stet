@@ -1,6 +1,7 @@
 // Counts the records into the table's cells, as a plan says.
 import time { Date }
 import ./amounts { Amount }
+import ./counting
 import ./published { Heading, Label, Place, Table }
 import ./records { Coded, Need, Records }
 import ./plans { ByColumn, ByYear, Grouping, Plan, Sum }
@@ -38,14 +39,12 @@ fn net_amounts(sum: Sum, all: Records) -> List<Amount> {
   net
 }
 
-// Returns the positions of the records that the plan counts.
-fn counted_records(plan: Plan, all: Records) -> List<Size> {
-  var counted = List.filled_by(all.size, record => Size(record))
-  for filter in plan.filters {
-    is_met = filter.condition.met_by(all)
-    counted.retain(record => is_met[record] == filter.keeps)
-  }
+// Returns whether the plan counts each record.
+fn counted_records(plan: Plan, all: Records) -> List<Bool> {
+  claim result.size == all.size
+  claim every record, counts in result { counts == counting.is_counted(plan, all, record) }
 
+  var counted = selected_records(plan, all)
   if plan.once_per is some(column) {
     keep_earliest(edit counted, all.coded(Need { column, kind: :id }), dates_of(plan, all))
   }
@@ -53,8 +52,32 @@ fn counted_records(plan: Plan, all: Records) -> List<Size> {
   counted
 }
 
+fn selected_records(plan: Plan, all: Records) -> List<Bool> {
+  claim result.size == all.size
+  claim every record, is_kept in result { is_kept == counting.is_selected(plan, all, record) }
+
+  var selected = List.filled(all.size, true)
+  for at, filter in plan.filters {
+    invariant selected.size == all.size
+    invariant every record, is_kept in selected {
+      is_kept
+        == every done in plan.filters[..at] { done.condition.is_met(all, record) == done.keeps }
+    }
+
+    is_met = filter.condition.met_by(all)
+    selected =
+      List.filled_by(all.size, record => is_met[record] == filter.keeps and selected[record])
+  }
+
+  selected
+}
+
 // Returns each record's date, which is none throughout if the table has no years.
 fn dates_of(plan: Plan, all: Records) -> List<Date?> {
+  claim every record: Size {
+    (result.get(record) else none) == counting.date_of(plan, all, record)
+  }
+
   for grouping in plan.groupings {
     if grouping is :by_year(by) { return copy all.dates(by.date) }
   }
@@ -62,17 +85,57 @@ fn dates_of(plan: Plan, all: Records) -> List<Date?> {
   List.filled(all.size, none)
 }
 
+spec fn is_before(dates: [Date?], record: Int, other: Int) -> Bool {
+  counting.comes_before(dates.get(record) else none, record, dates.get(other) else none, other)
+}
+
 // Keeps one record for each id: the earliest, and of those the first in the file. Records with a
 // blank id have nothing to do with each other, so they're all kept.
-fn keep_earliest(edit counted: List<Size>, ids: Coded, dates: [Date?]) {
+fn keep_earliest(edit counted: List<Bool>, ids: Coded, dates: [Date?]) {
+  claim counted.size == old counted.size
+  claim every record, counts in counted {
+    counts
+      == ((old counted)[record]
+        and not (ids.id(record) is some(id) and any other, was_counted in old counted {
+          was_counted and ids.id(other) == id and is_before(dates, other, record)
+        }))
+  }
+
+  earliest = earliest_by_id(counted, ids, dates)
+  counted = List.filled_by(counted.size, record => {
+    counted[record] and (ids.is_blank(record) or earliest[ids.codes[record]] == record)
+  })
+}
+
+// Whether `earliest` has the first of the counted records for each code.
+spec fn has_earliest(earliest: [Size?], counted: [Bool], ids: Coded, dates: [Date?]) -> Bool {
+  (every code, kept in earliest {
+    if kept is some(record) {
+      counted.get(record) == true and ids.codes.get(record) == code
+    }
+  })
+    and every record, counts in counted {
+      not counts
+        or (ids.codes.get(record) is some(code)
+          and earliest.get(code) is some(some(kept))
+          and (kept == record or is_before(dates, kept, record)))
+    }
+}
+
+fn earliest_by_id(counted: [Bool], ids: Coded, dates: [Date?]) -> List<Size?> {
+  claim has_earliest(result, counted, ids, dates)
+
   var earliest = List<Size?>.filled(ids.spellings.size, none)
-  for record in counted {
+  for record, counts in counted {
+    invariant has_earliest(earliest, counted[..record], ids, dates)
+
+    if not counts { continue }
     edit kept = earliest[ids.codes[record]]
     if kept is some(other) and not is_earlier(dates[record], dates[other]) { continue }
     kept = record
   }
 
-  counted.retain(record => ids.is_blank(record) or earliest[ids.codes[record]] == record)
+  earliest
 }
 
 // A blank date comes after all others.
@@ -89,7 +152,8 @@ fn each_in_cells(plan: Plan, all: Records, summary: Table, add: fn(Size, Size)) 
 
   shapes = Set.of(summary.cells.map(cell => cell.place.map(label => label is :total)))
   var cells_for = Map<Place, List<Size>>(), place = Place()
-  for record in counted_records(plan, all) {
+  for record, counts in counted_records(plan, all) {
+    if not counts { continue }
     place.clear()
     for column in labels { place.push(column[record]) }
     cells = cells_for.get_or_insert_by(place, () => covering_cells(place, shapes, plan, summary))
@@ -147,8 +211,8 @@ pub fn unlisted(plan: Plan, all: Records, summary: Table, heading: Size) -> List
   grouping = plan.groupings[heading]
   labels = labels_under(summary.headings[heading], grouping, all)
   var values = Set<Text>()
-  for record in counted_records(plan, all) {
-    if labels[record] is :unlisted { values.add(value_under(grouping, all, record)) }
+  for record, counts in counted_records(plan, all) {
+    if counts and labels[record] is :unlisted { values.add(value_under(grouping, all, record)) }
   }
 
   values.keys().sorted()

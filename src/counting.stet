@@ -1,7 +1,8 @@
 // What a plan means, for one record and one cell at a time. None of this is ever run: tally.stet
 // does the counting, and is proved to give these answers.
 import time { Date }
-import ./plans { Plan }
+import ./plans { ByColumn, ByYear, Grouping, Plan }
+import ./published { Cell, Heading, Label, Table }
 import ./records { Records }
 
 pub spec fn is_selected(plan: Plan, all: Records, record: Int) -> Bool {
@@ -34,4 +35,53 @@ pub spec fn is_repeat(plan: Plan, all: Records, record: Int) -> Bool {
 
 pub spec fn is_counted(plan: Plan, all: Records, record: Int) -> Bool {
   is_selected(plan, all, record) and not is_repeat(plan, all, record)
+}
+
+pub spec fn listed_as(heading: Heading, key: [u8]) -> Label {
+  if heading.labels.get(key) is some(position) { :listed(position) } else { :unlisted }
+}
+
+pub spec fn year_label(heading: Heading, by: ByYear, date: Date?) -> Label {
+  day = date else return :unlisted
+  listed_as(heading, signed_decimal(by.style.year_of(day)))
+}
+
+// `relabel` comes first, then the table's own labels, and then `others_under`.
+pub spec fn column_label(heading: Heading, by: ByColumn, value: Text?) -> Label {
+  key = value else return :unlisted
+  if by.relabeled.get(key) is some(label) { return label }
+  if heading.labels.has(key) { listed_as(heading, key) } else { by.others }
+}
+
+pub spec fn label_of(heading: Heading, grouping: Grouping, all: Records, record: Int) -> Label {
+  match grouping {
+    :by_year(by) => year_label(heading, by, all.date_at(by.date, record))
+    :by_column(by) => column_label(heading, by, all.label_at(by.column, record))
+  }
+}
+
+// The record's label under each heading.
+pub spec fn place_of(plan: Plan, all: Records, summary: Table, record: Int) -> [Label] {
+  range_list(0, min(summary.headings.size, plan.groupings.size))
+    .map(at => label_of(summary.headings[at], plan.groupings[at], all, record))
+}
+
+// Under each heading, the cell is a total or has the same label.
+pub spec fn covers(cell: Cell, place: [Label]) -> Bool {
+  cell.place.size == place.size
+    and every at, label in cell.place { label is :total or label == place[at] }
+}
+
+// Whether even the totals leave out the records with this place.
+pub spec fn is_left_out(plan: Plan, summary: Table, place: [Label]) -> Bool {
+  (any at, label in place {
+    label is :unlisted and plan.totals_include_unlisted.get(at) != true
+  })
+    or (plan.totals_leave_out_withheld
+      and any own in summary.cells { own.place == place and own.figure is none })
+}
+
+// Whether the records with this place count toward the cell. None count toward a withheld one.
+pub spec fn takes(plan: Plan, summary: Table, cell: Cell, place: [Label]) -> Bool {
+  cell.figure is not none and covers(cell, place) and not is_left_out(plan, summary, place)
 }

@@ -2,7 +2,7 @@
 import time { Date }
 import ./amounts { Amount }
 import ./counting
-import ./published { Heading, Label, Place, Table }
+import ./published { Cell, Heading, Label, Place, Table }
 import ./records { Coded, Need, Records }
 import ./plans { ByColumn, ByYear, Grouping, Plan, Sum }
 
@@ -150,7 +150,7 @@ fn each_in_cells(plan: Plan, all: Records, summary: Table, add: fn(Size, Size)) 
     labels_under(summary.headings[at], plan.groupings[at], all)
   })
 
-  shapes = Set.of(summary.cells.map(cell => cell.place.map(label => label is :total)))
+  shapes = shapes_of(summary)
   var cells_for = Map<Place, List<Size>>(), place = Place()
   for record, counts in counted_records(plan, all) {
     if not counts { continue }
@@ -163,39 +163,129 @@ fn each_in_cells(plan: Plan, all: Records, summary: Table, add: fn(Size, Size)) 
 
 // A shape says which of a cell's labels are totals. A table has few shapes, and at most one cell of
 // each can cover a place.
-fn covering_cells(place: Place, shapes: Set<List<Bool>>, plan: Plan, summary: Table) -> List<Size> {
+type Shape = List<Bool>
+
+spec fn has_shape(cell: Cell, shape: [Bool]) -> Bool {
+  shape.size == cell.place.size and every at, label in cell.place { shape[at] == (label is :total) }
+}
+
+spec fn has_every_shape(shapes: [Shape], summary: Table) -> Bool {
+  every cell in summary.cells {
+    any shape in shapes { has_shape(cell, shape) }
+  }
+}
+
+fn shapes_of(summary: Table) -> List<Shape> {
+  claim has_every_shape(result, summary)
+
+  var shapes = Set<Shape>()
+  for at, cell in summary.cells {
+    invariant every done in summary.cells[..at] {
+      any shape in shapes { has_shape(done, shape) }
+    }
+
+    shapes.add(cell.place.map(label => label is :total))
+  }
+
+  shapes.keys()
+}
+
+// Whether `cells` has the position of each cell that takes records with this place, once.
+spec fn are_covering(cells: [Size], place: [Label], plan: Plan, summary: Table) -> Bool {
+  cells.all_distinct(cell => cell)
+    and (every cell in cells { cell < summary.cells.size })
+    and every at, cell in summary.cells {
+      cells.has(at) == counting.takes(plan, summary, cell, place)
+    }
+}
+
+fn covering_cells(place: Place, shapes: [Shape], plan: Plan, summary: Table) -> List<Size> {
+  proved require has_every_shape(shapes, summary)
+  claim are_covering(result, place, plan, summary)
+
+  if is_left_out(place, plan, summary) { return [] }
+  var cells = List<Size>()
+  for at, shape in shapes {
+    invariant cells.all_distinct(cell => cell)
+    invariant every cell in cells {
+      cell < summary.cells.size and counting.takes(plan, summary, summary.cells[cell], place)
+    }
+
+    invariant every position, cell in summary.cells {
+      every done in shapes[..at] {
+        if has_shape(cell, done) and counting.takes(plan, summary, cell, place) {
+          cells.has(position)
+        }
+      }
+    }
+
+    cell = cell_over(place, shape, summary) else continue
+    if summary.cells[cell].figure is not none { cells.push_unique(cell) }
+  }
+
+  cells
+}
+
+fn is_left_out(place: Place, plan: Plan, summary: Table) -> Bool {
+  claim result == counting.is_left_out(plan, summary, place)
+
   for at, label in place {
-    if label is :unlisted and not plan.totals_include_unlisted[at] { return [] }
+    if label is :unlisted and not plan.totals_include_unlisted[at] { return true }
   }
 
   is_withheld = summary.cell_at.get(place) is some(own) and summary.cells[own].figure is none
-  if is_withheld and plan.totals_leave_out_withheld { return [] }
-  shapes.filter_map(is_total => {
-    wider: Place =
-      List.filled_by(place.size, at => if is_total[at] { Label.total } else { place[at] })
-    cell = try summary.cell_at.get(wider)
-    if summary.cells[cell].figure is none { none } else { cell }
-  })
+  is_withheld and plan.totals_leave_out_withheld
+}
+
+// Returns the cell of this shape that covers the place, if the table has one.
+fn cell_over(place: Place, shape: Shape, summary: Table) -> Size? {
+  claim if result is some(at) {
+    at < summary.cells.size and counting.covers(summary.cells[at], place)
+  }
+
+  claim every at, cell in summary.cells {
+    if has_shape(cell, shape) and counting.covers(cell, place) { result == at }
+  }
+
+  wider: Place = List.filled_by(place.size, at => if shape[at] { Label.total } else { place[at] })
+  prove every cell in summary.cells {
+    if has_shape(cell, shape) and counting.covers(cell, place) { cell.place == wider }
+  }
+
+  summary.cell_at.get(wider)
 }
 
 // Returns each record's label under one heading.
 fn labels_under(heading: Heading, grouping: Grouping, all: Records) -> List<Label> {
+  claim every record, label in result { label == counting.label_of(heading, grouping, all, record) }
+
   match grouping {
-    :by_year(by) => year_labels(heading, by, all)
-    :by_column(by) => column_labels(heading, by, all)
+    :by_year(by) => year_labels(heading, by, all.dates(by.date))
+    :by_column(by) =>
+      column_labels(heading, by, all.coded(Need { column: by.column, kind: :label }))
   }
 }
 
-fn year_labels(heading: Heading, by: ByYear, all: Records) -> List<Label> {
+fn year_labels(heading: Heading, by: ByYear, dates: [Date?]) -> List<Label> {
+  claim result.size == dates.size
+  claim every record, label in result { label == counting.year_label(heading, by, dates[record]) }
+
   var label_of = Map<Int, Label>()
-  all.dates(by.date).map(date => {
+  dates.map(date => {
+    invariant every known, label in label_of {
+      label == counting.listed_as(heading, signed_decimal(known))
+    }
+
     year = by.style.year_of(date else return Label.unlisted)
     label_of.get_or_insert_by(year, () => heading.label("{year}"))
   })
 }
 
-fn column_labels(heading: Heading, by: ByColumn, all: Records) -> List<Label> {
-  coded = all.coded(Need { column: by.column, kind: :label })
+fn column_labels(heading: Heading, by: ByColumn, coded: Coded) -> List<Label> {
+  claim every record, label in result {
+    label == counting.column_label(heading, by, coded.key(record))
+  }
+
   label_of = coded.code_of.map((key, _) => {
     if by.relabeled.get(key) is some(label) { return label }
     label = heading.label(key)

@@ -1,7 +1,8 @@
 // What a plan means, for one record and one cell at a time. None of this is ever run: tally.stet
 // does the counting, and is proved to give these answers.
 import time { Date }
-import ./plans { ByColumn, ByYear, Grouping, Plan }
+import ./amounts
+import ./plans { ByColumn, ByYear, Grouping, Plan, Sum }
 import ./published { Cell, Heading, Label, Table }
 import ./records { Records }
 
@@ -84,4 +85,38 @@ pub spec fn is_left_out(plan: Plan, summary: Table, place: [Label]) -> Bool {
 // Whether the records with this place count toward the cell. None count toward a withheld one.
 pub spec fn takes(plan: Plan, summary: Table, cell: Cell, place: [Label]) -> Bool {
   cell.figure is not none and covers(cell, place) and not is_left_out(plan, summary, place)
+}
+
+pub spec fn is_in(plan: Plan, all: Records, summary: Table, cell: Cell, record: Int) -> Bool {
+  opaque
+
+  is_counted(plan, all, record) and takes(plan, summary, cell, place_of(plan, all, summary, record))
+}
+
+// A blank amount adds nothing.
+pub spec fn net_amount(sum: Sum, all: Records, record: Int) -> Int {
+  (all.amount_at(sum.column, record) else 0)
+    - sum.less.sum(column => all.amount_at(column, record) else 0)
+}
+
+// The positions of the records that are in the cell.
+pub spec fn records_in(plan: Plan, all: Records, summary: Table, cell: Cell) -> [Int] {
+  range_list(0, all.size).filter(record => is_in(plan, all, summary, cell, record))
+}
+
+// How many different ids these records have, leaving aside blanks.
+pub spec fn distinct_count(ids: [Size?]) -> Int {
+  id = ids.last() else return 0
+  earlier = ids[..ids.size - 1]
+  distinct_count(earlier) + Int(id is not none and not earlier.has(id))
+}
+
+pub spec fn total_of(plan: Plan, all: Records, summary: Table, cell: Cell) -> Int {
+  inside = records_in(plan, all, summary, cell)
+  match plan.measure {
+    :sum(sum) => inside.sum(record => net_amount(sum, all, record))
+    :records => inside.size * amounts.one
+    :distinct_values(column) =>
+      distinct_count(inside.map(record => all.id_at(column, record))) * amounts.one
+  }
 }

@@ -8,32 +8,198 @@ import ./plans { ByColumn, ByYear, Grouping, Plan, Sum }
 
 // Returns the exact total for each of the table's cells. Nothing is counted into a withheld cell.
 pub fn totals(plan: Plan, all: Records, summary: Table) -> List<Amount> {
-  var sums = List.filled(summary.cells.size, Amount(0))
+  claim result.size == summary.cells.size
+  claim every at, cell in summary.cells {
+    result[at] == counting.total_of(plan, all, summary, cell)
+  }
+
+  placement = place_records(plan, all, summary)
+  prove every at, cell in summary.cells {
+    placement.records_in(at, all.size) == counting.records_in(plan, all, summary, cell)
+  } by {
+    same_records(placement, plan, all, summary, at, all.size)
+  }
+
   match plan.measure {
     :sum(sum) => {
       values = net_amounts(sum, all)
-      each_in_cells(plan, all, summary, (record, cell) => sums[cell] += values[record])
+      add_up(placement, summary.cells.size, values)
     }
-    :records => each_in_cells(plan, all, summary, (_, cell) => sums[cell] += amounts.one)
-    :distinct_values(column) => {
-      ids = all.coded(Need { column, kind: :id })
-      var seen = Set<(Size, Size)>()
-      each_in_cells(plan, all, summary, (record, cell) => {
-        if not ids.is_blank(record) and seen.add((cell, ids.codes[record])) {
-          sums[cell] += amounts.one
-        }
-      })
+    :records => count_up(placement, summary.cells.size)
+    :distinct_values(column) =>
+      count_distinct(placement, summary.cells.size, all.coded(Need { column, kind: :id }))
+  }
+}
+
+proof fn same_records(
+  placement: Placement,
+  plan: Plan,
+  all: Records,
+  summary: Table,
+  at: Int,
+  count: Int,
+) {
+  require 0 <= at < summary.cells.size
+  require every record in 0..count {
+    placement.puts(record, at) == counting.is_in(plan, all, summary, summary.cells[at], record)
+  }
+
+  claim placement.records_in(at, count) == range_list(0, count)
+    .filter(record => counting.is_in(plan, all, summary, summary.cells[at], record))
+
+  if count > 0 {
+    same_records(placement, plan, all, summary, at, count - 1)
+    prove range_list(0, count) == range_list(0, count - 1) + [count - 1]
+  }
+}
+
+// The cells that each record counts toward. Records with the same place share a list of them.
+type Placement { cell_lists: List<List<Size>>, list_for: List<Size> }
+  claim every cells in @cell_lists { cells.all_distinct(cell => cell) }
+  claim every list in @list_for { list < @cell_lists.size }
+
+fn Placement.cells(self, record: Size) -> [Size] { @cell_lists[@list_for[record]] }
+
+spec fn Placement.puts(self, record: Int, cell: Int) -> Bool {
+  0 <= record < @list_for.size and @cell_lists[@list_for[record]].has(cell)
+}
+
+// Those of the first `count` records that are in the cell.
+spec fn Placement.records_in(self, cell: Int, count: Int) -> [Int] {
+  range_list(0, count).filter(record => @puts(record, cell))
+}
+
+fn add_up(placement: Placement, cell_count: Size, values: [Amount]) -> List<Amount> {
+  claim result.size == cell_count and values.size >= placement.list_for.size
+  claim every cell, total in result {
+    total == placement.records_in(cell, placement.list_for.size)
+      .sum(record => values.get(record) else 0)
+  }
+
+  var sums = List.filled(cell_count, Amount(0))
+  for record in 0..placement.list_for.size {
+    invariant sums.size == cell_count and values.size >= record
+    invariant every cell, total in sums {
+      total == placement.records_in(cell, record).sum(done => values.get(done) else 0)
     }
+
+    add_to_each(edit sums, placement.cells(record), values[record])
   }
 
   sums
 }
 
-// A blank amount adds nothing.
+fn count_up(placement: Placement, cell_count: Size) -> List<Amount> {
+  claim result.size == cell_count
+  claim every cell, total in result {
+    total == amounts.one * placement.records_in(cell, placement.list_for.size).size
+  }
+
+  var sums = List.filled(cell_count, Amount(0))
+  for record in 0..placement.list_for.size {
+    invariant sums.size == cell_count
+    invariant every cell, total in sums {
+      total == amounts.one * placement.records_in(cell, record).size
+    }
+
+    add_to_each(edit sums, placement.cells(record), amounts.one)
+  }
+
+  sums
+}
+
+fn add_to_each(edit sums: List<Amount>, cells: [Size], value: Amount) {
+  proved require cells.all_distinct(cell => cell)
+  claim sums.size == old sums.size
+  claim every cell, total in sums {
+    total == (old sums)[cell] + if cells.has(cell) { value } else { 0 }
+  }
+
+  for cell in cells { sums[cell] += value }
+}
+
+fn count_distinct(placement: Placement, cell_count: Size, ids: Coded) -> List<Amount> {
+  claim result.size == cell_count
+  claim every cell, total in result {
+    total
+      == amounts.one
+        * counting.distinct_count(ids_in(placement, ids, cell, placement.list_for.size))
+  }
+
+  var sums = List.filled(cell_count, Amount(0)), seen = Set<(Size, Size)>()
+  for record in 0..placement.list_for.size {
+    invariant sums.size == cell_count
+    invariant every cell, total in sums {
+      total == amounts.one * counting.distinct_count(ids_in(placement, ids, cell, record))
+    }
+
+    invariant every cell in 0..cell_count {
+      every id: Size {
+        seen.has((cell, id)) == ids_in(placement, ids, cell, record).has(id)
+      }
+    }
+
+    prove every cell in 0..cell_count {
+      ids_in(placement, ids, cell, record + 1)
+        == if placement.puts(record, cell) {
+          ids_in(placement, ids, cell, record) + [ids.id(record)]
+        } else {
+          ids_in(placement, ids, cell, record)
+        }
+    }
+
+    if ids.is_blank(record) { continue }
+    count_if_new(edit sums, edit seen, placement.cells(record), ids.codes[record])
+  }
+
+  sums
+}
+
+spec fn ids_in(placement: Placement, ids: Coded, cell: Int, count: Int) -> [Size?] {
+  placement.records_in(cell, count).map(record => ids.id(record))
+}
+
+// `seen` has each cell with each id that it has counted.
+fn count_if_new(edit sums: List<Amount>, edit seen: Set<(Size, Size)>, cells: [Size], id: Size) {
+  claim sums.size == old sums.size
+  claim every cell, total in sums {
+    total
+      == (old sums)[cell] + amounts.one * Int(cells.has(cell) and not (old seen).has((cell, id)))
+  }
+
+  claim every pair: (Size, Size) {
+    seen.has(pair) == ((old seen).has(pair) or (cells.has(pair.0) and pair.1 == id))
+  }
+
+  for at, cell in cells {
+    invariant sums.size == old sums.size
+    invariant every other, total in sums {
+      total
+        == (old sums)[other]
+          + amounts.one * Int(cells[..at].has(other) and not (old seen).has((other, id)))
+    }
+
+    invariant every pair: (Size, Size) {
+      seen.has(pair) == ((old seen).has(pair) or (cells[..at].has(pair.0) and pair.1 == id))
+    }
+
+    if seen.add((cell, id)) { sums[cell] += amounts.one }
+  }
+}
+
 fn net_amounts(sum: Sum, all: Records) -> List<Amount> {
+  claim every record, amount in result { amount == counting.net_amount(sum, all, record) }
+
   var net = all.amounts(sum.column).map(value => value else 0)
-  for column in sum.less {
-    for record, value in all.amounts(column) { net[record] -= (value else 0) }
+  for at, column in sum.less {
+    invariant every record, amount in net {
+      amount
+        == (all.amount_at(sum.column, record) else 0)
+          - sum.less[..at].sum(done => all.amount_at(done, record) else 0)
+    }
+
+    less = all.amounts(column)
+    for record, edit amount in net { amount -= (less[record] else 0) }
   }
 
   net
@@ -144,21 +310,57 @@ fn is_earlier(date: Date?, other: Date?) -> Bool {
   day < (other else return true)
 }
 
-// Calls `add` with each record that counts, once for each published cell that it counts toward.
-fn each_in_cells(plan: Plan, all: Records, summary: Table, add: fn(Size, Size)) {
+fn place_records(plan: Plan, all: Records, summary: Table) -> Placement {
+  claim result.list_for.size == all.size
+  claim every record in 0..all.size {
+    every at, cell in summary.cells {
+      result.puts(record, at) == counting.is_in(plan, all, summary, cell, record)
+    }
+  }
+
   labels = List.filled_by(summary.headings.size, at => {
     labels_under(summary.headings[at], plan.groupings[at], all)
   })
 
+  prove plan.groupings.size >= summary.headings.size
   shapes = shapes_of(summary)
-  var cells_for = Map<Place, List<Size>>(), place = Place()
+
+  // The first list is for the records that don't count.
+  var cell_lists: List<List<Size>> = [[]], list_for = List<Size>()
+  var list_at = Map<Place, Size>(), place = Place()
   for record, counts in counted_records(plan, all) {
-    if not counts { continue }
+    invariant list_for.size == record and cell_lists.size >= 1 and cell_lists[0].is_empty()
+    invariant every cells in cell_lists { cells.all_distinct(cell => cell) }
+    invariant every known, list in list_at {
+      list < cell_lists.size and are_covering(cell_lists[list], known, plan, summary)
+    }
+
+    invariant every done, list in list_for {
+      list < cell_lists.size
+        and if counting.is_counted(plan, all, done) {
+          are_covering(cell_lists[list], counting.place_of(plan, all, summary, done), plan, summary)
+        } else {
+          list == 0
+        }
+    }
+
+    if not counts {
+      list_for.push(0)
+      continue
+    }
+
     place.clear()
     for column in labels { place.push(column[record]) }
-    cells = cells_for.get_or_insert_by(place, () => covering_cells(place, shapes, plan, summary))
-    for cell in cells { add(record, cell) }
+    prove place == counting.place_of(plan, all, summary, record)
+    list = list_at.get_or_insert(place, cell_lists.size)
+    if list == cell_lists.size {
+      cell_lists.push(covering_cells(place, shapes, plan, summary))
+    }
+
+    list_for.push(list)
   }
+
+  Placement { cell_lists, list_for }
 }
 
 // A shape says which of a cell's labels are totals. A table has few shapes, and at most one cell of

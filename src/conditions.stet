@@ -49,6 +49,7 @@ pub spec fn Condition.is_met(self, all: Records, record: Int) -> Bool {
 
 // Returns whether each record meets the condition.
 pub fn Condition.met_by(self, all: Records) -> List<Bool> {
+  claim result.size == all.size
   claim every record, is_met in result { is_met == @is_met(all, record) }
 
   if @below is some(threshold) {

@@ -120,3 +120,52 @@ pub spec fn total_of(plan: Plan, all: Records, summary: Table, cell: Cell) -> In
       distinct_count(inside.map(record => all.id_at(column, record))) * amounts.one
   }
 }
+
+// The rest is about the harm that a slip in those definitions would do.
+
+// No record is counted in two cells, unless one of them is a total.
+pub proof fn no_record_counts_twice(
+  plan: Plan,
+  all: Records,
+  summary: Table,
+  record: Int,
+  first: Size,
+  second: Size,
+) {
+  require first < second < summary.cells.size
+  require is_in(plan, all, summary, summary.cells[first], record)
+  require is_in(plan, all, summary, summary.cells[second], record)
+
+  claim summary.cells[first].place.has(:total) or summary.cells[second].place.has(:total)
+}
+
+// A record that counts is never lost, if the table publishes the cell with its labels. It's in that
+// cell, and in every published total over it.
+pub proof fn no_record_is_lost(plan: Plan, all: Records, summary: Table, record: Int, own: Size) {
+  require is_counted(plan, all, record), own < summary.cells.size
+  require summary.cells[own].place == place_of(plan, all, summary, record)
+  require summary.cells[own].figure is not none
+
+  claim is_in(plan, all, summary, summary.cells[own], record)
+  claim every cell in summary.cells {
+    if cell.figure is not none and covers(cell, summary.cells[own].place) {
+      is_in(plan, all, summary, cell, record)
+    }
+  }
+}
+
+// `once_per` never counts an id twice.
+pub proof fn no_id_counts_twice(plan: Plan, all: Records, first: Size, second: Size) {
+  require first < second < all.size, is_counted(plan, all, first), is_counted(plan, all, second)
+
+  claim if plan.once_per is some(column) and all.id_at(column, first) is some(id) {
+    all.id_at(column, second) != id
+  }
+}
+
+// A withheld cell's total is never even worked out.
+pub proof fn withheld_cells_stay_empty(plan: Plan, all: Records, summary: Table, cell: Cell) {
+  require cell.figure is none
+
+  claim records_in(plan, all, summary, cell).is_empty()
+}

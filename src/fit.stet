@@ -11,7 +11,7 @@ pub data Difference { published: Amount, recomputed: Amount }
 
 pub fn Difference.amount(self) -> Amount { @recomputed - @published }
 
-spec fn is_right(outcome: Outcome, cell: Cell, total: Int) -> Bool {
+pub spec fn is_right(outcome: Outcome, cell: Cell, total: Int) -> Bool {
   figure = cell.figure else return outcome is :withheld
   if rounds_to(total, figure.value, figure.step, figure.rounding) {
     return outcome is :agrees(shown) and shown == figure.value

@@ -2,6 +2,7 @@
 import codec
 import json { Json }
 import sha256
+import ./counting
 import ./fit { Outcome }
 import ./plans { Plan, Rule }
 import ./published { Layout, Table }
@@ -39,5 +40,11 @@ pub fn Recipe.plan(self, summary: Table) -> Plan {
 
 // The search and a rerun both get their figures here.
 pub fn outcomes(plan: Plan, all: Records, summary: Table) -> List<Outcome> {
+  // Every cell is judged by the records that belong in it, under this one plan.
+  claim result.size == summary.cells.size
+  claim every at, cell in summary.cells {
+    fit.is_right(result[at], cell, counting.total_of(plan, all, summary, cell))
+  }
+
   fit.outcomes(summary.cells, tally.totals(plan, all, summary))
 }

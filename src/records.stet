@@ -58,7 +58,17 @@ fn Column.new(kind: Kind) -> Column {
   }
 }
 
+spec fn Column.size(self) -> Int {
+  match self {
+    :labels(coded) | :ids(coded) => coded.codes.size
+    :amounts(values) => values.size
+    :dates(values) => values.size
+  }
+}
+
 fn Column.push(edit self, cell: Str, order: DateOrder) {
+  claim if succeeds { @size() == (old self).size() + 1 }
+
   match edit self {
     :labels(coded) => coded.push(unicode.name_key(cell), cell)
     :ids(coded) => coded.push(cell, cell)
@@ -101,6 +111,7 @@ fn read_slashed_date(text: Str, order: DateOrder) -> Date? {
 }
 
 pub type Records { pub readonly size: Size, columns: Map<Need, Column> }
+  claim every _, column in @columns { column.size() == @size }
 
 // What one record has in a column, for claims. A blank amount, date or id is none.
 pub spec fn Records.amount_at(self, column: Text, record: Int) -> Amount? {
@@ -178,6 +189,8 @@ pub fn read(text: Str, needs: Set<Need>, order: DateOrder) -> Records {
 
   var size = 0
   while next_row(edit reader) {
+    invariant every source in sources { source.column.size() == size }
+
     check_width(reader.row, header) catch e { fail e.within("line {reader.line}") }
     for edit source in sources {
       source.column.push(unicode.trim(reader.row[source.position]), order) catch e {

@@ -93,6 +93,7 @@ pub fn Choices.simplest(self, limit: Limit) -> List<Combination> {
   var kept: List<Combination> = [Combination { picks: [], rule_count: 0 }]
   spec questions = @questions.values()
   for at, entry in @questions.entry_list() {
+    // These are the simplest combinations of the questions so far.
     invariant kept.size >= 1 and are_simplest(kept, questions[..at], limit)
 
     if entry.value.is_empty() { fail Problem("the choice \"{entry.key}\" has no answers") }
@@ -101,7 +102,6 @@ pub fn Choices.simplest(self, limit: Limit) -> List<Combination> {
     spec longer = kept
     keep_fewest_rules(edit kept, limit)
     proof simplest_grow(starts, longer, kept, questions[..at], entry.value, limit)
-    prove identical(questions[..at + 1], questions[..at] + [entry.value])
   }
 
   kept

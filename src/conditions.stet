@@ -64,7 +64,6 @@ pub fn Condition.met_by(self, all: Records) -> List<Bool> {
   coded = all.coded(@need())
   var is_named = List.filled(coded.spellings.size, false)
   for at, value in @values {
-    invariant is_named.size == coded.spellings.size
     invariant every code, named in is_named {
       named == any done in @values[..at] { coded.code_of.keys()[code] == unicode.name_key(done) }
     }

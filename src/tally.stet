@@ -47,10 +47,7 @@ proof fn same_records(
   claim placement.records_in(at, count) == range_list(0, count)
     .filter(record => counting.is_in(plan, all, summary, summary.cells[at], record))
 
-  if count > 0 {
-    same_records(placement, plan, all, summary, at, count - 1)
-    prove range_list(0, count) == range_list(0, count - 1) + [count - 1]
-  }
+  if count > 0 { same_records(placement, plan, all, summary, at, count - 1) }
 }
 
 // The cells that each record counts toward. Records with the same place share a list of them.
@@ -78,7 +75,6 @@ fn add_up(placement: Placement, cell_count: Size, values: [Amount]) -> List<Amou
 
   var sums = List.filled(cell_count, Amount(0))
   for record in 0..placement.list_for.size {
-    invariant sums.size == cell_count and values.size >= record
     invariant every cell, total in sums {
       total == placement.records_in(cell, record).sum(done => values.get(done) else 0)
     }
@@ -97,7 +93,6 @@ fn count_up(placement: Placement, cell_count: Size) -> List<Amount> {
 
   var sums = List.filled(cell_count, Amount(0))
   for record in 0..placement.list_for.size {
-    invariant sums.size == cell_count
     invariant every cell, total in sums {
       total == amounts.one * placement.records_in(cell, record).size
     }
@@ -172,13 +167,6 @@ fn count_if_new(edit sums: List<Amount>, edit seen: Set<(Size, Size)>, cells: [S
   }
 
   for at, cell in cells {
-    invariant sums.size == old sums.size
-    invariant every other, total in sums {
-      total
-        == (old sums)[other]
-          + amounts.one * Int(cells[..at].has(other) and not (old seen).has((other, id)))
-    }
-
     invariant every pair: (Size, Size) {
       seen.has(pair) == ((old seen).has(pair) or (cells[..at].has(pair.0) and pair.1 == id))
     }
@@ -224,7 +212,6 @@ fn selected_records(plan: Plan, all: Records) -> List<Bool> {
 
   var selected = List.filled(all.size, true)
   for at, filter in plan.filters {
-    invariant selected.size == all.size
     invariant every record, is_kept in selected {
       is_kept
         == every done in plan.filters[..at] { done.condition.is_met(all, record) == done.keeps }
@@ -408,7 +395,6 @@ fn covering_cells(place: Place, shapes: [Shape], plan: Plan, summary: Table) -> 
   if is_left_out(place, plan, summary) { return [] }
   var cells = List<Size>()
   for at, shape in shapes {
-    invariant cells.all_distinct(cell => cell)
     invariant every cell in cells {
       cell < summary.cells.size and counting.takes(plan, summary, summary.cells[cell], place)
     }
@@ -450,10 +436,6 @@ fn cell_over(place: Place, shape: Shape, summary: Table) -> Size? {
   }
 
   wider: Place = List.filled_by(place.size, at => if shape[at] { Label.total } else { place[at] })
-  prove every cell in summary.cells {
-    if has_shape(cell, shape) and counting.covers(cell, place) { cell.place == wider }
-  }
-
   summary.cell_at.get(wider)
 }
 

@@ -6,9 +6,6 @@ proof fn few_are_simpler(sorted: [Combination], at: Int) {
   require every later in at..sorted.size { sorted[at].rule_count <= sorted[later].rule_count }
 
   claim count_within(sorted, sorted[at].rule_count - 1) <= at
-
-  prove sorted == sorted[..at] + sorted[at..]
-  prove count_within(sorted[at..], sorted[at].rule_count - 1) == 0
 }
 
 // The simplest combinations of some questions lead to the simplest of one question more.
@@ -28,28 +25,21 @@ proof fn simplest_grow(
 
   spec more = questions + [answers]
   prove identical(more[..more.size - 1], questions)
-  prove possible_count(more) == possible_count(questions) * answers.size
   prove starts.size <= longer.size <= possible_count(more)
   prove every picks: List<Size> {
     if is_possible(picks, more) and not is_listed(picks, kept) { may_leave_out(picks, kept, more) }
   } by {
     spec start = picks[..picks.size - 1]
     spec pick = picks[picks.size - 1]
-    spec added = answers.values()[pick].size
-    prove picks == start + [pick]
-    prove is_possible(start, questions)
-    prove rules_added(picks, more) == rules_added(start, questions) + added
-    block_of_answer(longer, starts, answers, pick)
     spec block = longer[pick * starts.size..pick * starts.size + starts.size]
     if starts.find_where(combination => combination.picks == start) is some(at) {
       // It was among the longer ones, and was cut.
       prove block[at].picks == picks and block[at].rule_count == rules_added(picks, more)
       prove longer.has(block[at]) and not kept.has(block[at])
     } else {
-      // Its beginning was dropped, so a whole limit's worth that end as it does are no longer.
+      // Its beginning was dropped, so the block alone fills the limit, with no more rules than it
+      // has.
       prove may_leave_out(start, starts, questions)
-      prove starts.size == limit and limit < possible_count(more)
-      prove every at, combination in block { combination.rule_count <= rules_added(picks, more) }
       prove every combination in kept { combination.rule_count <= rules_added(picks, more) } by {
         if combination.rule_count > rules_added(picks, more) {
           block_counts(longer, pick * starts.size, starts.size, combination.rule_count - 1)
@@ -59,27 +49,11 @@ proof fn simplest_grow(
   }
 }
 
-// The combinations that end with one answer lie side by side.
-proof fn block_of_answer(
-  longer: [Combination],
-  starts: [Combination],
-  answers: Answers,
-  pick: Int,
-) {
-  require are_extensions(longer, starts, answers), 0 <= pick < answers.size
-
-  claim 0 <= pick * starts.size and pick * starts.size + starts.size <= longer.size
-  claim every at, start in starts {
-    extends(longer[pick * starts.size + at], start, pick, answers)
-  }
-}
-
 proof fn block_counts(listed: [Combination], first: Int, size: Int, most_rules: Int) {
   require 0 <= first, 0 <= size, first + size <= listed.size
   require every combination in listed[first..first + size] { combination.rule_count <= most_rules }
 
   claim count_within(listed, most_rules) >= size
 
-  prove listed == listed[..first] + listed[first..first + size] + listed[first + size..]
   prove count_within(listed[first..first + size], most_rules) == size
 }

@@ -1,0 +1,200 @@
+// Which cells each record counts toward.
+part of tally
+
+// The cells that each record counts toward. Records with the same place share a list of them.
+type Placement { cell_lists: List<List<Size>>, list_for: List<Size> }
+  claim every cells in @cell_lists { cells.all_distinct(cell => cell) }
+  claim every list in @list_for { list < @cell_lists.size }
+
+fn Placement.cells(self, record: Size) -> [Size] { @cell_lists[@list_for[record]] }
+
+spec fn Placement.puts(self, record: Int, cell: Int) -> Bool {
+  0 <= record < @list_for.size and @cell_lists[@list_for[record]].has(cell)
+}
+
+// Those of the first `count` records that are in the cell.
+spec fn Placement.records_in(self, cell: Int, count: Int) -> [Int] {
+  range_list(0, count).filter(record => @puts(record, cell))
+}
+
+fn place_records(plan: Plan, all: Records, summary: Table) -> Placement {
+  claim result.list_for.size == all.size
+  claim every record in 0..all.size {
+    every at, cell in summary.cells {
+      result.puts(record, at) == counting.is_in(plan, all, summary, cell, record)
+    }
+  }
+
+  labels = List.filled_by(summary.headings.size, at => {
+    labels_under(summary.headings[at], plan.groupings[at], all)
+  })
+
+  prove plan.groupings.size >= summary.headings.size
+  shapes = shapes_of(summary)
+
+  // The first list is for the records that don't count.
+  var cell_lists: List<List<Size>> = [[]], list_for = List<Size>()
+  var list_at = Map<Place, Size>(), place = Place()
+  for record, counts in counted_records(plan, all) {
+    invariant list_for.size == record and cell_lists.size >= 1 and cell_lists[0].is_empty()
+    invariant every cells in cell_lists { cells.all_distinct(cell => cell) }
+    invariant every known, list in list_at {
+      list < cell_lists.size and are_covering(cell_lists[list], known, plan, summary)
+    }
+
+    invariant every done, list in list_for {
+      list < cell_lists.size
+        and if counting.is_counted(plan, all, done) {
+          are_covering(cell_lists[list], counting.place_of(plan, all, summary, done), plan, summary)
+        } else {
+          list == 0
+        }
+    }
+
+    if not counts {
+      list_for.push(0)
+      continue
+    }
+
+    place.clear()
+    for column in labels { place.push(column[record]) }
+    prove place == counting.place_of(plan, all, summary, record)
+    list = list_at.get_or_insert(place, cell_lists.size)
+    if list == cell_lists.size {
+      cell_lists.push(covering_cells(place, shapes, plan, summary))
+    }
+
+    list_for.push(list)
+  }
+
+  Placement { cell_lists, list_for }
+}
+
+// A shape says which of a cell's labels are totals. A table has few shapes, and at most one cell of
+// each can cover a place.
+type Shape = List<Bool>
+
+spec fn has_shape(cell: Cell, shape: [Bool]) -> Bool {
+  shape.size == cell.place.size and every at, label in cell.place { shape[at] == (label is :total) }
+}
+
+spec fn has_every_shape(shapes: [Shape], summary: Table) -> Bool {
+  every cell in summary.cells {
+    any shape in shapes { has_shape(cell, shape) }
+  }
+}
+
+fn shapes_of(summary: Table) -> List<Shape> {
+  claim has_every_shape(result, summary)
+
+  var shapes = Set<Shape>()
+  for at, cell in summary.cells {
+    invariant every done in summary.cells[..at] {
+      any shape in shapes { has_shape(done, shape) }
+    }
+
+    shapes.add(cell.place.map(label => label is :total))
+  }
+
+  shapes.keys()
+}
+
+// Whether `cells` has the position of each cell that takes records with this place, once.
+spec fn are_covering(cells: [Size], place: [Label], plan: Plan, summary: Table) -> Bool {
+  cells.all_distinct(cell => cell)
+    and (every cell in cells { cell < summary.cells.size })
+    and every at, cell in summary.cells {
+      cells.has(at) == counting.takes(plan, summary, cell, place)
+    }
+}
+
+fn covering_cells(place: Place, shapes: [Shape], plan: Plan, summary: Table) -> List<Size> {
+  proved require has_every_shape(shapes, summary)
+  claim are_covering(result, place, plan, summary)
+
+  if is_left_out(place, plan, summary) { return [] }
+  var cells = List<Size>()
+  for at, shape in shapes {
+    invariant every cell in cells {
+      cell < summary.cells.size and counting.takes(plan, summary, summary.cells[cell], place)
+    }
+
+    invariant every position, cell in summary.cells {
+      every done in shapes[..at] {
+        if has_shape(cell, done) and counting.takes(plan, summary, cell, place) {
+          cells.has(position)
+        }
+      }
+    }
+
+    cell = cell_over(place, shape, summary) else continue
+    if summary.cells[cell].figure is not none { cells.push_unique(cell) }
+  }
+
+  cells
+}
+
+fn is_left_out(place: Place, plan: Plan, summary: Table) -> Bool {
+  claim result == counting.is_left_out(plan, summary, place)
+
+  for at, label in place {
+    if label is :unlisted and not plan.totals_include_unlisted[at] { return true }
+  }
+
+  is_withheld = summary.cell_at.get(place) is some(own) and summary.cells[own].figure is none
+  is_withheld and plan.totals_leave_out_withheld
+}
+
+// Returns the cell of this shape that covers the place, if the table has one.
+fn cell_over(place: Place, shape: Shape, summary: Table) -> Size? {
+  claim if result is some(at) {
+    at < summary.cells.size and counting.covers(summary.cells[at], place)
+  }
+
+  claim every at, cell in summary.cells {
+    if has_shape(cell, shape) and counting.covers(cell, place) { result == at }
+  }
+
+  wider: Place = List.filled_by(place.size, at => if shape[at] { Label.total } else { place[at] })
+  summary.cell_at.get(wider)
+}
+
+// Returns each record's label under one heading.
+fn labels_under(heading: Heading, grouping: Grouping, all: Records) -> List<Label> {
+  claim every record, label in result { label == counting.label_of(heading, grouping, all, record) }
+
+  match grouping {
+    :by_year(by) => year_labels(heading, by, all.dates(by.date))
+    :by_column(by) =>
+      column_labels(heading, by, all.coded(Need { column: by.column, kind: :label }))
+  }
+}
+
+fn year_labels(heading: Heading, by: ByYear, dates: [Date?]) -> List<Label> {
+  claim result.size == dates.size
+  claim every record, label in result { label == counting.year_label(heading, by, dates[record]) }
+
+  var label_of = Map<Int, Label>()
+  dates.map(date => {
+    invariant every known, label in label_of {
+      label == counting.listed_as(heading, signed_decimal(known))
+    }
+
+    year = by.style.year_of(date else return Label.unlisted)
+    label_of.get_or_insert_by(year, () => heading.label("{year}"))
+  })
+}
+
+fn column_labels(heading: Heading, by: ByColumn, coded: Coded) -> List<Label> {
+  claim every record, label in result {
+    label == counting.column_label(heading, by, coded.key(record))
+  }
+
+  label_of = coded.code_of.map((key, _) => {
+    if by.relabeled.get(key) is some(label) { return label }
+    label = heading.label(key)
+    if label is :unlisted { by.others } else { label }
+  })
+
+  coded.codes.map(code => label_of[code])
+}

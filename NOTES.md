@@ -30,7 +30,8 @@
   column. So does a row of the wrong width. Rows with nothing in them are skipped.
 - A blank amount adds nothing, and a blank date is in no year. Neither is `below` or `after`
   anything. A blank id isn't counted as a distinct value, and `once_per` keeps all such records.
-- A date with a time counts on the day that's written, whatever its zone.
+- A date with a time counts on the day that's written, whatever its zone. A range of dates, or
+  a date with a remark in place of the time, can't be read.
 - `once_per` applies after `leave_out` and `keep_only`, and over all the records, even those outside
   the table's years. Earliest is by the recipe's date, with blanks last, and then by file order.
 - A year such as 2021-22 is the one that starts in 2021, whatever `named_by` says. A table can't mix

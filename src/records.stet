@@ -95,8 +95,19 @@ fn read_date(cell: Str, order: DateOrder) -> Date? {
 // The date counts as it's written, whatever the time and its zone.
 fn without_time(cell: Str) -> Str {
   (day, rest) = cell.cut(if cell.has(' ') { ' ' } else { 'T' })
-  if rest is some(clock) and clock.has(':') { day } else { cell }
+  if rest is some(clock) and is_time(clock.trim()) { day } else { cell }
 }
+
+// A time begins with its hour. Its zone may have a dash or a slash, but two would be another date.
+fn is_time(text: Str) -> Bool {
+  (hour, some(rest)) = text.cut(':') else return false
+  hour.size <= 2
+    and whole_number(hour) is not none
+    and rest.count("-") <= 1
+    and rest.count("/") <= 1
+}
+
+fn whole_number(digits: Str) -> Int? { Int.of(try digits.parse_digits(10)) }
 
 fn read_slashed_date(text: Str, order: DateOrder) -> Date? {
   [first, second, year] = text.split('/').list() else return none
@@ -107,7 +118,7 @@ fn read_slashed_date(text: Str, order: DateOrder) -> Date? {
     :month_first => (first, second)
   }
 
-  Date.of(try year.to_int(), try month.to_int(), try day.to_int())
+  Date.of(try whole_number(year), try whole_number(month), try whole_number(day))
 }
 
 pub type Records { pub readonly size: Size, columns: Map<Need, Column> }

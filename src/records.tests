@@ -29,6 +29,23 @@ test "a date is read as it's written" {
   ) fails Problem { .. }
 }
 
+test "a date may be followed by a time in any zone" {
+  clock = each("T23:30:00.5Z", " 23:30", "  9:00 PM EST", " 00:00:00 -0500", " 09:00 Europe/Paris")
+  expect read_date("2022-04-03{clock}", :year_first) == Date.of(2022, 4, 3)
+}
+
+test "a range of dates, a remark or a signed number isn't taken for a date" {
+  text = each(
+    "2022-04-03 to 2023-04-03 10:00",
+    "2022-04-03T10:00/2023-04-03T10:00",
+    "3/4/2022 9:00 to 3/4/2023 9:00",
+    "2022-04-03 paid: no",
+    "+3/+4/+022",
+  )
+
+  expect read_date(text, :day_first) fails Problem { .. }
+}
+
 test "records that can't be read are refused, with the place" {
   expect refusal("", :id) == "the file is empty"
   expect refusal("b,c\n", :id) == `there's no column "a". The columns are: b, c`

@@ -60,9 +60,45 @@ pub data Plan {
   totals_leave_out_withheld: Bool,
 }
 
+// The plan has every rule about which records count, and no other.
+pub spec fn selects_by(plan: Plan, rules: [Rule]) -> Bool {
+  (every rule in rules {
+    match rule {
+      :leave_out(condition) => plan.filters.has(Filter { condition, keeps: false })
+      :keep_only(condition) => plan.filters.has(Filter { condition, keeps: true })
+      :once_per(column) => plan.once_per == column
+      else => true
+    }
+  })
+    and (every filter in plan.filters {
+      rules.has(
+        if filter.keeps {
+          Rule.keep_only(filter.condition)
+        } else {
+          Rule.leave_out(filter.condition)
+        }
+      )
+    })
+    and if plan.once_per is some(column) { rules.has(:once_per(column)) }
+}
+
+// The plan measures what a rule says to, and subtracts every column that a rule says to.
+pub spec fn measures_by(plan: Plan, rules: [Rule]) -> Bool {
+  match plan.measure {
+    :sum(sum) => rules.has(:sum(sum.column))
+      and sum.less
+        == rules.filter_map(rule => if rule is :subtract(column) { copy column } else { none })
+    :records => rules.has(:count_records)
+    :distinct_values(column) => rules.has(:count_distinct(column))
+  }
+}
+
 // Fails if the rules leave something unsaid, contradict each other or don't suit the table. Their
 // order doesn't matter.
 pub fn Plan.new(rules: [Rule], headings: [Heading]) -> Plan {
+  claim if succeeds { selects_by(result, rules) }
+  claim if succeeds { measures_by(result, rules) }
+
   for rule in rules { rule.check_suits(headings) }
   Plan {
     measure: measure_of(rules),

@@ -35,6 +35,11 @@ pub Recipe is Json {
 }
 
 pub fn Recipe.plan(self, summary: Table) -> Plan {
+  spec rules = @always + @answers.flat_map(answer => answer.rules)
+  claim if succeeds {
+    plans.selects_by(result, rules) and plans.measures_by(result, rules)
+  }
+
   Plan(@always + @answers.flat_map(answer => answer.rules), summary.headings)
 }
 

@@ -58,6 +58,16 @@ test "records are left out, or kept, by a label, an amount or a date" {
     == "2 4 6 / 0 0 0 / 2 4 6"
 }
 
+test "every rule of a kind applies, and so does every value that it names" {
+  live = `, {"leave_out": {"column": "status", "is": ["void", "canceled"]}}`
+  large = `, {"leave_out": {"column": "amount", "below": 2}}`
+  expect counted(awards + live + large) == "2 0 2 / 0 8 8 / 2 8 10"
+  expect counted(awards + `, {"subtract": "refund"}, {"subtract": "amount"}`)
+    == "-1 0 -1 / 0 -2 -2 / -1 -2 -3"
+  merged = `, {"relabel": {"heading": "Program", "from": ["Sport", "Parks"], "to": "Arts"}}`
+  expect counted(awards + merged) == "3 28 31 / 0 0 0 / 3 28 31"
+}
+
 test "a blank isn't below an amount, but can be named" {
   expect counted(awards + `, {"keep_only": {"column": "refund", "below": 2}}`)
     == "2 0 2 / 0 0 0 / 2 0 2"

@@ -254,6 +254,42 @@ test "whatever fails, the recipe is the old one or the new one" with scenarios {
   with_tool(() => check_all_or_nothing("search grants totals choices --out recipe"))
 }
 
+test "a search and its rerun both follow the order of dates, and the label for totals"
+    with scenarios {
+  settings = `"dates": "day_first", "table": {"total": ["All"], `
+  with_tool(() => {
+    write_file("grants", "program,awarded,paid,amount\n Arts , 01/04/2021 , 01/04/2022 , 5000 \n")
+    write_file("totals", "Program,2021,2022,All\nArts,0,5,5")
+    april = `"Which year?": {"April": [{"fiscal_year": {"starts": 4, "named_by": "start"}}]}`
+    write_file("choices", choices_of("{which_date}, {april}").replace(`"table": {`, settings))
+    searched = run_command(search_command)
+    expect searched.exit_code == 0 and searched.stdout.contains("Which date? payment\n")
+    expect run_command("rerun grants totals found").stdout.ends_with("agree: 3 of 3\n")
+  })
+}
+
+test "a misspelled setting or a repeated question is refused" with scenarios {
+  with_tool(() => {
+    write_file("choices", choices_of(which_date).replace(`"unit"`, `"witheld": ["0"], "unit"`))
+    misspelled = run_command(search_command)
+    expect misspelled.exit_code == 2 and misspelled.stderr.contains("witheld")
+    write_file("choices", choices_of("{which_date}, {which_date}"))
+    expect run_command(search_command) == refused(`choices: line 1: "choices.*": appears twice`)
+    expect read_file("found") is none
+  })
+}
+
+test "a record that's left out isn't named as having no place" with scenarios {
+  live = `{"leave_out": {"column": "status", "is": ["canceled"]}}`
+  with_tool(() => {
+    write_file("grants", grants + "\nF,Parks,2021-01-01,2021-01-01,1,canceled")
+    expect run_command("rerun grants totals recipe").stdout.ends_with("under Program: Parks\n")
+    write_file("recipe", recipe_of(`{"sum": "amount"}, {"date": "paid"}, ` + live))
+    ran = run_command("rerun grants totals recipe")
+    expect ran.exit_code == 1 and not ran.stdout.contains("Parks")
+  })
+}
+
 const demo_grants: [u8] = embed "../demo/grants.csv"
 const demo_table: [u8] = embed "../demo/table.csv"
 const demo_choices: [u8] = embed "../demo/choices.json"

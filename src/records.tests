@@ -51,6 +51,7 @@ test "records that can't be read are refused, with the place" {
   expect refusal("b,c\n", :id) == `there's no column "a". The columns are: b, c`
   expect refusal("a,A\n", :id) == `more than one column is named "a"`
   expect refusal("a,b\n1,000,x\n", :amount) == "line 2: the row has 3 cells, but the header has 2"
+  expect read_column("a\n\"1\n2\n", :id) fails Problem { .. }
   expect refusal("a\n1\nTBC\n", :amount)
     == `line 3, column a: "TBC" isn't an amount such as 1,234.50, with 6 decimals at most`
   expect refusal("a\n03/04/2022\n", :date)

@@ -9,6 +9,9 @@
 - **Is a published total evidence, if it covers a withheld cell?** Here it is, since it was
   published. Figures are only shown as finely as the table shows them, but where the table lets a
   reader estimate a withheld cell by subtraction, so does the report.
+- **Should `totals_leave_out_withheld` leave out a withheld subtotal?** Here it only leaves out a
+  record whose own cell, with no total among its labels, is withheld. A record that has no such cell
+  stays in the grand total, even if a subtotal over it is withheld.
 
 ## Rules that must always hold
 1. One recipe counts the whole table, and rerunning it gives exactly the figures that I was shown.
@@ -50,4 +53,5 @@
 - The search saves its recipe even if cells disagree, and replaces any earlier file of that name.
 - A rerun on files that differ from the search's says so first, and carries on.
 - The report names up to 10 values under each heading that the table has no place for, and any
-  value that an `is` in the choices names but no record has.
+  value that an `is` in the choices names but no record has. That warning looks at all the records,
+  even those in withheld cells, though it sways no figure or score.

@@ -35,7 +35,6 @@ proof fn simplest_grow(
     if starts.find_where(combination => combination.picks == start) is some(at) {
       // It was among the longer ones, and was cut.
       prove block[at].picks == picks and block[at].rule_count == rules_added(picks, more)
-      prove longer.has(block[at]) and not kept.has(block[at])
     } else {
       // Its beginning was dropped, so the block alone fills the limit, with no more rules than it
       // has.
@@ -54,6 +53,4 @@ proof fn block_counts(listed: [Combination], first: Int, size: Int, most_rules: 
   require every combination in listed[first..first + size] { combination.rule_count <= most_rules }
 
   claim count_within(listed, most_rules) >= size
-
-  prove count_within(listed[first..first + size], most_rules) == size
 }

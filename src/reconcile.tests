@@ -1,5 +1,4 @@
 // Compares whole searches with a slow model that shares no code with the program.
-import arrays
 import random { Rng }
 import sim
 
@@ -489,22 +488,26 @@ fn any_grant(edit rng: Rng) -> Grant {
 // Generated worlds lean toward few grants and the first of each case, where most recipes tie.
 fn busy_world(seed: u64) -> World {
   var rng = random.new(seed)
-  World {
+  var world = World {
     shape: pick(edit rng, Shape.all),
     has_spans: rng.chance(0.5),
     grants: List.filled_by(14, _ => any_grant(edit rng)),
-    truth: arrays.map([0; 7], _ => u8(rng.below(12))),
-    is_open: arrays.map([0; 7], _ => rng.chance(0.5)),
-    edits: arrays.map([0; 21], _ => if rng.chance(0.3) {
-      pick(edit rng, Edit.all)
-    } else {
-      Edit.kept
-    }),
+    truth: [0; 7],
+    is_open: [false; 7],
+    edits: [Edit.kept; 21],
     precision: pick(edit rng, Precision.all),
     rounding: pick(edit rng, Rounding.all),
     marks_nothing: rng.chance(0.5),
     short_limit: if rng.chance(0.5) { ShortLimit(rng.between(1, 40)) } else { none },
   }
+
+  for edit answer in world.truth { answer = u8(rng.below(12)) }
+  for edit is_open in world.is_open { is_open = rng.chance(0.5) }
+  for edit change in world.edits {
+    if rng.chance(0.3) { change = pick(edit rng, Edit.all) }
+  }
+
+  world
 }
 
 test "a search agrees with the model when the table is busy" (seed: u64) {

@@ -239,6 +239,19 @@ test "a recipe that reads a blank as zero can be rerun" with scenarios {
   })
 }
 
+test "a total that leaves out withheld cells doesn't give away a withheld subtotal" with scenarios {
+  settings = `{"table": {"rows": ["Program", "Region"]}, `
+    + `"always": [{"sum": "amount"}, "totals_leave_out_withheld"]}`
+  with_tool(() => {
+    write_file("grants", "program,region,amount\nArts,North,10\nArts,South,20\nSport,North,437")
+    write_file("totals", ",,Grants\nArts,North,10\nArts,South,20\nSport,Total,x\nTotal,Total,30")
+    write_file("recipe", settings)
+    ran = run_command("rerun grants totals recipe")
+    expect not ran.stdout.contains("437")
+    expect ran.exit_code == 0
+  })
+}
+
 test "the recipe never overwrites an input" with scenarios {
   with_tool(() => {
     for name in ["grants", "totals", "choices"] {

@@ -169,3 +169,24 @@ pub proof fn withheld_cells_stay_empty(plan: Plan, all: Records, summary: Table,
 
   claim records_in(plan, all, summary, cell).is_empty()
 }
+
+// Under `totals_leave_out_withheld`, a cell that's withheld with all its parts adds nothing to any
+// total over it, so no difference there can give it away. That goes for a subtotal too.
+pub proof fn totals_keep_secrets(
+  plan: Plan,
+  all: Records,
+  summary: Table,
+  record: Int,
+  secret: Size,
+  total: Cell,
+) {
+  require plan.totals_leave_out_withheld, secret < summary.cells.size
+  require every part in summary.cells {
+    if covers(summary.cells[secret], part.place) { part.figure is none }
+  }
+
+  require covers(summary.cells[secret], place_of(plan, all, summary, record))
+  require covers(total, summary.cells[secret].place)
+
+  claim not is_in(plan, all, summary, total, record)
+}

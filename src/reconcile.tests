@@ -192,20 +192,33 @@ fn spot_of(grant: Grant, world: World, spots: [Spot], way: [Text]) -> Spot? {
   if own.program == :parks and not way.has("wide") { return none }
   if own.region == :abroad and not way.has("all_Region") { return none }
   if not spots.any(spot => spot.year == own.year) and not way.has("all_Year") { return none }
-  if way.has("shown") and spots.find(own) is some(cell) and world.edits[cell] is :withheld {
-    return none
-  }
-
   own
+}
+
+// The cells that hold a grant most closely: its own, or else the nearest subtotals.
+fn nearest_cells(own: Spot, spots: [Spot]) -> List<Spot> {
+  holding = spots.filter(spot => spot.covers(own))
+  holding.filter(spot => holding.count(other => spot.covers(other)) == 1)
+}
+
+fn World.is_withheld(self, spot: Spot, spots: [Spot]) -> Bool {
+  spots.find(spot) is some(cell) and @edits[cell] is :withheld
 }
 
 // Every cell's exact total, where `way` has the name of an answer to each question.
 fn totals(world: World, way: [Text]) -> List<Int> {
   spots = world.shape.spots()
-  placed =
-    used_grants(world, way).filter_map(grant => (grant, try spot_of(grant, world, spots, way)))
+  placed = used_grants(world, way).filter_map(grant => {
+    own = try spot_of(grant, world, spots, way)
+    if not way.has("shown") { return (grant, own, List<Spot>()) }
+    (grant, own, nearest_cells(own, spots).filter(spot => world.is_withheld(spot, spots)))
+  })
+
   spots.map(spot => {
-    inside = placed.filter_map(((grant, own)) => if spot.covers(own) { grant } else { none })
+    inside = placed.filter_map(((grant, own, secrets)) => {
+      if spot.covers(own) and not secrets.any(secret => spot.covers(secret)) { grant } else { none }
+    })
+
     if way.has("rows") { return inside.size }
     if way.has("ids") {
       return [1, 2, 3, 4, 5].count(id => inside.any(grant => grant.id == id))
@@ -604,5 +617,32 @@ test "totals that leave out a withheld cell tell nothing of it" (seed: u64, amou
   for hidden in world.shape.inner_spots() {
     world.withhold(spot => spot == hidden)
     expect world.findings_with([world.grant_in(hidden, amount)]) == world.findings_with([])
+  }
+}
+
+// Sport has no row for the south, so a grant there has no cell but its subtotals.
+test "nor do they tell of a withheld subtotal" (seed: u64, amount: Dollars) {
+  set_time_limit(120s)
+  var world = busy_world(seed)
+  world.shape = sim.one_of([Shape.subtotals, Shape.no_years])
+  world.is_open[Int(Question.totals)] = false
+  world.truth[Int(Question.totals)] = 2
+  expect world.true_answer(:totals).0 == "shown"
+  hidden = sim.one_of(world.shape.spots().filter(spot => spot.program is not none))
+  world.withhold(spot => hidden.covers(spot))
+  secret = world.grant_in(Spot { ..hidden, region: hidden.region else :south }, amount)
+  expect world.findings_with([secret]) == world.findings_with([])
+  check_against_model(world)
+}
+
+test "withholding any one cell changes the totals as in the model" (seed: u64) {
+  set_time_limit(120s)
+  var world = busy_world(seed)
+  world.shape = :subtotals
+  world.is_open = [false; 7]
+  world.truth[Int(Question.totals)] = 2
+  for hidden in world.shape.spots() {
+    world.withhold(spot => spot == hidden)
+    check_against_model(world)
   }
 }

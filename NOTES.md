@@ -9,9 +9,6 @@
 - **Is a published total evidence, if it covers a withheld cell?** Here it is, since it was
   published. Figures are only shown as finely as the table shows them, but where the table lets a
   reader estimate a withheld cell by subtraction, so does the report.
-- **Should `totals_leave_out_withheld` leave out a withheld subtotal?** Here it only leaves out a
-  record whose own cell, with no total among its labels, is withheld. A record that has no such cell
-  stays in the grand total, even if a subtotal over it is withheld.
 
 ## Rules that must always hold
 1. One recipe counts the whole table, and rerunning it gives exactly the figures that I was shown.
@@ -41,6 +38,8 @@
   those with single years.
 - A total covers the records whose labels each appear somewhere in the table, even if no row has
   that combination of labels.
+- `totals_leave_out_withheld` has a total leave out each withheld cell under it, subtotals too, apart
+  from any parts of that subtotal that are published.
 - Without `rounded_to`, 12 is rounded to ones and 12.0 to tenths. So a table whose trailing zeros
   were dropped by a spreadsheet needs `rounded_to`.
 - Exact totals aren't shown, since they'd give away a withheld cell by subtraction. The exception is

@@ -73,18 +73,34 @@ pub spec fn covers(cell: Cell, place: [Label]) -> Bool {
     and every at, label in cell.place { label is :total or label == place[at] }
 }
 
-// Whether even the totals leave out the records with this place.
-pub spec fn is_left_out(plan: Plan, summary: Table, place: [Label]) -> Bool {
-  (any at, label in place {
+// Whether even the totals leave out the records with this place, for a label that isn't listed.
+pub spec fn is_left_out(plan: Plan, place: [Label]) -> Bool {
+  any at, label in place {
     label is :unlisted and plan.totals_include_unlisted.get(at) != true
-  })
-    or (plan.totals_leave_out_withheld
-      and any own in summary.cells { own.place == place and own.figure is none })
+  }
+}
+
+// Whether the cell covers the place, and no published cell within it does. So it's the place's own
+// cell and is withheld, or it's a withheld total that the table doesn't break down that far.
+pub spec fn hides(summary: Table, cell: Cell, place: [Label]) -> Bool {
+  covers(cell, place) and every part in summary.cells {
+    if covers(cell, part.place) and covers(part, place) { part.figure is none }
+  }
+}
+
+// Whether the records with this place are in a withheld cell that this total leaves out.
+pub spec fn is_kept_from(plan: Plan, summary: Table, total: Cell, place: [Label]) -> Bool {
+  plan.totals_leave_out_withheld and any secret in summary.cells {
+    covers(total, secret.place) and hides(summary, secret, place)
+  }
 }
 
 // Whether the records with this place count toward the cell. None count toward a withheld one.
 pub spec fn takes(plan: Plan, summary: Table, cell: Cell, place: [Label]) -> Bool {
-  cell.figure is not none and covers(cell, place) and not is_left_out(plan, summary, place)
+  cell.figure is not none
+    and covers(cell, place)
+    and not is_left_out(plan, place)
+    and not is_kept_from(plan, summary, cell, place)
 }
 
 pub spec fn is_in(plan: Plan, all: Records, summary: Table, cell: Cell, record: Int) -> Bool {

@@ -17,16 +17,18 @@ const grants = """
 
 const grid = "Program,2021,2022,Total\nArts,0,0,0\nSport,0,0,0\nTotal,0,0,0"
 
+const by_year = Layout { rows: ["Program"], columns: "Year", years: "Year" }
+
 // Returns the table's totals, with a slash between its rows, or else why the rules are refused.
-fn counted(rule_list: Str, table_text: Str = grid) -> Text {
-  summary = published.read(table_text, Layout { rows: ["Program"], columns: "Year", years: "Year" })
+fn counted(rule_list: Str, table_text: Str = grid, layout: Layout = by_year) -> Text {
+  summary = published.read(table_text, layout)
   plan = Plan(json.decode<List<Rule>>("[{rule_list}]"), summary.headings) catch Problem(e) {
     return e.message
   }
 
   all = records.read(grants, Set.of(plan.needs()), :year_first)
   sums = totals(plan, all, summary).map(total => "{total / amounts.one}")
-  sums.chunks(summary.header.size - 1).map(row => row.join(" ")).join(" / ")
+  sums.chunks(summary.header.size - layout.rows.size).map(row => row.join(" ")).join(" / ")
 }
 
 const awards = `{"sum": "amount"}, {"date": "awarded"}`
@@ -120,6 +122,14 @@ test "totals can include what the table doesn't list, or leave out what it withh
     == "0 3 7 / 0 0 8 / 0 3 15"
   expect counted(awards + `, "totals_leave_out_withheld"`, "Program,2021,2022,Total\nArts,x,0,0")
     == "0 4 4"
+}
+
+// The table has a total for each program and each year, but no cell for a program in one year.
+test "a withheld subtotal is only left out of the totals over it" {
+  text = "Program,Year,Grants\n"
+    + "Arts,Total,0\nSport,Total,0\nTotal,2021,x\nTotal,2022,0\nTotal,Total,0"
+  layout = Layout { rows: ["Program", "Year"], years: "Year" }
+  expect counted(awards + `, "totals_leave_out_withheld"`, text, layout) == "7 / 8 / 0 / 12 / 12"
 }
 
 test "nothing is counted into a withheld cell, but its totals cover it" {

@@ -39,13 +39,13 @@ fn place_records(plan: Plan, all: Records, summary: Table) -> Placement {
     invariant list_for.size == record and cell_lists.size >= 1 and cell_lists[0].is_empty()
     invariant every cells in cell_lists { cells.all_distinct(cell => cell) }
     invariant every known, list in list_at {
-      list < cell_lists.size and are_covering(cell_lists[list], known, plan, summary)
+      list < cell_lists.size and are_taking(cell_lists[list], known, plan, summary)
     }
 
     invariant every done, list in list_for {
       list < cell_lists.size
         and if counting.is_counted(plan, all, done) {
-          are_covering(cell_lists[list], counting.place_of(plan, all, summary, done), plan, summary)
+          are_taking(cell_lists[list], counting.place_of(plan, all, summary, done), plan, summary)
         } else {
           list == 0
         }
@@ -60,9 +60,7 @@ fn place_records(plan: Plan, all: Records, summary: Table) -> Placement {
     for column in labels { place.push(column[record]) }
     prove place == counting.place_of(plan, all, summary, record)
     list = list_at.get_or_insert(place, cell_lists.size)
-    if list == cell_lists.size {
-      cell_lists.push(covering_cells(place, shapes, plan, summary))
-    }
+    if list == cell_lists.size { cell_lists.push(taking_cells(place, shapes, plan, summary)) }
 
     list_for.push(list)
   }
@@ -100,7 +98,7 @@ fn shapes_of(summary: Table) -> List<Shape> {
 }
 
 // Whether `cells` has the position of each cell that takes records with this place, once.
-spec fn are_covering(cells: [Size], place: [Label], plan: Plan, summary: Table) -> Bool {
+spec fn are_taking(cells: [Size], place: [Label], plan: Plan, summary: Table) -> Bool {
   cells.all_distinct(cell => cell)
     and (every cell in cells { cell < summary.cells.size })
     and every at, cell in summary.cells {
@@ -108,41 +106,94 @@ spec fn are_covering(cells: [Size], place: [Label], plan: Plan, summary: Table) 
     }
 }
 
-fn covering_cells(place: Place, shapes: [Shape], plan: Plan, summary: Table) -> List<Size> {
+fn taking_cells(place: Place, shapes: [Shape], plan: Plan, summary: Table) -> List<Size> {
   proved require has_every_shape(shapes, summary)
-  claim are_covering(result, place, plan, summary)
+  claim are_taking(result, place, plan, summary)
 
-  if is_left_out(place, plan, summary) { return [] }
+  if is_left_out(place, plan) { return [] }
+  covering = covering_cells(place, shapes, summary)
   var cells = List<Size>()
-  for at, shape in shapes {
-    invariant every cell in cells {
-      cell < summary.cells.size and counting.takes(plan, summary, summary.cells[cell], place)
+  for done, at in covering {
+    invariant cells.all_distinct(cell => cell)
+    invariant every cell: Size {
+      cells.has(cell)
+        == (covering[..done].has(cell)
+          and counting.takes(plan, summary, summary.cells[cell], place))
     }
 
-    invariant every position, cell in summary.cells {
-      every done in shapes[..at] {
-        if has_shape(cell, done) and counting.takes(plan, summary, cell, place) {
-          cells.has(position)
-        }
-      }
+    is_published = summary.cells[at].figure is not none
+    if is_published and not is_kept_from(at, place, covering, plan, summary) {
+      cells.push_unique(at)
     }
-
-    cell = cell_over(place, shape, summary) else continue
-    if summary.cells[cell].figure is not none { cells.push_unique(cell) }
   }
 
   cells
 }
 
-fn is_left_out(place: Place, plan: Plan, summary: Table) -> Bool {
-  claim result == counting.is_left_out(plan, summary, place)
+fn is_left_out(place: Place, plan: Plan) -> Bool {
+  claim result == counting.is_left_out(plan, place)
 
   for at, label in place {
     if label is :unlisted and not plan.totals_include_unlisted[at] { return true }
   }
 
-  is_withheld = summary.cell_at.get(place) is some(own) and summary.cells[own].figure is none
-  is_withheld and plan.totals_leave_out_withheld
+  false
+}
+
+fn is_kept_from(total: Size, place: Place, covering: [Size], plan: Plan, summary: Table) -> Bool {
+  proved require total < summary.cells.size and are_covering(covering, place, summary)
+  claim result == counting.is_kept_from(plan, summary, summary.cells[total], place)
+
+  plan.totals_leave_out_withheld and covering.any(secret => {
+    is_within(secret, total, summary) and hides(secret, place, covering, summary)
+  })
+}
+
+fn hides(secret: Size, place: Place, covering: [Size], summary: Table) -> Bool {
+  proved require are_covering(covering, place, summary) and covering.has(secret)
+  claim result == counting.hides(summary, summary.cells[secret], place)
+
+  covering.all(part => summary.cells[part].figure is none or not is_within(part, secret, summary))
+}
+
+fn is_within(part: Size, whole: Size, summary: Table) -> Bool {
+  claim result == counting.covers(summary.cells[whole], summary.cells[part].place)
+
+  inner = summary.cells[part].place
+  for at, label in summary.cells[whole].place {
+    if label is not :total and label != inner[at] { return false }
+  }
+
+  true
+}
+
+// Whether `cells` has the position of each cell that covers the place, once, withheld or not.
+spec fn are_covering(cells: [Size], place: [Label], summary: Table) -> Bool {
+  cells.all_distinct(cell => cell)
+    and (every cell in cells { cell < summary.cells.size })
+    and every at, cell in summary.cells { cells.has(at) == counting.covers(cell, place) }
+}
+
+fn covering_cells(place: Place, shapes: [Shape], summary: Table) -> List<Size> {
+  proved require has_every_shape(shapes, summary)
+  claim are_covering(result, place, summary)
+
+  var cells = List<Size>()
+  for at, shape in shapes {
+    invariant every cell in cells {
+      cell < summary.cells.size and counting.covers(summary.cells[cell], place)
+    }
+
+    invariant every position, cell in summary.cells {
+      every done in shapes[..at] {
+        if has_shape(cell, done) and counting.covers(cell, place) { cells.has(position) }
+      }
+    }
+
+    if cell_over(place, shape, summary) is some(cell) { cells.push_unique(cell) }
+  }
+
+  cells
 }
 
 // Returns the cell of this shape that covers the place, if the table has one.

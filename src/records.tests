@@ -46,6 +46,28 @@ test "a range of dates, a remark or a signed number isn't taken for a date" {
   expect read_date(text, :day_first) fails Problem { .. }
 }
 
+test "a range isn't taken for its first date, however the second is written" {
+  text = each(
+    "2022-04-03 10:00 to 3 April 2023",
+    "2022-04-03 10:00 - 03.04.2023",
+    "2022-04-03T10:00/P1Y",
+    "2022-04-03 1: canceled",
+  )
+
+  expect read_date(text, :day_first) fails Problem { .. }
+}
+
+test "a zone may follow a space, and have any name" {
+  clock = each(
+    "T10:00:00 +01:00",
+    "T10:00:00 UTC",
+    " 10:00 America/Argentina/Salta",
+    "T10:00-05:00[America/Port-au-Prince]",
+  )
+
+  expect read_date("2022-04-03{clock}", :year_first) == Date.of(2022, 4, 3)
+}
+
 test "records that can't be read are refused, with the place" {
   expect refusal("", :id) == "the file is empty"
   expect refusal("b,c\n", :id) == `there's no column "a". The columns are: b, c`

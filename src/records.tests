@@ -1,3 +1,6 @@
+import sim
+import time
+
 fn read_column(text: Str, kind: Kind, order: DateOrder = :year_first) -> Records {
   read(text, Set.of([Need { column: "a", kind }]), order)
 }
@@ -66,6 +69,62 @@ test "a zone may follow a space, and have any name" {
   )
 
   expect read_date("2022-04-03{clock}", :year_first) == Date.of(2022, 4, 3)
+}
+
+const clocks: List<Text> = [
+  "23:30", "9:00", "00:00:00", "23:59:59.999999", "10:00:00,5", "9:00 PM", "9:00a.m.",
+]
+
+const zones: List<Text> = [
+  "",
+  "Z",
+  "+14:00",
+  "-0930",
+  "-03",
+  "+00:19:32",
+  "−05:00",
+  "EST",
+  "GMT+1",
+  "Etc/GMT-12",
+  "Eastern Standard Time",
+  "America/Port-au-Prince",
+  "America/North_Dakota/Center",
+  "-0500 EST",
+  "-0300 -03",
+  "+01:00[Europe/Paris]",
+  "GMT-0400 (Eastern Daylight Time)",
+]
+
+// The date and a time, in one of the ways that programs write them.
+fn timestamp(date: Date) -> Text {
+  day = sim.one_of(["{date}", "{date.day}/{date.month}/{date.year.zero_pad(4)}"])
+  clock = sim.one_of(["T", " "]) + sim.one_of(clocks)
+  "{day}{clock}{sim.one_of(["", " "])}{sim.one_of(zones)}".trim()
+}
+
+test "any date with any time counts on the day that's written" (date: Date) {
+  for _ in 0..50 { expect read_date(timestamp(date), :day_first) == date }
+}
+
+type RecentYear = Int where 1900 <= it <= 2100
+
+test "no cell with a second date is read as a date" (first: Date, day: Date, year: RecentYear) {
+  (month, month_name) = (day.month.zero_pad(2), time.month_names[day.month - 1])
+  for second in [
+    "{year}-{month}-{day.day.zero_pad(2)}",
+    "{year}{month}{day.day.zero_pad(2)}",
+    "{day.day}/{month}/{year}",
+    "{day.day}.{month}.{year}",
+    "{day.day}/{month}",
+    "{day.day} {month_name} {year}",
+    "{month_name} {day.day}, {year}",
+    "{year}",
+  ] {
+    for link in [" to ", " - ", "-", "–", "/", ", ", " "] {
+      expect read_date("{first}{link}{second}", :day_first) fails Problem { .. }
+      expect read_date("{timestamp(first)}{link}{second}", :day_first) fails Problem { .. }
+    }
+  }
 }
 
 test "records that can't be read are refused, with the place" {

@@ -31,7 +31,8 @@
 - A blank amount adds nothing, and a blank date is in no year. Neither is `below` or `after`
   anything. A blank id isn't counted as a distinct value, and `once_per` keeps all such records.
 - A date with a time counts on the day that's written, whatever its zone. A range of dates, or
-  a date with a remark in place of the time, can't be read.
+  a date with a remark in place of the time, can't be read. Words after a time are taken for its
+  zone, but no number may follow it except an offset such as +01:00.
 - `once_per` applies after `leave_out` and `keep_only`, and over all the records, even those outside
   the table's years. Earliest is by the recipe's date, with blanks last, and then by file order.
 - A year such as 2021-22 is the one that starts in 2021, whatever `named_by` says. A table can't mix

@@ -92,19 +92,40 @@ fn read_date(cell: Str, order: DateOrder) -> Date? {
   fail Problem("\"{cell}\" isn't a date such as 2022-03-31{hint}")
 }
 
+const before_time = ascii_set(" T")
+const digit_chars = ascii_set("0123456789")
+const clock_chars = ascii_set("0123456789:.,")
+const between_words = ascii_set(" []()")
+
 // The date counts as it's written, whatever the time and its zone.
 fn without_time(cell: Str) -> Str {
-  (day, rest) = cell.cut(if cell.has(' ') { ' ' } else { 'T' })
-  if rest is some(clock) and is_time(clock.trim()) { day } else { cell }
+  at = cell.find_in(before_time) else return cell
+  if is_time(cell[at + 1..].trim()) { cell[..at] } else { cell }
 }
 
-// A time begins with its hour. Its zone may have a dash or a slash, but two would be another date.
+// A time is a clock, and then words such as PM or a zone's name.
 fn is_time(text: Str) -> Bool {
-  (hour, some(rest)) = text.cut(':') else return false
+  end = text.skip(0, clock_chars)
+  (hour, some(minutes)) = text[..end].cut(':') else return false
   hour.size <= 2
     and whole_number(hour) is not none
-    and rest.count("-") <= 1
-    and rest.count("/") <= 1
+    and not minutes.is_empty()
+    and text[end..].split_in(between_words).all(word => is_zone_word(word))
+}
+
+// The only number that a zone has is its offset. Any other might be part of a second date.
+fn is_zone_word(word: Str) -> Bool {
+  at = word.find_in(digit_chars) else return true
+  ["+", "-", "−"].any(sign => word[..at].ends_with(sign)) and is_offset(word[at..])
+}
+
+// Accepts 5, 05, 0530, 5:30 or 05:30:00. Its hours go up to 15, so a year such as 2023 isn't one.
+fn is_offset(text: Str) -> Bool {
+  digits = text.replace(":", "")
+  digits.size <= 6
+    and whole_number(digits) is not none
+    and whole_number(digits.first_bytes(2 - digits.size % 2)) is some(hours)
+    and hours <= 15
 }
 
 fn whole_number(digits: Str) -> Int? { Int.of(try digits.parse_digits(10)) }

@@ -216,6 +216,18 @@ test "choices that clash are refused, and nothing is saved" with scenarios {
   })
 }
 
+test "two answers can't take the same column off twice" with scenarios {
+  questions = `"Net?": {"no": [], "yes": [{"subtract": "refund"}]}, `
+    + `"Basis?": {"accrual": [], "cash": [{"subtract": "Refund"}]}`
+  with_tool(() => {
+    write_file("grants", "program,awarded,paid,amount,refund\nArts,2021-01-01,,100000,10000")
+    write_file("totals", "Program,2021\nArts,80")
+    write_file("choices", choices_of("{which_date}, {questions}"))
+    expect run_command(search_command)
+      == refused(`choices: with "award", "yes", "cash": "Refund" is subtracted twice`)
+  })
+}
+
 test "a marker that's both withheld and zero is refused by both commands" with scenarios {
   clash = `"withheld": ["x"], "zero": ["X"], "unit"`
   message = `"X" is listed under both "withheld" and "zero"`

@@ -99,6 +99,11 @@ pub fn Plan.new(rules: [Rule], headings: [Heading]) -> Plan {
   claim if succeeds { selects_by(result, rules) }
   claim if succeeds { measures_by(result, rules) }
 
+  // Nothing is taken off a record twice, however its column is spelled.
+  claim if succeeds and result.measure is :sum(sum) {
+    sum.less.all_distinct(column => unicode.name_key(column))
+  }
+
   for rule in rules { rule.check_suits(headings) }
   Plan {
     measure: measure_of(rules),

@@ -136,6 +136,29 @@ test "nothing is counted into a withheld cell, but its totals cover it" {
   expect counted(awards, "Program,2021,2022,Total\nArts,x,0,0") == "0 4 7"
 }
 
+// Two questions can overlap, so that a combination has the same rule twice.
+test "saying a rule again is refused, or else changes nothing" {
+  rule = each(
+    `{"sum": "amount"}`,
+    `{"subtract": "refund"}`,
+    `{"date": "awarded"}`,
+    `{"fiscal_year": {"starts": 4, "named_by": "end"}}`,
+    `{"leave_out": {"column": "status", "is": ["canceled"]}}`,
+    `{"keep_only": {"column": "amount", "below": 9}}`,
+    `{"once_per": "id"}`,
+    `{"group": {"heading": "Program", "by": "fund"}}`,
+    `{"relabel": {"heading": "Program", "from": ["Arts"], "to": "Sport"}}`,
+    `{"others_under": {"heading": "Program", "label": "Arts"}}`,
+    `{"totals_include_unlisted": "Program"}`,
+    `"totals_leave_out_withheld"`,
+  )
+
+  rules = if awards.contains(rule) { copy awards } else { "{awards}, {rule}" }
+  (once, twice) = (counted(rules), counted("{rules}, {rule}"))
+  expect once.contains(" / ")
+  expect twice == once or twice.starts_with("there's more than one") or twice.ends_with("twice")
+}
+
 test "rules that don't add up to one way of counting are refused" {
   expect counted(`{"date": "paid"}`) == `there's no "sum", "count_records" or "count_distinct" rule`
   expect counted(`"count_records", {"subtract": "refund"}`) == `"subtract" needs a "sum"`

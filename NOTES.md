@@ -46,6 +46,7 @@
 - Exact totals aren't shown, since they'd give away a withheld cell by subtraction. The exception is
   a cell that's marked as exactly zero, and isn't.
 - A combination whose rules clash, or leave something unsaid, stops the search. It isn't skipped.
+  Subtracting the same column twice is a clash.
 - A marker that's under both `withheld` and `zero` is refused. But the usual markers for a withheld
   cell give way to `zero`, whether `withheld` is left out or has exactly that list, as a saved
   recipe does.

@@ -159,6 +159,12 @@ fn measure_of(rules: [Rule]) -> Measure {
   }) else fail Problem("there's no {kind}")
 
   if measure is not :sum(_) and not less.is_empty() { fail Problem(`"subtract" needs a "sum"`) }
+  for at, column in less {
+    if less[..at].any(earlier => is_same_name(earlier, column)) {
+      fail Problem("\"{column}\" is subtracted twice")
+    }
+  }
+
   measure
 }
 

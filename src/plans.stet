@@ -84,12 +84,11 @@ pub spec fn selects_by(plan: Plan, rules: [Rule]) -> Bool {
 
 // The plan measures what a rule says to, and subtracts every column that a rule says to.
 pub spec fn measures_by(plan: Plan, rules: [Rule]) -> Bool {
+  less = rules.filter_map(rule => if rule is :subtract(column) { copy column } else { none })
   match plan.measure {
-    :sum(sum) => rules.has(:sum(sum.column))
-      and sum.less
-        == rules.filter_map(rule => if rule is :subtract(column) { copy column } else { none })
-    :records => rules.has(:count_records)
-    :distinct_values(column) => rules.has(:count_distinct(column))
+    :sum(sum) => rules.has(:sum(sum.column)) and sum.less == less
+    :records => rules.has(:count_records) and less.is_empty()
+    :distinct_values(column) => rules.has(:count_distinct(column)) and less.is_empty()
   }
 }
 

@@ -33,6 +33,20 @@ fn read_table(table_file: Input, layout: Layout, layout_file: Input) -> Table {
 pub data Findings { text: Text, fit: Fit }
 
 pub fn rerun(record_file: Input, table_file: Input, recipe_file: Input) -> Findings {
+  // The figures, the differences and the score all come from one count of the whole table.
+  claim recipes.outcomes.calls.size <= 1
+  claim before report.figures_text(shown, _) {
+    last recipes.outcomes returned counted and shown == counted
+  }
+
+  claim before report.verdict_text(shown, _) {
+    last recipes.outcomes returned counted and shown == counted
+  }
+
+  claim if succeeds {
+    last recipes.outcomes returned counted and result.fit == Fit.of(counted)
+  }
+
   recipe = recipe_file.parse(text => decode<Recipe>(text))
   summary = read_table(table_file, recipe.layout, recipe_file)
   plan = recipe.plan(summary) catch e { fail e.within(recipe_file.name) }

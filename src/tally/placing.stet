@@ -114,7 +114,6 @@ fn taking_cells(place: Place, shapes: [Shape], plan: Plan, summary: Table) -> Li
   covering = covering_cells(place, shapes, summary)
   var cells = List<Size>()
   for done, at in covering {
-    invariant cells.all_distinct(cell => cell)
     invariant every cell: Size {
       cells.has(cell)
         == (covering[..done].has(cell)

@@ -7,13 +7,27 @@
 - **What does "simplest" mean?** Here it's the fewest rules. After that, the answers that staff
   listed first win.
 - **Is a published total evidence, if it covers a withheld cell?** Here it is, since it was
-  published. Figures are only shown as finely as the table shows them, but where the table lets a
-  reader estimate a withheld cell by subtraction, so does the report.
+  published.
+- **Should such a total's figure be shown when it disagrees?** Here it is, and that can give the
+  withheld cell away. If the publisher's total leaves that cell out and the recipe doesn't, the listed
+  difference is the withheld figure, and it's exact if the total is marked as zero. The alternative
+  is to list such a total as disagreeing, with no figure or difference.
+- **May a record in a withheld cell matter in any other way?** Here it does in two. Under
+  `once_per`, it displaces a later record with its id from a published cell. And it can silence the
+  warning that no record has some value. The alternative is to set such records aside first, which
+  the publisher is unlikely to have done.
+- **Should the report name records whose labels are each listed, but have no row together?** With
+  rows for Arts / South and Sport / North, a grant for Sport / South is only in the totals, if there
+  are any. Nothing says so, and `others_under` doesn't take it. Naming it would help to find a
+  missing row, but might point to one that was dropped to withhold it.
+- **Should `once_per` have its own date?** Here "earliest" goes by the day that gives a record its
+  year, and then by file order. So it ignores the time of day, and if the table has no years, it keeps
+  the first record in the file.
 
 ## Rules that must always hold
 1. One recipe counts the whole table, and rerunning it gives exactly the figures that I was shown.
 2. A rounded cell agrees when the exact total would round to it, and at no other time.
-3. A withheld cell never sways the result, and never gets a figure.
+3. A withheld cell is never compared or scored, and never gets a figure.
 4. No recipe that was tried fits better than mine, and none that fits as well is simpler.
 5. Every cell that still disagrees is listed, and no other.
 6. The search tries no more combinations than its limit, and tells me if it left any untried.
@@ -43,14 +57,14 @@
   from any parts of that subtotal that are published.
 - Without `rounded_to`, 12 is rounded to ones and 12.0 to tenths. So a table whose trailing zeros
   were dropped by a spreadsheet needs `rounded_to`.
-- Exact totals aren't shown, since they'd give away a withheld cell by subtraction. The exception is
+- Exact totals aren't shown, since subtraction would give a withheld cell exactly. The exception is
   a cell that's marked as exactly zero, and isn't.
 - A combination whose rules clash, or leave something unsaid, stops the search. It isn't skipped.
   Subtracting the same column twice is a clash.
 - A marker that's under both `withheld` and `zero` is refused. But the usual markers for a withheld
   cell give way to `zero`, whether `withheld` is left out or has exactly that list, as a saved
   recipe does.
-- A table with no published figure is refused.
+- A table with no published figure is refused. So is one with a blank label, even beside a total.
 - The search saves its recipe even if cells disagree, and replaces any earlier file of that name.
 - A rerun on files that differ from the search's says so first, and carries on.
 - The report names up to 10 values under each heading that the table has no place for, and any

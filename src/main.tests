@@ -264,6 +264,138 @@ test "a total that leaves out withheld cells doesn't give away a withheld subtot
   })
 }
 
+// Runs a search on these files. `rules` are the ones that always apply, besides adding up amounts.
+fn search_on(
+  records: Str,
+  summary: Str,
+  headings: Str,
+  rules: [Str] = [],
+  questions: Str = "",
+) -> CommandResult {
+  always = `{"sum": "amount"}` + rules.map(rule => ", {rule}").join("")
+  write_file("grants", records)
+  write_file("totals", summary)
+  write_file(
+    "choices",
+    "\{\"table\": \{{headings}}, \"always\": [{always}], \"choices\": \{{questions}}}",
+  )
+  run_command(search_command)
+}
+
+const tried_one = "\nCombinations tried: all 1\n"
+
+test "a total over a withheld cell isn't shown if it disagrees" with scenarios {
+  records = "program,region,amount\nArts,North,100\nHeritage,North,558\nSport,North,50\n"
+    + "Arts,South,20\nHeritage,South,7\nSport,South,30\n"
+  summary = "Program,North,South\nArts,100,20\nHeritage,x,7\nSport,50,34\nTotal,150,61\n"
+  stdout = """
+    Recipe
+      Always
+        Add up amount.
+
+    Figures from the records
+      Program       North    South
+      Arts            100       20
+      Heritage   withheld        7
+      Sport            50       30 !
+      Total     not shown !     57 !
+
+    Published cells that agree: 4 of 7
+    Withheld cells, which weren't compared: 1
+
+    Cells that still disagree (marked ! above)
+      Cell           Published  From the records  Difference
+      Sport / South         34                30          -4
+      Total / North        150         not shown   not shown
+      Total / South         61                57          -4
+    A total isn't shown if it could give away a withheld cell.
+
+    """
+
+  with_tool(() => {
+    expect search_on(records, summary, `"rows": ["Program"], "columns": "Region"`)
+      == CommandResult { exit_code: 1, stdout: stdout + tried_one }
+    expect run_command("rerun grants totals found") == CommandResult { exit_code: 1, stdout }
+  })
+}
+
+test "a total that leaves out the withheld cell is shown, and scores as before" with scenarios {
+  records = "program,amount\nArts,100\nHeritage,558\nSport,45\n"
+  summary = "Program,Amount\nArts,100\nHeritage,x\nSport,50\nTotal,150\n"
+  questions = `"Withheld in totals?": {"yes": [], "no": ["totals_leave_out_withheld"]}`
+  stdout = """
+    Recipe
+      Always
+        Add up amount.
+      Withheld in totals? no
+        In totals, leave out the withheld cells.
+
+    Figures from the records
+      Program     Amount
+      Arts           100
+      Heritage  withheld
+      Sport           45 !
+      Total          145 !
+
+    Published cells that agree: 1 of 3
+    Withheld cells, which weren't compared: 1
+
+    Cells that still disagree (marked ! above)
+      Cell   Published  From the records  Difference
+      Sport         50                45          -5
+      Total        150               145          -5
+
+    Combinations tried: all 2
+
+    The other answers, each at its best
+      Withheld in totals?  yes  as many cells disagree, and by more
+
+    """
+
+  with_tool(() => {
+    expect search_on(records, summary, `"rows": ["Program"]`, questions: questions)
+      == CommandResult { exit_code: 1, stdout }
+  })
+}
+
+test "a total that crosses a withheld subtotal isn't shown if it disagrees" with scenarios {
+  records =
+    "program,region,amount\nArts,North,10\nArts,South,20\nSport,North,300\nSport,South,137\n"
+  summary = "Program,Region,Amount\nArts,North,10\nArts,South,20\nSport,Total,x\n"
+    + "Total,North,10\nTotal,South,20\nTotal,Total,30\n"
+  rules = [`"totals_leave_out_withheld"`]
+  stdout = """
+    Recipe
+      Always
+        Add up amount.
+        In totals, leave out the withheld cells.
+
+    Figures from the records
+      Program  Region     Amount
+      Arts     North          10
+      Arts     South          20
+      Sport    Total    withheld
+      Total    North   not shown !
+      Total    South   not shown !
+      Total    Total          30
+
+    Published cells that agree: 3 of 5
+    Withheld cells, which weren't compared: 1
+
+    Cells that still disagree (marked ! above)
+      Cell           Published  From the records  Difference
+      Total / North         10         not shown   not shown
+      Total / South         20         not shown   not shown
+    A total isn't shown if it could give away a withheld cell.
+
+    """
+
+  with_tool(() => {
+    expect search_on(records, summary, `"rows": ["Program", "Region"]`, rules)
+      == CommandResult { exit_code: 1, stdout: stdout + tried_one }
+  })
+}
+
 test "the recipe never overwrites an input" with scenarios {
   with_tool(() => {
     for name in ["grants", "totals", "choices"] {

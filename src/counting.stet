@@ -139,6 +139,18 @@ pub spec fn total_of(plan: Plan, all: Records, summary: Table, cell: Cell) -> In
 
 // The rest is about the harm that a slip in those definitions would do.
 
+// No record in the cell is also in a withheld cell, unless it's in a published part of that one. So
+// the cell's total is the same with such records as without them.
+pub spec fn holds_no_secret(plan: Plan, all: Records, summary: Table, cell: Cell) -> Bool {
+  every record in 0..all.size {
+    every secret in summary.cells {
+      if hides(summary, secret, place_of(plan, all, summary, record)) {
+        not is_in(plan, all, summary, cell, record)
+      }
+    }
+  }
+}
+
 // No record is counted in two cells, unless one of them is a total.
 pub proof fn no_record_counts_twice(
   plan: Plan,

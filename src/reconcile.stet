@@ -1,7 +1,9 @@
 // The two commands, from the text of their files to the text that they print and save.
 import json { Json }
 import ./choices { Choices, Limit }
-import ./fit { Fit }
+import ./counting
+import ./fit { Fit, Outcome }
+import ./plans { Plan }
 import ./problem { Problem }
 import ./published { Layout, Table }
 import ./recipes { Fingerprints, Recipe }
@@ -32,6 +34,12 @@ fn read_table(table_file: Input, layout: Layout, layout_file: Input) -> Table {
 
 pub data Findings { text: Text, fit: Fit }
 
+spec fn keeps_secrets(shown: [Outcome], plan: Plan, all: Records, summary: Table) -> Bool {
+  every at, cell in summary.cells {
+    if shown.get(at) is some(:differs(_)) { counting.holds_no_secret(plan, all, summary, cell) }
+  }
+}
+
 pub fn rerun(record_file: Input, table_file: Input, recipe_file: Input) -> Findings {
   // The figures, the differences and the score all come from one count of the whole table.
   claim recipes.outcomes.calls.size <= 1
@@ -41,6 +49,15 @@ pub fn rerun(record_file: Input, table_file: Input, recipe_file: Input) -> Findi
 
   claim before report.verdict_text(shown, _) {
     last recipes.outcomes returned counted and shown == counted
+  }
+
+  // A cell that disagrees only gets a figure if no withheld cell has a share in it.
+  claim before report.figures_text(shown, _) {
+    last recipes.outcomes(plan, all, summary) returned _ and keeps_secrets(shown, plan, all, summary)
+  }
+
+  claim before report.verdict_text(shown, _) {
+    last recipes.outcomes(plan, all, summary) returned _ and keeps_secrets(shown, plan, all, summary)
   }
 
   claim if succeeds {

@@ -8,10 +8,6 @@
   listed first win.
 - **Is a published total evidence, if it covers a withheld cell?** Here it is, since it was
   published.
-- **Should such a total's figure be shown when it disagrees?** Here it is, and that can give the
-  withheld cell away. If the publisher's total leaves that cell out and the recipe doesn't, the listed
-  difference is the withheld figure, and it's exact if the total is marked as zero. The alternative
-  is to list such a total as disagreeing, with no figure or difference.
 - **May a record in a withheld cell matter in any other way?** Here it does in two. Under
   `once_per`, it displaces a later record with its id from a published cell. And it can silence the
   warning that no record has some value. The alternative is to set such records aside first, which
@@ -33,6 +29,9 @@
 6. The search tries no more combinations than its limit, and tells me if it left any untried.
 7. A value that can't be read is never counted as something else, and my files are never overwritten
    by the recipe.
+8. Under one recipe, and `once_per` aside, a record that's in a withheld cell, and in no published
+   part of it, changes no figure or difference that I'm shown. At most it changes whether a total
+   agrees.
 
 ## Other rules
 - Labels, markers and column names are compared without regard to case or surrounding spaces. The

@@ -137,6 +137,33 @@ pub spec fn total_of(plan: Plan, all: Records, summary: Table, cell: Cell) -> In
   }
 }
 
+// Whether a record could be in both cells.
+pub spec fn overlaps(first: Cell, second: Cell) -> Bool {
+  first.place.size == second.place.size and every at, label in first.place {
+    label is :total or second.place[at] is :total or label == second.place[at]
+  }
+}
+
+// Where two cells that overlap cross. Total / North crosses Sport / Total at Sport / North.
+pub spec fn crossing(first: Cell, second: Cell) -> [Label] {
+  range_list(0, min(first.place.size, second.place.size))
+    .map(at => if first.place[at] is :total { second.place[at] } else { first.place[at] })
+}
+
+// Whether `secret` is withheld, and either the total is over it and doesn't leave it out, or the
+// two cross where the table has no cell.
+pub spec fn reveals(plan: Plan, summary: Table, total: Cell, secret: Cell) -> Bool {
+  secret.figure is none
+    and ((covers(total, secret.place) and not plan.totals_leave_out_withheld)
+      or (overlaps(total, secret)
+        and every cell in summary.cells { cell.place != crossing(total, secret) }))
+}
+
+// Whether the cell is a total that gets no figure if it disagrees. The records have no say in this.
+pub spec fn could_give_away(plan: Plan, summary: Table, cell: Cell) -> Bool {
+  cell.place.has(:total) and any secret in summary.cells { reveals(plan, summary, cell, secret) }
+}
+
 // The rest is about the harm that a slip in those definitions would do.
 
 // No record in the cell is also in a withheld cell, unless it's in a published part of that one. So
@@ -147,6 +174,44 @@ pub spec fn holds_no_secret(plan: Plan, all: Records, summary: Table, cell: Cell
       if hides(summary, secret, place_of(plan, all, summary, record)) {
         not is_in(plan, all, summary, cell, record)
       }
+    }
+  }
+}
+
+// `could_give_away` misses no cell that a withheld one has a share in.
+pub proof fn other_cells_hold_no_secret(plan: Plan, all: Records, summary: Table, cell: Cell) {
+  require summary.cells.has(cell), not could_give_away(plan, summary, cell)
+
+  claim holds_no_secret(plan, all, summary, cell)
+
+  prove every record in 0..all.size {
+    every secret in summary.cells {
+      if hides(summary, secret, place_of(plan, all, summary, record)) {
+        not is_in(plan, all, summary, cell, record)
+      }
+    }
+  } by {
+    takes_no_secret(plan, summary, cell, secret, place_of(plan, all, summary, record))
+    unfold is_in(plan, all, summary, cell, record)
+  }
+}
+
+// If both cells cover the place, they cross at a cell of the table, which is withheld too.
+proof fn takes_no_secret(plan: Plan, summary: Table, cell: Cell, secret: Cell, place: [Label]) {
+  require summary.cells.has(cell), summary.cells.has(secret)
+  require not could_give_away(plan, summary, cell)
+
+  claim not (hides(summary, secret, place) and takes(plan, summary, cell, place))
+
+  if hides(summary, secret, place) and cell.figure is not none and covers(cell, place) {
+    prove secret.figure is none and overlaps(cell, secret)
+    prove not covers(secret, cell.place)
+    prove cell.place.has(:total)
+    prove not reveals(plan, summary, cell, secret)
+    if summary.cells.first_where(part => part.place == crossing(cell, secret)) is some(both) {
+      prove covers(cell, both.place) and covers(secret, both.place) and covers(both, place)
+      prove hides(summary, both, place)
+      prove both.figure is none and not reveals(plan, summary, cell, both)
     }
   }
 }

@@ -50,27 +50,59 @@ pub proof fn withheld_cells_are_no_evidence(cells: [Cell], totals: [Amount], oth
   claim outcomes(cells, totals) == outcomes(cells, others)
 }
 
-// Lists each cell that disagrees, by its position, and no other. Each is there once, in the table's
-// order.
-pub fn differences(judged: [Outcome]) -> List<(Size, Difference)> {
-  claim every entry in result {
-    entry.0 < judged.size and judged[entry.0] == :differs(entry.1)
+// All that the report is told of a cell. A total that could give away a withheld cell has no
+// difference here, though its outcome has one for the score.
+pub type Verdict = withheld | agrees(Amount) | differs(Difference?)
+
+pub spec fn tells(verdict: Verdict, outcome: Outcome, is_revealing: Bool) -> Bool {
+  match outcome {
+    :withheld => verdict is :withheld
+    :agrees(figure) => verdict == :agrees(figure)
+    :differs(_) if is_revealing => verdict is :differs(none)
+    :differs(difference) => verdict == :differs(difference)
+  }
+}
+
+pub fn verdicts(judged: [Outcome], is_revealing: [Bool]) -> List<Verdict> {
+  require is_revealing.size == judged.size
+
+  claim result.size == judged.size
+  claim every at, verdict in result { tells(verdict, judged[at], is_revealing[at]) }
+
+  // So the report lists as many cells as the score says.
+  claim result.count(verdict => verdict is :differs(_))
+    == judged.count(outcome => outcome is :differs(_))
+
+  var told = List<Verdict>()
+  for at, outcome in judged {
+    told.push(match outcome {
+      :withheld => :withheld
+      :agrees(figure) => :agrees(figure)
+      :differs(difference) => :differs(if is_revealing[at] { none } else { difference })
+    })
   }
 
-  claim every at, outcome in judged {
-    if outcome is :differs(difference) { result.has((at, difference)) }
+  told
+}
+
+// Lists each cell that disagrees, by its position, and no other. Each is there once, in the table's
+// order.
+pub fn differences(told: [Verdict]) -> List<(Size, Difference?)> {
+  claim every entry in result { entry.0 < told.size and told[entry.0] == :differs(entry.1) }
+
+  claim every at, verdict in told {
+    if verdict is :differs(difference) { result.has((at, difference)) }
   }
 
   claim every later in 0..result.size {
     every earlier in 0..later { result[earlier].0 < result[later].0 }
   }
 
-  // So the list is as long as the score says.
-  claim result.size == judged.count(outcome => outcome is :differs(_))
+  claim result.size == told.count(verdict => verdict is :differs(_))
 
-  var found = List<(Size, Difference)>()
-  for at, outcome in judged {
-    if outcome is :differs(difference) { found.push((at, difference)) }
+  var found = List<(Size, Difference?)>()
+  for at, verdict in told {
+    if verdict is :differs(difference) { found.push((at, difference)) }
   }
 
   found

@@ -73,6 +73,33 @@ fn World.hiding(self, own: Spot) -> List<Spot> {
   holding.filter(secret => holding.all(part => @withheld.has(part) or not covers(secret, part)))
 }
 
+fn World.is_listed(self, own: Spot, at: Size) -> Bool { @spots().any(spot => spot[at] == own[at]) }
+
+// Each grant that the totals cover, with the withheld cells that keep it from those over them.
+fn World.placed(self) -> List<(Grant, List<Spot>)> {
+  @grants.filter_map(grant => {
+    is_listed = every at in 0..grant.spot.size { @is_listed(grant.spot, at) }
+    if not is_listed and not @includes_unlisted { return none }
+    (grant, if @leaves_out_withheld { @hiding(grant.spot) } else { List<Spot>() })
+  })
+}
+
+fn total_at(spot: Spot, placed: [(Grant, List<Spot>)]) -> Int {
+  placed.sum(((grant, secrets)) => {
+    is_in = covers(spot, grant.spot) and not secrets.any(secret => covers(spot, secret))
+    if is_in { grant.amount } else { 0 }
+  })
+}
+
+fn World.is_never_shown(self, total: Spot) -> Bool {
+  @withheld.any(secret => {
+    if covers(total, secret) { return not @leaves_out_withheld }
+    crossing =
+      List.filled_by(total.size, at => if total[at] is :total { secret[at] } else { total[at] })
+    covers(secret, crossing) and not @spots().has(crossing)
+  })
+}
+
 fn joined(names: [Name], separator: Str) -> Text {
   names.map(name => copy name.name).join(separator)
 }
@@ -130,4 +157,61 @@ test "no figure or difference depends on the grants in withheld cells" (seed: u6
 
   summary = world.table_text(_ => -1)
   expect world.figures(summary) == open.figures(summary)
+}
+
+// What the report says from its table of figures on, without blank lines.
+fn World.expected(self, official: Map<Spot, Int>) -> List<Text> {
+  placed = @placed()
+  var lines = List<Text>(), differences = List<Text>()
+  for row in @rows {
+    var line = joined(row, " ")
+    for spot in columns.map(column => row + [column]) {
+      (name, counted) = (joined(spot, " / "), total_at(spot, placed))
+      figure = official.get(spot) else {
+        line.add(" withheld")
+        continue
+      }
+
+      if counted == figure {
+        line.add(" {counted}")
+      } else if @is_never_shown(spot) {
+        line.add(" not shown !")
+        differences.push("{name} {figure} not shown not shown")
+      } else {
+        line.add(" {counted} !")
+        differences.push("{name} {figure} {counted} {counted - figure}")
+      }
+    }
+
+    lines.push(line)
+  }
+
+  lines.push("Published cells that agree: {official.size - differences.size} of {official.size}")
+  if not @withheld.is_empty() {
+    lines.push("Withheld cells, which weren't compared: {@withheld.size}")
+  }
+
+  if differences.is_empty() { return lines }
+  lines.push("Cells that still disagree (marked ! above)")
+  lines.push("Cell Published From the records Difference")
+  lines.extend(differences)
+  if differences.any(line => line.ends_with("not shown")) {
+    lines.push("A total isn't shown if it could give away a withheld cell.")
+  }
+
+  lines
+}
+
+test "a rerun shows the model's figures, and holds back just the totals that it does" (seed: u64) {
+  var rng = random.new(seed)
+  world = any_world(edit rng)
+  placed = world.placed()
+  var official = Map<Spot, Int>()
+  for spot in world.spots().filter(spot => not world.withheld.has(spot)) {
+    official[spot] = total_at(spot, placed) + rng.below(2)
+  }
+
+  lines = world.figures(world.table_text(spot => official[spot]))
+  title = lines.find("Figures from the records") else panic("there's always a table")
+  expect lines[title + 2..] == world.expected(official)
 }

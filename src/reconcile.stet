@@ -2,7 +2,7 @@
 import json { Json }
 import ./choices { Choices, Limit }
 import ./counting
-import ./fit { Fit, Outcome }
+import ./fit { Fit, Outcome, Verdict }
 import ./plans { Plan }
 import ./problem { Problem }
 import ./published { Layout, Table }
@@ -34,9 +34,18 @@ fn read_table(table_file: Input, layout: Layout, layout_file: Input) -> Table {
 
 pub data Findings { text: Text, fit: Fit }
 
-spec fn keeps_secrets(shown: [Outcome], plan: Plan, all: Records, summary: Table) -> Bool {
+// Each cell is shown with its own outcome, except that a revealing total loses its difference.
+spec fn shows(shown: [Verdict], judged: [Outcome], plan: Plan, summary: Table) -> Bool {
+  shown.size == judged.size == summary.cells.size and every at, cell in summary.cells {
+    fit.tells(shown[at], judged[at], counting.could_give_away(plan, summary, cell))
+  }
+}
+
+spec fn keeps_secrets(shown: [Verdict], plan: Plan, all: Records, summary: Table) -> Bool {
   every at, cell in summary.cells {
-    if shown.get(at) is some(:differs(_)) { counting.holds_no_secret(plan, all, summary, cell) }
+    if shown.get(at) is some(:differs(some(_))) {
+      counting.holds_no_secret(plan, all, summary, cell)
+    }
   }
 }
 
@@ -44,20 +53,24 @@ pub fn rerun(record_file: Input, table_file: Input, recipe_file: Input) -> Findi
   // The figures, the differences and the score all come from one count of the whole table.
   claim recipes.outcomes.calls.size <= 1
   claim before report.figures_text(shown, _) {
-    last recipes.outcomes returned counted and shown == counted
+    last recipes.outcomes(plan, _, summary) returned counted
+      and shows(shown, counted, plan, summary)
   }
 
   claim before report.verdict_text(shown, _) {
-    last recipes.outcomes returned counted and shown == counted
+    last recipes.outcomes(plan, _, summary) returned counted
+      and shows(shown, counted, plan, summary)
   }
 
   // A cell that disagrees only gets a figure if no withheld cell has a share in it.
   claim before report.figures_text(shown, _) {
-    last recipes.outcomes(plan, all, summary) returned _ and keeps_secrets(shown, plan, all, summary)
+    last recipes.outcomes(plan, all, summary) returned _
+      and keeps_secrets(shown, plan, all, summary)
   }
 
   claim before report.verdict_text(shown, _) {
-    last recipes.outcomes(plan, all, summary) returned _ and keeps_secrets(shown, plan, all, summary)
+    last recipes.outcomes(plan, all, summary) returned _
+      and keeps_secrets(shown, plan, all, summary)
   }
 
   claim if succeeds {
@@ -69,6 +82,16 @@ pub fn rerun(record_file: Input, table_file: Input, recipe_file: Input) -> Findi
   plan = recipe.plan(summary) catch e { fail e.within(recipe_file.name) }
   all = record_file.parse(text => records.read(text, Set.of(plan.needs()), recipe.dates))
   judged = recipes.outcomes(plan, all, summary)
+  verdicts = fit.verdicts(judged, tally.revealing_totals(plan, summary))
+  prove every cell in summary.cells {
+    counting.could_give_away(plan, summary, cell)
+      or counting.holds_no_secret(plan, all, summary, cell)
+  } by {
+    if not counting.could_give_away(plan, summary, cell) {
+      counting.other_cells_hold_no_secret(plan, all, summary, cell)
+    }
+  }
+
   unlisted = List.filled_by(summary.headings.size, at => {
     report.unlisted_text(summary.headings[at].name, tally.unlisted(plan, all, summary, at))
   })
@@ -77,8 +100,8 @@ pub fn rerun(record_file: Input, table_file: Input, recipe_file: Input) -> Findi
   sections = [
     recipe.found_with.map(before => report.changed_text(before, now)) else "",
     report.recipe_text(recipe),
-    report.figures_text(judged, summary),
-    report.verdict_text(judged, summary),
+    report.figures_text(verdicts, summary),
+    report.verdict_text(verdicts, summary),
     unlisted.join(""),
   ]
 

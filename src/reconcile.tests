@@ -205,6 +205,12 @@ fn World.is_withheld(self, spot: Spot, spots: [Spot]) -> Bool {
   spots.find(spot) is some(cell) and @edits[cell] is :withheld
 }
 
+// No shape here lacks a cell where two totals cross, so nesting.tests has that case.
+fn World.is_over_secret(self, total: Spot, way: [Text]) -> Bool {
+  spots = @shape.spots()
+  not way.has("shown") and spots.any(spot => total.covers(spot) and @is_withheld(spot, spots))
+}
+
 // Every cell's exact total, where `way` has the name of an answer to each question.
 fn totals(world: World, way: [Text]) -> List<Int> {
   spots = world.shape.spots()
@@ -446,9 +452,20 @@ fn check_against_model(world: World) {
 
     official = world.amount_text(pair.official, printed[cell])
     counted = world.amount_text(pair.counted, printed[cell])
-    cells.push(if pair.gap() == 0 { counted } else { "{counted} !" })
-    if pair.gap() == 0 { continue }
-    name = world.labels(world.shape.spots()[cell]).join(" / ")
+    if pair.gap() == 0 {
+      cells.push(counted)
+      continue
+    }
+
+    spot = world.shape.spots()[cell]
+    name = world.labels(spot).join(" / ")
+    if world.is_over_secret(spot, way) {
+      cells.push("not shown !")
+      differences.push("{name} {official} not shown not shown")
+      continue
+    }
+
+    cells.push("{counted} !")
     sign = if pair.counted > pair.official { "+" } else { "" }
     difference = world.amount_text(pair.counted - pair.official, printed[cell])
     differences.push("{name} {official} {counted} {sign}{difference}")

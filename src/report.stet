@@ -3,7 +3,7 @@ import printf
 import unicode { Align }
 import ./amounts { Amount }
 import ./conditions
-import ./fit { Fit, Outcome }
+import ./fit { Difference, Fit, Verdict }
 import ./plans { Rule }
 import ./published { Cell, Table }
 import ./recipes { Fingerprints, Recipe }
@@ -64,11 +64,12 @@ fn amount_text(amount: Amount, cell: Cell, summary: Table) -> Text {
 }
 
 // Each ends with a mark or with room for one, so that the digits line up.
-fn cell_text(outcome: Outcome, cell: Cell, summary: Table) -> Text {
-  match outcome {
+fn cell_text(verdict: Verdict, cell: Cell, summary: Table) -> Text {
+  match verdict {
     :withheld => "withheld  "
     :agrees(figure) => "{amount_text(figure, cell, summary)}  "
-    :differs(difference) => "{amount_text(difference.recomputed, cell, summary)} !"
+    :differs(some(difference)) => "{amount_text(difference.recomputed, cell, summary)} !"
+    :differs(none) => "not shown !"
   }
 }
 
@@ -80,7 +81,7 @@ fn aligned(rows: [List<Text>], label_count: Size) -> Text {
 }
 
 // The whole table, with the figures that the recipe gives.
-pub fn figures_text(judged: [Outcome], summary: Table) -> Text {
+pub fn figures_text(told: [Verdict], summary: Table) -> Text {
   label_count = summary.row_labels[0].size
   titles = summary.header[label_count..].map(title => "{title}  ")
   var rows: List<List<Text>> = [summary.header[..label_count] + titles]
@@ -88,7 +89,7 @@ pub fn figures_text(judged: [Outcome], summary: Table) -> Text {
     first = row * titles.size
     rows.push(
       labels + List.filled_by(titles.size, column => {
-        cell_text(judged[first + column], summary.cells[first + column], summary)
+        cell_text(told[first + column], summary.cells[first + column], summary)
       })
     )
   }
@@ -97,29 +98,39 @@ pub fn figures_text(judged: [Outcome], summary: Table) -> Text {
   "Figures from the records{unit}\n{aligned(rows, label_count)}"
 }
 
+fn difference_row(shown: Difference?, cell: Cell, summary: Table) -> List<Text> {
+  figure = cell.figure else panic("a withheld cell never disagrees")
+  published = amount_text(figure.value, cell, summary)
+  difference = shown else return [cell.name, published, "not shown", "not shown"]
+  sign = if difference.amount() > 0 { "+" } else { "" }
+  [
+    cell.name,
+    published,
+    amount_text(difference.recomputed, cell, summary),
+    "{sign}{amount_text(difference.amount(), cell, summary)}",
+  ]
+}
+
 // How many cells agree, and a list of those that don't.
-pub fn verdict_text(judged: [Outcome], summary: Table) -> Text {
-  withheld = judged.count(outcome => outcome is :withheld)
-  agreeing = judged.count(outcome => outcome is :agrees(_))
-  var text = "Published cells that agree: {agreeing} of {judged.size - withheld}\n"
+pub fn verdict_text(told: [Verdict], summary: Table) -> Text {
+  withheld = told.count(verdict => verdict is :withheld)
+  agreeing = told.count(verdict => verdict is :agrees(_))
+  var text = "Published cells that agree: {agreeing} of {told.size - withheld}\n"
   if withheld > 0 {
     text.add("Withheld cells, which weren't compared: {withheld}\n")
   }
 
   var rows: List<List<Text>> = [["Cell", "Published", "From the records", "Difference"]]
-  for (at, difference) in fit.differences(judged) {
-    cell = summary.cells[at]
-    sign = if difference.amount() > 0 { "+" } else { "" }
-    rows.push([
-      cell.name,
-      amount_text(difference.published, cell, summary),
-      amount_text(difference.recomputed, cell, summary),
-      "{sign}{amount_text(difference.amount(), cell, summary)}",
-    ])
+  for (at, difference) in fit.differences(told) {
+    rows.push(difference_row(difference, summary.cells[at], summary))
   }
 
   if rows.size > 1 {
     text.add("\nCells that still disagree (marked ! above)\n{aligned(rows, 1)}")
+  }
+
+  if told.has(:differs(none)) {
+    text.add("A total isn't shown if it could give away a withheld cell.\n")
   }
 
   text

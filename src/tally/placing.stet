@@ -72,6 +72,25 @@ fn place_records(plan: Plan, all: Records, summary: Table) -> Placement {
 // each can cover a place.
 type Shape = List<Bool>
 
+spec fn totals_in(cell: Cell) -> [Bool] { cell.place.map(label => label is :total) }
+
+fn shape_of(cell: Cell) -> Shape {
+  claim result == totals_in(cell)
+
+  cell.place.map(label => label is :total)
+}
+
+spec fn widening(place: [Label], shape: [Bool]) -> [Label] {
+  range_list(0, place.size).map(at => if shape.get(at) == true { Label.total } else { place[at] })
+}
+
+// The place, with a total wherever the shape has one.
+fn widened(place: Place, shape: Shape) -> Place {
+  claim result == widening(place, shape)
+
+  List.filled_by(place.size, at => if shape[at] { Label.total } else { place[at] })
+}
+
 spec fn has_shape(cell: Cell, shape: [Bool]) -> Bool {
   shape.size == cell.place.size and every at, label in cell.place { shape[at] == (label is :total) }
 }
@@ -91,7 +110,7 @@ fn shapes_of(summary: Table) -> List<Shape> {
       any shape in shapes { has_shape(done, shape) }
     }
 
-    shapes.add(cell.place.map(label => label is :total))
+    shapes.add(shape_of(cell))
   }
 
   shapes.keys()
@@ -205,8 +224,7 @@ fn cell_over(place: Place, shape: Shape, summary: Table) -> Size? {
     if has_shape(cell, shape) and counting.covers(cell, place) { result == at }
   }
 
-  wider: Place = List.filled_by(place.size, at => if shape[at] { Label.total } else { place[at] })
-  summary.cell_at.get(wider)
+  summary.cell_at.get(widened(place, shape))
 }
 
 // Returns each record's label under one heading.

@@ -396,6 +396,29 @@ test "a total that crosses a withheld subtotal isn't shown if it disagrees" with
   })
 }
 
+const by_region = `"rows": ["Region", "Program"]`
+
+const nested_grants = "region,program,amount\nsouth,arts,40\nNorth,Arts,100\nNorth,Sport,30\n"
+  + "North,Music,5\nSouth,Sport,200\n"
+
+test "a blank label after a total reads and prints as that total" with scenarios {
+  with_tool(() => {
+    ran = search_on(nested_grants, "Region,Program,Amount\nNorth,Arts,100\nTotal,,100\n", by_region)
+    expect ran.exit_code == 0
+    expect ran.stdout.contains("\n  Total   Total       100\n")
+  })
+}
+
+test "a blank label before a total is refused" with scenarios {
+  with_tool(() => {
+    expect search_on(
+      nested_grants,
+      "Region,Program,Amount\nNorth,Arts,100\n,Total,135\n",
+      by_region,
+    ) == refused("totals: line 3: a label for Region is blank")
+  })
+}
+
 test "the recipe never overwrites an input" with scenarios {
   with_tool(() => {
     for name in ["grants", "totals", "choices"] {

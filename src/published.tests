@@ -49,6 +49,36 @@ test "a usual marker for a withheld cell can be given to zero, and a number can 
     == ["0 by 0", "withheld", "withheld"]
 }
 
+fn row_label() -> Str { each("Arts", "total", "All", "", " ") }
+
+test "a row's blanks read as the total that they follow, and are otherwise refused" {
+  layout = Layout { rows: ["A", "B", "C", "D"], total: ["Total", "All"] }
+  labels = [row_label(), row_label(), row_label(), row_label()]
+  text = "A,B,C,D,Grants\n{labels.join(",")},375\n"
+  meant =
+    List.filled_by(4, at => copy (labels[..at + 1].last_where(one => not one.is_blank()) else ""))
+  if any at, label in labels { label.is_blank() and meant[at] is "" | "Arts" } {
+    expect refusal(text, layout).ends_with("is blank")
+    return
+  }
+
+  summary = read(text, layout)
+  expect summary.row_labels == [meant]
+  expect summary.cells == read("A,B,C,D,Grants\n{meant.join(",")},375\n", layout).cells
+}
+
+test "only a row's labels can be left blank after a total, even if they're years" {
+  expect refusal("Program,,2022\nTotal,1,1\n", by_year()) == "line 2: a label for Year is blank"
+  titled = Layout { rows: ["Program"], whole_table: Map.of_pairs([("Year", "")]) }
+  expect refusal("Program,Grants\nTotal,1\n", titled) == "line 2: a label for Year is blank"
+  expect figures(",2021,2022\nTotal,,1\n", by_year()) == ["withheld", "1 by 1"]
+  nested = Layout { rows: ["Program", "Year"], years: "Year" }
+  expect refusal(",,Grants\nArts,Total,1\nSport,,1\n", nested)
+    == "line 3: a label for Year is blank"
+  expect refusal(",,Grants\nTotal,Total,1\nTotal,,1\n", nested)
+    == "line 3: there's already a cell for Total / Total"
+}
+
 test "a table that can't be understood is refused" {
   expect refusal("", by_year()) == "the file is empty"
   expect refusal("Program\nArts\n", by_year()) == "there's no column of figures"

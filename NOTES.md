@@ -63,7 +63,8 @@
 - A marker that's under both `withheld` and `zero` is refused. But the usual markers for a withheld
   cell give way to `zero`, whether `withheld` is left out or has exactly that list, as a saved
   recipe does.
-- A table with no published figure is refused. So is one with a blank label, even beside a total.
+- A table with no published figure is refused. So is one with a blank label, other than a row's
+  blank that reads as a total.
 - The search saves its recipe even if cells disagree, and replaces any earlier file of that name.
 - A rerun on files that differ from the search's says so first, and carries on.
 - The report names up to 10 values under each heading that the table has no place for, and any

@@ -160,9 +160,21 @@ fn check_header(header: [Text], layout: Layout) {
   }
 }
 
+// A blank straight after a total stands for that total, as in the row "Total,,375".
+fn with_totals_filled(written: [Text], layout: Layout) -> List<Text> {
+  var labels = copy written
+  for at in 1..labels.size {
+    if labels[at].is_empty() and is_among(labels[at - 1], layout.total) {
+      labels[at] = labels[at - 1]
+    }
+  }
+
+  labels
+}
+
 fn Table.add_row(edit self, row: [Text], layout: Layout) {
   check_width(row, @header)
-  row_labels = row[..layout.rows.size]
+  row_labels = with_totals_filled(row[..layout.rows.size], layout)
   @row_labels.push(row_labels)
   for column in row_labels.size..row.size {
     var labels = copy row_labels

@@ -419,6 +419,36 @@ test "a blank label before a total is refused" with scenarios {
   })
 }
 
+const main_and_other =
+  "Region,Program,Amount\nNorth,Arts,100\nNorth,Other,35\nSouth,Sport,200\n" + "South,Other,40\n"
+
+const other_programs = `{"others_under": {"heading": "Program", "label": "Other"}}`
+
+test "others_under takes a program that's only listed in another region" with scenarios {
+  stdout = """
+    Recipe
+      Always
+        Add up amount.
+        Count any Program that the table doesn't list as "Other".
+
+    Figures from the records
+      Region  Program  Amount
+      North   Arts        100
+      North   Other        35
+      South   Sport       200
+      South   Other        40
+      Total   Total       375
+
+    Published cells that agree: 5 of 5
+
+    """
+
+  with_tool(() => {
+    expect search_on(nested_grants, main_and_other + "Total,,375\n", by_region, [other_programs])
+      == CommandResult { exit_code: 0, stdout: stdout + tried_one }
+  })
+}
+
 test "the recipe never overwrites an input" with scenarios {
   with_tool(() => {
     for name in ["grants", "totals", "choices"] {

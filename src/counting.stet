@@ -61,6 +61,11 @@ pub spec fn label_of(heading: Heading, grouping: Grouping, all: Records, record:
   }
 }
 
+// The label that `others_under` gives under a heading. Without that rule, it's unlisted.
+pub spec fn others_label(plan: Plan, heading: Int) -> Label {
+  if plan.groupings.get(heading) is some(:by_column(by)) { by.others } else { :unlisted }
+}
+
 // The record's label under each heading.
 pub spec fn place_of(plan: Plan, all: Records, summary: Table, record: Int) -> [Label] {
   range_list(0, min(summary.headings.size, plan.groupings.size))
@@ -245,6 +250,22 @@ pub proof fn no_record_is_lost(plan: Plan, all: Records, summary: Table, record:
       is_in(plan, all, summary, cell, record)
     }
   }
+}
+
+// A record never drops out of a group that has a row for others.
+pub proof fn no_record_misses_others(
+  plan: Plan,
+  all: Records,
+  summary: Table,
+  record: Int,
+  heading: Size,
+) {
+  spec place = place_of(plan, all, summary, record)
+
+  require heading < place.size
+  require summary.has_row_starting(place[..heading] + [others_label(plan, heading)])
+
+  claim summary.has_row_starting(place[..heading + 1])
 }
 
 // `once_per` never counts an id twice.

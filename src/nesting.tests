@@ -18,6 +18,8 @@ data World {
   grants: List<Grant>,
   leaves_out_withheld: Bool,
   includes_unlisted: Bool,  // under every heading
+  with_others: List<Int>,   // the headings that have `others_under`, by position
+  relabeled: List<Int>,     // those under which blue is counted as red
 }
 
 const columns: List<Name> = [:red, :other, :total]
@@ -47,6 +49,13 @@ fn any_world(edit rng: Rng) -> World {
     grants: [],
     leaves_out_withheld: rng.chance(0.5),
     includes_unlisted: rng.chance(0.3),
+    with_others: [],
+    relabeled: [],
+  }
+
+  for at in 0..headings.size {
+    if world.lists(:other, at) and rng.chance(0.6) { world.with_others.push(at) }
+    if world.lists(:red, at) and rng.chance(0.2) { world.relabeled.push(at) }
   }
 
   // The first cell is always published, since a table needs one that is.
@@ -73,14 +82,36 @@ fn World.hiding(self, own: Spot) -> List<Spot> {
   holding.filter(secret => holding.all(part => @withheld.has(part) or not covers(secret, part)))
 }
 
-fn World.is_listed(self, own: Spot, at: Size) -> Bool { @spots().any(spot => spot[at] == own[at]) }
+fn World.lists(self, name: Name, heading: Int) -> Bool {
+  if heading == @headings.size - 1 {
+    columns.has(name)
+  } else {
+    @rows.any(row => row[heading] == name)
+  }
+}
+
+fn World.starts_a_row(self, names: [Name]) -> Bool { @rows.any(row => row.starts_with(names)) }
+
+// Where a grant is counted.
+fn World.spot_of(self, grant: Grant) -> Spot {
+  var spot = Spot()
+  for at, given in grant.spot {
+    own = if given is :blue and @relabeled.has(at) { Name.red } else { given }
+    is_left_over = not @starts_a_row(spot + [own]) and @starts_a_row(spot + [Name.other])
+    is_other = @with_others.has(at) and (is_left_over or not @lists(own, at))
+    spot.push(if is_other { :other } else { own })
+  }
+
+  spot
+}
 
 // Each grant that the totals cover, with the withheld cells that keep it from those over them.
 fn World.placed(self) -> List<(Grant, List<Spot>)> {
   @grants.filter_map(grant => {
-    is_listed = every at in 0..grant.spot.size { @is_listed(grant.spot, at) }
+    spot = @spot_of(grant)
+    is_listed = every at, name in spot { @lists(name, at) }
     if not is_listed and not @includes_unlisted { return none }
-    (grant, if @leaves_out_withheld { @hiding(grant.spot) } else { List<Spot>() })
+    (Grant { ..grant, spot }, if @leaves_out_withheld { @hiding(spot) } else { List<Spot>() })
   })
 }
 
@@ -107,7 +138,16 @@ fn joined(names: [Name], separator: Str) -> Text {
 fn World.recipe_text(self) -> Text {
   var rules: List<Text> = [`{"sum": "amount"}`]
   if @leaves_out_withheld { rules.push(`"totals_leave_out_withheld"`) }
-  for heading in @headings {
+  for at, heading in @headings {
+    named = "\"heading\": \"{heading}\""
+    if @with_others.has(at) {
+      rules.push(`{"others_under": {` + named + `, "label": "other"}}`)
+    }
+
+    if @relabeled.has(at) {
+      rules.push(`{"relabel": {` + named + `, "from": ["blue"], "to": "red"}}`)
+    }
+
     if @includes_unlisted { rules.push("\{\"totals_include_unlisted\": \"{heading}\"}") }
   }
 
@@ -152,7 +192,7 @@ test "no figure or difference depends on the grants in withheld cells" (seed: u6
   world = any_world(edit rng)
   open = World {
     ..world,
-    grants: world.grants.filter(grant => world.hiding(grant.spot).is_empty()),
+    grants: world.grants.filter(grant => world.hiding(world.spot_of(grant)).is_empty()),
   }
 
   summary = world.table_text(_ => -1)

@@ -50,6 +50,7 @@ pub data Cell { name: Text, place: Place, figure: Figure? }
 pub type Table {
   pub readonly unit: Unit,
   pub readonly headings: List<Heading>,  // the rows' headings, the columns', then the whole table's
+  pub readonly row_heading_count: Size,
   pub readonly header: List<Text>,
   pub readonly row_labels: List<List<Text>> = [],
   pub readonly cells: List<Cell> = [],  // in reading order
@@ -62,6 +63,13 @@ pub type Table {
   // No two cells have the same place, and `cell_at` finds each by its own.
   claim every at, cell in @cells { @cell_at.get(cell.place) == at }
   claim every place, at in @cell_at { at < @cells.size and @cells[at].place == place }
+
+// Whether some row begins with these labels.
+pub spec fn Table.has_row_starting(self, labels: [Label]) -> Bool {
+  labels.size <= @row_heading_count and any cell in @cells {
+    labels.size <= cell.place.size and cell.place[..labels.size] == labels
+  }
+}
 
 pub fn is_same_name(a: Str, b: Str) -> Bool { unicode.name_key(a) == unicode.name_key(b) }
 
@@ -197,7 +205,13 @@ pub fn read(text: Str, layout: Layout) -> Table {
   if not next_row(edit reader) { fail Problem("the file is empty") }
   header = trimmed(reader.row)
   check_header(header, layout)
-  var summary = Table { unit: layout.unit, headings: layout.headings(), header }
+  var summary = Table {
+    unit: layout.unit,
+    headings: layout.headings(),
+    row_heading_count: layout.rows.size,
+    header,
+  }
+
   while next_row(edit reader) {
     summary.add_row(trimmed(reader.row), layout) catch e { fail e.within("line {reader.line}") }
   }

@@ -158,10 +158,13 @@ fn year_of(grant: Grant, world: World, way: [Text]) -> Int? {
   2020 + ((try day_of(grant, way)).month + shift).floor_div(12)
 }
 
-fn program_of(grant: Grant, way: [Text]) -> Program {
+fn program_of(grant: Grant, shape: Shape, way: [Text]) -> Program {
   if way.has("funds") { return grant.fund }
   if grant.program is :parks and way.has("merged") { return :sport }
   if grant.program is :parks and way.has("others") { return :arts }
+
+  // Here programs are listed by region, and the south's only row is for arts.
+  if shape is :no_years and grant.region is :south and way.has("others") { return :arts }
   grant.program
 }
 
@@ -184,7 +187,7 @@ fn used_grants(world: World, way: [Text]) -> List<Grant> {
 // Where a grant stands, or none if even the totals leave it out. A blank date is in the year 0.
 fn spot_of(grant: Grant, world: World, spots: [Spot], way: [Text]) -> Spot? {
   own = Spot {
-    program: program_of(grant, way),
+    program: program_of(grant, world.shape, way),
     region: if world.shape.has_regions() { grant.region } else { none },
     year: if world.shape.has_years() { year_of(grant, world, way) else 0 } else { none },
   }

@@ -82,7 +82,7 @@ fn aligned(rows: [List<Text>], label_count: Size) -> Text {
 
 // The whole table, with the figures that the recipe gives.
 pub fn figures_text(told: [Verdict], summary: Table) -> Text {
-  label_count = summary.row_labels[0].size
+  label_count = summary.row_heading_count
   titles = summary.header[label_count..].map(title => "{title}  ")
   var rows: List<List<Text>> = [summary.header[..label_count] + titles]
   for row, labels in summary.row_labels {

@@ -14,7 +14,7 @@
   the publisher is unlikely to have done.
 - **Should the report name records whose labels are each listed, but have no row together?** With
   rows for Arts / South and Sport / North, a grant for Sport / South is only in the totals, if there
-  are any. Nothing says so, and `others_under` doesn't take it. Naming it would help to find a
+  are any. Nothing says so, unless `others_under` takes it. Naming it would help to find a
   missing row, but might point to one that was dropped to withhold it.
 - **Should `once_per` have its own date?** Here "earliest" goes by the day that gives a record its
   year, and then by file order. So it ignores the time of day, and if the table has no years, it keeps
@@ -32,6 +32,7 @@
 8. Under one recipe, and `once_per` aside, a record that's in a withheld cell, and in no published
    part of it, changes no figure or difference that I'm shown. At most it changes whether a total
    agrees.
+9. No record is in two cells, unless one is a total.
 
 ## Other rules
 - Labels, markers and column names are compared without regard to case or surrounding spaces. The

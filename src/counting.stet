@@ -66,10 +66,28 @@ pub spec fn others_label(plan: Plan, heading: Int) -> Label {
   if plan.groupings.get(heading) is some(:by_column(by)) { by.others } else { :unlisted }
 }
 
-// The record's label under each heading.
-pub spec fn place_of(plan: Plan, all: Records, summary: Table, record: Int) -> [Label] {
+// Under each row heading from left to right, a label gives way to the one for others if no row
+// begins with the labels so far, but one then would.
+pub spec fn regrouped(plan: Plan, summary: Table, labels: [Label]) -> [Label] {
+  claim result.size == labels.size
+
+  own = labels.last() else return []
+  group = regrouped(plan, summary, labels[..labels.size - 1])
+  others = others_label(plan, group.size)
+  is_left_over =
+    not summary.has_row_starting(group + [own]) and summary.has_row_starting(group + [others])
+  group + [if is_left_over { others } else { own }]
+}
+
+// The record's label under each heading, with each heading taken by itself.
+pub spec fn labels_of(plan: Plan, all: Records, summary: Table, record: Int) -> [Label] {
   range_list(0, min(summary.headings.size, plan.groupings.size))
     .map(at => label_of(summary.headings[at], plan.groupings[at], all, record))
+}
+
+// The labels that the record is counted under.
+pub spec fn place_of(plan: Plan, all: Records, summary: Table, record: Int) -> [Label] {
+  regrouped(plan, summary, labels_of(plan, all, summary, record))
 }
 
 // Under each heading, the cell is a total or has the same label.
@@ -266,6 +284,29 @@ pub proof fn no_record_misses_others(
   require summary.has_row_starting(place[..heading] + [others_label(plan, heading)])
 
   claim summary.has_row_starting(place[..heading + 1])
+
+  regrouping_keeps_start(plan, summary, labels_of(plan, all, summary, record), heading + 1)
+}
+
+proof fn regrouping_keeps_start(plan: Plan, summary: Table, labels: [Label], size: Int) {
+  require 0 <= size <= labels.size
+
+  claim regrouped(plan, summary, labels)[..size] == regrouped(plan, summary, labels[..size])
+
+  if size < labels.size {
+    regrouping_keeps_start(plan, summary, labels[..labels.size - 1], size)
+  }
+}
+
+// Nor is a record ever moved out of a row that has its own labels.
+pub proof fn no_record_leaves_its_row(plan: Plan, summary: Table, labels: [Label], own: Cell) {
+  require summary.cells.has(own), own.place.starts_with(labels)
+
+  claim regrouped(plan, summary, labels) == labels
+
+  if not labels.is_empty() {
+    no_record_leaves_its_row(plan, summary, labels[..labels.size - 1], own)
+  }
 }
 
 // `once_per` never counts an id twice.

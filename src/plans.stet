@@ -44,7 +44,7 @@ pub data ByYear { date: Text, style: YearStyle }
 pub data ByColumn {
   column: Text,
   relabeled: Map<Text, Label>,  // by the name key of the column's value
-  others: Label,                // for any other value that the table doesn't list
+  others: Label,                // for any other value that the table, or its group, doesn't list
 }
 
 // A record counts only if its meeting the condition equals `keeps`.

@@ -55,6 +55,8 @@ pub type Table {
   pub readonly row_labels: List<List<Text>> = [],
   pub readonly cells: List<Cell> = [],  // in reading order
   pub readonly cell_at: Map<Place, Size> = Map(),
+  // each row's first label, first two, and so on
+  pub readonly row_starts: Set<List<Label>> = Set(),
 }
   claim every cell in @cells {
     cell.place.size == @headings.size and not cell.place.has(:unlisted)
@@ -64,9 +66,12 @@ pub type Table {
   claim every at, cell in @cells { @cell_at.get(cell.place) == at }
   claim every place, at in @cell_at { at < @cells.size and @cells[at].place == place }
 
+  claim @row_heading_count <= @headings.size
+  claim every labels: List<Label> { @row_starts.has(labels) == @has_row_starting(labels) }
+
 // Whether some row begins with these labels.
 pub spec fn Table.has_row_starting(self, labels: [Label]) -> Bool {
-  labels.size <= @row_heading_count and any cell in @cells {
+  1 <= labels.size <= @row_heading_count and any cell in @cells {
     labels.size <= cell.place.size and cell.place[..labels.size] == labels
   }
 }
@@ -180,6 +185,23 @@ fn with_totals_filled(written: [Text], layout: Layout) -> List<Text> {
   labels
 }
 
+fn add_starts(edit starts: Set<List<Label>>, row: [Label]) {
+  claim every labels: List<Label> {
+    starts.has(labels)
+      == ((old starts).has(labels)
+        or (1 <= labels.size <= row.size and row[..labels.size] == labels))
+  }
+
+  for at in 0..row.size {
+    invariant every labels: List<Label> {
+      starts.has(labels)
+        == ((old starts).has(labels) or (1 <= labels.size <= at and row[..labels.size] == labels))
+    }
+
+    starts.add(row[..at + 1])
+  }
+}
+
 fn Table.add_row(edit self, row: [Text], layout: Layout) {
   check_width(row, @header)
   row_labels = with_totals_filled(row[..layout.rows.size], layout)
@@ -193,6 +215,7 @@ fn Table.add_row(edit self, row: [Text], layout: Layout) {
     name = if labels.is_empty() { @header[column] } else { labels.join(" / ") }
     if @cell_at.has(place) { fail Problem("there's already a cell for {name}") }
     figure = read_figure(row[column], layout)
+    add_starts(edit @row_starts, place[..@row_heading_count])
     @cell_at[place] = @cells.size
     @cells.push(Cell { name, place, figure })
   }

@@ -650,7 +650,13 @@ test "nor do they tell of a withheld subtotal" (seed: u64, amount: Dollars) {
   expect world.true_answer(:totals).0 == "shown"
   hidden = sim.one_of(world.shape.spots().filter(spot => spot.program is not none))
   world.withhold(spot => hidden.covers(spot))
-  secret = world.grant_in(Spot { ..hidden, region: hidden.region else :south }, amount)
+
+  // Where programs are listed by region, `others_under` would count that grant as the south's arts.
+  may_move = world.shape is :no_years
+    and hidden.program == :sport
+    and world.offered(:labels).any(((name, _)) => name == "others")
+  region = hidden.region else if may_move { Region.north } else { Region.south }
+  secret = world.grant_in(Spot { ..hidden, region }, amount)
   expect world.findings_with([secret]) == world.findings_with([])
   check_against_model(world)
 }

@@ -1,7 +1,7 @@
 // Which cells each record counts toward.
 part of tally
 
-// The cells that each record counts toward. Records with the same place share a list of them.
+// The cells that each record counts toward. Records with the same labels share a list of them.
 type Placement { cell_lists: List<List<Size>>, list_for: List<Size> }
   claim every cells in @cell_lists { cells.all_distinct(cell => cell) }
   claim every list in @list_for { list < @cell_lists.size }
@@ -34,12 +34,13 @@ fn place_records(plan: Plan, all: Records, summary: Table) -> Placement {
 
   // The first list is for the records that don't count.
   var cell_lists: List<List<Size>> = [[]], list_for = List<Size>()
-  var list_at = Map<Place, Size>(), place = Place()
+  var list_at = Map<Place, Size>(), own = Place()
   for record, counts in counted_records(plan, all) {
     invariant list_for.size == record and cell_lists.size >= 1 and cell_lists[0].is_empty()
     invariant every cells in cell_lists { cells.all_distinct(cell => cell) }
     invariant every known, list in list_at {
-      list < cell_lists.size and are_taking(cell_lists[list], known, plan, summary)
+      list < cell_lists.size
+        and are_taking(cell_lists[list], counting.regrouped(plan, summary, known), plan, summary)
     }
 
     invariant every done, list in list_for {
@@ -56,16 +57,35 @@ fn place_records(plan: Plan, all: Records, summary: Table) -> Placement {
       continue
     }
 
-    place.clear()
-    for column in labels { place.push(column[record]) }
-    prove place == counting.place_of(plan, all, summary, record)
-    list = list_at.get_or_insert(place, cell_lists.size)
-    if list == cell_lists.size { cell_lists.push(taking_cells(place, shapes, plan, summary)) }
+    own.clear()
+    for column in labels { own.push(column[record]) }
+    prove own == counting.labels_of(plan, all, summary, record)
+    list = list_at.get_or_insert(own, cell_lists.size)
+    if list == cell_lists.size {
+      cell_lists.push(taking_cells(regrouped(own, plan, summary), shapes, plan, summary))
+    }
 
     list_for.push(list)
   }
 
   Placement { cell_lists, list_for }
+}
+
+// Returns where records with these labels are counted, once `others_under` has gone by the group.
+fn regrouped(own: Place, plan: Plan, summary: Table) -> Place {
+  claim result == counting.regrouped(plan, summary, own)
+
+  var place = copy own
+  for at in 0..own.size {
+    invariant place == counting.regrouped(plan, summary, own[..at]) + own[at..]
+
+    :by_column(by) = plan.groupings[at] else continue
+    if by.others is :unlisted or summary.row_starts.has(place[..at + 1]) { continue }
+    place[at] = by.others
+    if not summary.row_starts.has(place[..at + 1]) { place[at] = own[at] }
+  }
+
+  place
 }
 
 // A shape says which of a cell's labels are totals. A table has few shapes, and at most one cell of

@@ -449,6 +449,87 @@ test "others_under takes a program that's only listed in another region" with sc
   })
 }
 
+test "the rows that records need but the table lacks are named" with scenarios {
+  stdout = """
+    Recipe
+      Always
+        Add up amount.
+
+    Figures from the records
+      Region  Program  Amount
+      North   Arts        100
+      North   Other         0 !
+      South   Sport       200
+      South   Other         0 !
+      Total   Total       370 !
+
+    Published cells that agree: 2 of 5
+
+    Cells that still disagree (marked ! above)
+      Cell           Published  From the records  Difference
+      North / Other         35                 0         -35
+      South / Other         40                 0         -40
+      Total / Total        375               370          -5
+
+    In the records but not the table, under Program: Music
+    In the records but not the table, under Region / Program: North / Sport, South / Arts
+
+    """
+
+  with_tool(() => {
+    expect search_on(nested_grants, main_and_other + "Total,Total,375\n", by_region)
+      == CommandResult { exit_code: 1, stdout: stdout + tried_one }
+  })
+}
+
+test "a row is still named if its group has no row for others" with scenarios {
+  records = "region,program,amount\nNorth,Arts,100\nNorth,Sport,30\nSouth,Sport,200\n"
+    + "South,Arts,40\nWest,Arts,8\nEast,Sport,3\n"
+  summary = "Region,Program,Amount\nNorth,Arts,x\nNorth,Other,30\nSouth,Sport,200\n"
+    + "Other,Other,11\nTotal,,381\n"
+  rules = [`{"others_under": {"heading": "Region", "label": "Other"}}`, other_programs]
+  stdout = """
+    Recipe
+      Always
+        Add up amount.
+        Count any Region that the table doesn't list as "Other".
+        Count any Program that the table doesn't list as "Other".
+
+    Figures from the records
+      Region  Program    Amount
+      North   Arts     withheld
+      North   Other          30
+      South   Sport         200
+      Other   Other          11
+      Total   Total         381
+
+    Published cells that agree: 4 of 4
+    Withheld cells, which weren't compared: 1
+
+    In the records but not the table, under Region / Program: South / Arts
+
+    """
+
+  with_tool(() => {
+    expect search_on(records, summary, by_region, rules)
+      == CommandResult { exit_code: 0, stdout: stdout + tried_one }
+  })
+}
+
+test "a missing row is spelled as the table first does, if its record counts" with scenarios {
+  records =
+    "region,paid,kind,amount\nsouth,2021-06-01,a,1\nwest,2021-06-01,a,0\n" + "west,2022-06-01,b,1\n"
+  summary = "Region,Year,A\nNorth,FY2021,0\nSouth,2022,0\nSOUTH,2023,0\nWest,2023,0\nEast,2021,0\n"
+  headings = `"rows": ["Region", "Year"], "columns": "Kind", "years": "Year"`
+  rules = [`{"date": "paid"}`, `{"leave_out": {"column": "amount", "below": 1}}`]
+  with_tool(() => {
+    expect search_on(records, summary, headings, rules).stdout.cut_text("5 of 5\n\n").1
+      == "In the records but not the table, under Kind: b\n"
+        + "In the records but not the table, under Region / Year: South / FY2021\n"
+        + tried_one
+  })
+}
+
 test "the recipe never overwrites an input" with scenarios {
   with_tool(() => {
     for name in ["grants", "totals", "choices"] {

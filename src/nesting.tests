@@ -255,3 +255,35 @@ test "a rerun shows the model's figures, and holds back just the totals that it 
   title = lines.find("Figures from the records") else panic("there's always a table")
   expect lines[title + 2..] == world.expected(official)
 }
+
+// Whether the grant is in a row, or under a total that the table doesn't break down.
+fn World.has_room_for(self, row: [Name]) -> Bool {
+  @rows.any(holder => covers(holder, row) and @rows.count(part => covers(holder, part)) == 1)
+}
+
+fn naming_line(heading: Str, names: Set<Text>) -> List<Text> {
+  if names.is_empty() { return [] }
+  more = if names.size > 10 { ", and {names.size - 10} more" } else { "" }
+  ["{no_place}, under {heading}: {names.keys().sorted().first_items(10).join(", ")}{more}"]
+}
+
+test "every grant that has no row is named, by its label or else by its row" (seed: u64) {
+  var rng = random.new(seed)
+  world = any_world(edit rng)
+  depth = world.headings.size - 1
+  var labels = List.filled(depth + 1, Set<Text>()), rows = Set<Text>()
+  for grant in world.grants {
+    spot = world.spot_of(grant)
+    unlisted = List.filled_by(spot.size, at => at).filter(at => not world.lists(spot[at], at))
+    for at in unlisted { labels[at].add(spot[at].name) }
+    if unlisted.is_empty() and not world.has_room_for(spot[..depth]) {
+      rows.add(joined(spot[..depth], " / "))
+    }
+  }
+
+  var expected = List<Text>()
+  for at, heading in world.headings { expected.append(naming_line(heading, labels[at])) }
+  expected.append(naming_line(world.headings[..depth].join(" / "), rows))
+  expect world.report(world.table_text(_ => 0)).filter(line => line.starts_with(no_place))
+    == expected
+}

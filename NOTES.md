@@ -1,6 +1,11 @@
 # Notes
 
 ## Open questions
+- **Should a missing row be named if it's under a withheld subtotal?** Say the table has Sport / North
+  and a withheld Sport / Total, and a grant is for Sport / South. Here that row is named, since only
+  a total with no rows under it is skipped. A label that the table doesn't list is named there too.
+  No figure or score changes, but it shows that such a grant exists, which rules 3 and 8 may be meant
+  to forbid. The alternative is to name nothing of a record that's in a withheld cell.
 - **What does "fits best" mean?** SPEC.md doesn't say. Here it's the fewest cells that disagree, and
   then the smallest sum of their differences. So a longer recipe that only narrows a difference
   beats a shorter one.
@@ -12,10 +17,6 @@
   `once_per`, it displaces a later record with its id from a published cell. And it can silence the
   warning that no record has some value. The alternative is to set such records aside first, which
   the publisher is unlikely to have done.
-- **Should the report name records whose labels are each listed, but have no row together?** With
-  rows for Arts / South and Sport / North, a grant for Sport / South is only in the totals, if there
-  are any. Nothing says so, unless `others_under` takes it. Naming it would help to find a
-  missing row, but might point to one that was dropped to withhold it.
 - **Should `once_per` have its own date?** Here "earliest" goes by the day that gives a record its
   year, and then by file order. So it ignores the time of day, and if the table has no years, it keeps
   the first record in the file.
@@ -71,3 +72,5 @@
 - The report names up to 10 values under each heading that the table has no place for, and any
   value that an `is` in the choices names but no record has. That warning looks at all the records,
   even those in withheld cells, though it sways no figure or score.
+- A missing row is named by a record's labels after `relabel` and `others_under`, so it may be one
+  such as South / Other. A record whose column or year isn't in the table names no row.

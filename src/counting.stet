@@ -187,6 +187,18 @@ pub spec fn could_give_away(plan: Plan, summary: Table, cell: Cell) -> Bool {
   cell.place.has(:total) and any secret in summary.cells { reveals(plan, summary, cell, secret) }
 }
 
+pub spec fn has_parts(summary: Table, cell: Cell) -> Bool {
+  any part in summary.cells { part.place != cell.place and covers(cell, part.place) }
+}
+
+// Whether these labels are all listed, but have no row together, and aren't under a total with no
+// rows under it. Every row has every column, so it's enough to look at the cells.
+pub spec fn lacks_row(summary: Table, place: [Label]) -> Bool {
+  not place.has(:unlisted) and every cell in summary.cells {
+    if covers(cell, place) { cell.place != place and has_parts(summary, cell) }
+  }
+}
+
 // The rest is about the harm that a slip in those definitions would do.
 
 // No record in the cell is also in a withheld cell, unless it's in a published part of that one. So

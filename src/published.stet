@@ -33,6 +33,7 @@ pub Layout is Json
 pub data Heading {
   name: Text,
   labels: Map<Text, Size> = Map(),  // each label's position, by its name key or its year's number
+  spellings: List<Text> = [],       // one for each position, as it was first written
   is_years: Bool,
   has_spans: Bool = false,  // whether its years are written as 2021-22
 }
@@ -134,8 +135,10 @@ fn Heading.add_label(edit self, text: Str, layout: Layout) -> Label {
     key = "{year.number}"
   }
 
-  position = @labels.size
-  :listed(@labels.get_or_insert(key, position))
+  next_position = @labels.size
+  position = @labels.get_or_insert(key, next_position)
+  if position == next_position { @spellings.push(text) }
+  :listed(position)
 }
 
 // Returns none for a withheld cell.

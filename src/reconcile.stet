@@ -102,7 +102,7 @@ pub fn rerun(record_file: Input, table_file: Input, recipe_file: Input) -> Findi
     report.recipe_text(recipe),
     report.figures_text(verdicts, summary),
     report.verdict_text(verdicts, summary),
-    unlisted.join(""),
+    unlisted.join("") + report.missing_rows_text(tally.missing_rows(plan, all, summary), summary),
   ]
 
   Findings {

@@ -5,7 +5,7 @@ import ./amounts { Amount }
 import ./conditions
 import ./fit { Difference, Fit, Verdict }
 import ./plans { Rule }
-import ./published { Cell, Table }
+import ./published { Cell, Label, Table }
 import ./recipes { Fingerprints, Recipe }
 import ./search { Rival }
 
@@ -161,6 +161,20 @@ pub fn unlisted_text(heading: Str, values: [Text]) -> Text {
     .map(value => if value.is_empty() { "(blank)" } else { value })
   more = if values.size > shown.size { ", and {values.size - shown.size} more" } else { "" }
   line("In the records but not the table, under {heading}: {shown.join(", ")}{more}")
+}
+
+fn row_name(row: [Label], summary: Table) -> Text {
+  spellings = List.filled_by(row.size, at => {
+    :listed(position) = row[at] else panic("a missing row's labels are all listed")
+    summary.headings[at].spellings[position]
+  })
+
+  spellings.join(" / ")
+}
+
+pub fn missing_rows_text(rows: Set<List<Label>>, summary: Table) -> Text {
+  headings = summary.headings[..summary.row_heading_count].map(heading => heading.name)
+  unlisted_text(headings.join(" / "), rows.map(row => row_name(row, summary)).sorted())
 }
 
 pub fn absent_text(column: Str, value: Str) -> Text {

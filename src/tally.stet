@@ -1,5 +1,5 @@
 // Counts the records into the table's cells, as a plan says. counting.stet defines the answers.
-part tally/selecting, tally/placing, tally/adding, tally/revealing
+part tally/selecting, tally/placing, tally/adding, tally/revealing, tally/missing
 
 import time { Date }
 import ./amounts { Amount }

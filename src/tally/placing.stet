@@ -25,11 +25,7 @@ fn place_records(plan: Plan, all: Records, summary: Table) -> Placement {
     }
   }
 
-  labels = List.filled_by(summary.headings.size, at => {
-    labels_under(summary.headings[at], plan.groupings[at], all)
-  })
-
-  prove plan.groupings.size >= summary.headings.size
+  labels = labels_by_heading(plan, all, summary)
   shapes = shapes_of(summary)
 
   // The first list is for the records that don't count.
@@ -245,6 +241,19 @@ fn cell_over(place: Place, shape: Shape, summary: Table) -> Size? {
   }
 
   summary.cell_at.get(widened(place, shape))
+}
+
+fn labels_by_heading(plan: Plan, all: Records, summary: Table) -> List<List<Label>> {
+  claim result.size == summary.headings.size <= plan.groupings.size
+  claim every at, column in result {
+    every record, label in column {
+      label == counting.label_of(summary.headings[at], plan.groupings[at], all, record)
+    }
+  }
+
+  List.filled_by(summary.headings.size, at => {
+    labels_under(summary.headings[at], plan.groupings[at], all)
+  })
 }
 
 // Returns each record's label under one heading.

@@ -1,30 +1,18 @@
 # Notes
 
 ## Open questions
-- **Should a missing row be named if it's under a withheld subtotal?** Say the table has Sport / North
-  and a withheld Sport / Total, and a grant is for Sport / South. Here that row is named, since only
-  a total with no rows under it is skipped. A label that the table doesn't list is named there too.
-  No figure or score changes, but it shows that such a grant exists, which rules 3 and 8 may be meant
-  to forbid. The alternative is to name nothing of a record that's in a withheld cell.
-- **What does "fits best" mean?** SPEC.md doesn't say. Here it's the fewest cells that disagree, and
-  then the smallest sum of their differences. So a longer recipe that only narrows a difference
-  beats a shorter one.
-- **What does "simplest" mean?** Here it's the fewest rules. After that, the answers that staff
-  listed first win.
-- **Is a published total evidence, if it covers a withheld cell?** Here it is, since it was
-  published.
-- **May a record in a withheld cell matter in any other way?** Here it does in two. Under
-  `once_per`, it displaces a later record with its id from a published cell. And it can silence the
-  warning that no record has some value. The alternative is to set such records aside first, which
-  the publisher is unlikely to have done.
-- **Should `once_per` have its own date?** Here "earliest" goes by the day that gives a record its
-  year, and then by file order. So it ignores the time of day, and if the table has no years, it keeps
-  the first record in the file.
+- **Should a missing row be named if it's under a withheld subtotal?** Say the table has Sport /
+  North and a withheld Sport / Total, and a grant is for Sport / South. Here that row is named,
+  since only a total with no rows under it is skipped. A label that the table doesn't list is named
+  there too. No figure or score changes, but it shows that such a grant exists, which rules 3 and 8
+  may be meant to forbid. The alternative is to name nothing of a record that's in a withheld cell.
 
 ## Rules that must always hold
 1. One recipe counts the whole table, and rerunning it gives exactly the figures that I was shown.
 2. A rounded cell agrees when the exact total would round to it, and at no other time.
-3. A withheld cell is never compared or scored, and never gets a figure.
+3. A withheld cell never sways the result, is never compared or scored, and never gets a figure. The
+   only exceptions are that its records count in published totals, can displace others under
+   `once_per`, and can silence the spelling warning.
 4. No recipe that was tried fits better than mine, and none that fits as well is simpler.
 5. Every cell that still disagrees is listed, and no other.
 6. The search tries no more combinations than its limit, and tells me if it left any untried.
@@ -36,6 +24,10 @@
 9. No record is in two cells, unless one is a total.
 
 ## Other rules
+- The best fit has the fewest cells that disagree, and then the smallest sum of their differences. So
+  a longer recipe that only narrows a difference beats a shorter one.
+- The simplest recipe has the fewest rules. After that, the answers that staff listed first win.
+- A published total is evidence, even if it covers a withheld cell.
 - Labels, markers and column names are compared without regard to case or surrounding spaces. The
   ids of `once_per` and `count_distinct` do depend on case.
 - Amounts are exact, with up to 18 digits before the point and 6 after. They may have thousands
@@ -49,7 +41,9 @@
   a date with a remark in place of the time, can't be read. Words after a time are taken for its
   zone, but no number may follow it except an offset such as +01:00.
 - `once_per` applies after `leave_out` and `keep_only`, and over all the records, even those outside
-  the table's years. Earliest is by the recipe's date, with blanks last, and then by file order.
+  the table's years or in a withheld cell. So such a record can displace a later one from a
+  published cell. Earliest is by the day that gives a record its year, with blanks last, and then by
+  file order. It ignores the time of day, and if the table has no years, it's the first in the file.
 - A year such as 2021-22 is the one that starts in 2021, whatever `named_by` says. A table can't mix
   those with single years.
 - A total covers the records whose labels each appear somewhere in the table, even if no row has
@@ -69,8 +63,8 @@
   blank that reads as a total.
 - The search saves its recipe even if cells disagree, and replaces any earlier file of that name.
 - A rerun on files that differ from the search's says so first, and carries on.
-- The report names up to 10 values under each heading that the table has no place for, and any
-  value that an `is` in the choices names but no record has. That warning looks at all the records,
-  even those in withheld cells, though it sways no figure or score.
+- The report names up to 10 values under each heading that the table has no place for, and any value
+  that an `is` in the choices names but no record has. That spelling warning looks at all the
+  records, even those in withheld cells, though it sways no figure or score.
 - A missing row is named by a record's labels after `relabel` and `others_under`, so it may be one
   such as South / Other. A record whose column or year isn't in the table names no row.

@@ -227,7 +227,6 @@ pub proof fn other_cells_hold_no_secret(plan: Plan, all: Records, summary: Table
     }
   } by {
     takes_no_secret(plan, summary, cell, secret, place_of(plan, all, summary, record))
-    unfold is_in(plan, all, summary, cell, record)
   }
 }
 
@@ -240,13 +239,13 @@ proof fn takes_no_secret(plan: Plan, summary: Table, cell: Cell, secret: Cell, p
 
   if hides(summary, secret, place) and cell.figure is not none and covers(cell, place) {
     prove secret.figure is none and overlaps(cell, secret)
-    prove not covers(secret, cell.place)
     prove cell.place.has(:total)
     prove not reveals(plan, summary, cell, secret)
     if summary.cells.first_where(part => part.place == crossing(cell, secret)) is some(both) {
       prove covers(cell, both.place) and covers(secret, both.place) and covers(both, place)
+
+      // So the cell is over a withheld one, which it has to leave out if it doesn't reveal it.
       prove hides(summary, both, place)
-      prove both.figure is none and not reveals(plan, summary, cell, both)
     }
   }
 }

@@ -195,14 +195,7 @@ fn add_starts(edit starts: Set<List<Label>>, row: [Label]) {
         or (1 <= labels.size <= row.size and row[..labels.size] == labels))
   }
 
-  for at in 0..row.size {
-    invariant every labels: List<Label> {
-      starts.has(labels)
-        == ((old starts).has(labels) or (1 <= labels.size <= at and row[..labels.size] == labels))
-    }
-
-    starts.add(row[..at + 1])
-  }
+  for at in 0..row.size { starts.add(row[..at + 1]) }
 }
 
 fn Table.add_row(edit self, row: [Text], layout: Layout) {

@@ -35,9 +35,9 @@ fn rows_lacking(places: Set<Place>, summary: Table) -> Set<List<Label>> {
       }
     }
 
-    is_lacking = covering_cells(place, shapes, summary).all(cell => has_parts[cell])
-    prove is_lacking == counting.lacks_row(summary, place)
-    if is_lacking { rows.add(place.first_items(summary.row_heading_count)) }
+    if covering_cells(place, shapes, summary).all(cell => has_parts[cell]) {
+      rows.add(place.first_items(summary.row_heading_count))
+    }
   }
 
   rows
@@ -79,7 +79,6 @@ fn cells_with_parts(shapes: [Shape], summary: Table) -> List<Bool> {
 
   var has_parts = List.filled(summary.cells.size, false)
   for at, part in summary.cells {
-    invariant has_parts.size == summary.cells.size
     invariant every whole, cell in summary.cells {
       has_parts[whole] == any done in summary.cells[..at] {
         done.place != cell.place and counting.covers(cell, done.place)

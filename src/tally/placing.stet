@@ -40,15 +40,11 @@ fn place_records(plan: Plan, all: Records, summary: Table) -> Placement {
     }
 
     invariant every done, list in list_for {
-      list < cell_lists.size
-        and if counting.is_counted(plan, all, done) {
-          are_taking(cell_lists[list], counting.place_of(plan, all, summary, done), plan, summary)
-        } else {
-          list == 0
-        }
+      list < cell_lists.size and are_holding(cell_lists[list], done, plan, all, summary)
     }
 
     if not counts {
+      proof holding_is_taking(cell_lists[0], record, plan, all, summary)
       list_for.push(0)
       continue
     }
@@ -61,10 +57,28 @@ fn place_records(plan: Plan, all: Records, summary: Table) -> Placement {
       cell_lists.push(taking_cells(regrouped(own, plan, summary), shapes, plan, summary))
     }
 
+    proof holding_is_taking(cell_lists[list], record, plan, all, summary)
     list_for.push(list)
   }
 
   Placement { cell_lists, list_for }
+}
+
+// Whether `cells` has the position of just those cells that the record is in.
+spec fn are_holding(cells: [Size], record: Int, plan: Plan, all: Records, summary: Table) -> Bool {
+  every at, cell in summary.cells {
+    cells.has(at) == counting.is_in(plan, all, summary, cell, record)
+  }
+}
+
+proof fn holding_is_taking(cells: [Size], record: Int, plan: Plan, all: Records, summary: Table) {
+  require if counting.is_counted(plan, all, record) {
+    are_taking(cells, counting.place_of(plan, all, summary, record), plan, summary)
+  } else {
+    cells.is_empty()
+  }
+
+  claim are_holding(cells, record, plan, all, summary)
 }
 
 // Returns where records with these labels are counted, once `others_under` has gone by the group.

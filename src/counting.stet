@@ -239,7 +239,6 @@ proof fn takes_no_secret(plan: Plan, summary: Table, cell: Cell, secret: Cell, p
 
   if hides(summary, secret, place) and cell.figure is not none and covers(cell, place) {
     prove secret.figure is none and overlaps(cell, secret)
-    prove cell.place.has(:total)
     prove not reveals(plan, summary, cell, secret)
     if summary.cells.first_where(part => part.place == crossing(cell, secret)) is some(both) {
       prove covers(cell, both.place) and covers(secret, both.place) and covers(both, place)

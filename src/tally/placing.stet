@@ -33,12 +33,12 @@ fn place_records(plan: Plan, all: Records, summary: Table) -> Placement {
   var list_at = Map<Place, Size>(), own = Place()
   for record, counts in counted_records(plan, all) {
     invariant list_for.size == record and cell_lists.size >= 1 and cell_lists[0].is_empty()
-    invariant every cells in cell_lists { cells.all_distinct(cell => cell) }
     invariant every known, list in list_at {
       list < cell_lists.size
         and are_taking(cell_lists[list], counting.regrouped(plan, summary, known), plan, summary)
     }
 
+    // This is the claim, for the records so far.
     invariant every done, list in list_for {
       list < cell_lists.size and are_holding(cell_lists[list], done, plan, all, summary)
     }

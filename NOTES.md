@@ -1,18 +1,22 @@
 # Notes
 
 ## Open questions
-- **Should a missing row be named if it's under a withheld subtotal?** Say the table has Sport /
-  North and a withheld Sport / Total, and a grant is for Sport / South. Here that row is named,
-  since only a total with no rows under it is skipped. A label that the table doesn't list is named
-  there too. No figure or score changes, but it shows that such a grant exists, which rules 3 and 8
-  may be meant to forbid. The alternative is to name nothing of a record that's in a withheld cell.
+- **May a suggestion name an amount from a withheld cell?** The list of changes goes by all the
+  records, and a column of amounts with up to 20 values gives changes like any other. Say a withheld
+  cell has one grant, of 558, and the published total leaves it out. Then one suggestion is `Leave
+  out records whose amount is "558"`, and a reader could guess that this is the withheld figure.
+  Here it's shown. The alternative is no `leave_out` or `keep_only` for a column of amounts.
+- **Should a `sum` take the place of `count_records` or `count_distinct`?** Here it only takes the
+  place of another `sum`, and clashes with those two. So if the choices only count, adding up a
+  column is never suggested.
 
 ## Rules that must always hold
 1. One recipe counts the whole table, and rerunning it gives exactly the figures that I was shown.
 2. A rounded cell agrees when the exact total would round to it, and at no other time.
 3. A withheld cell never sways the result, is never compared or scored, and never gets a figure. The
    only exceptions are that its records count in published totals, can displace others under
-   `once_per`, and can silence the spelling warning.
+   `once_per`, can silence the spelling warning, can have their missing rows and labels named, and
+   go into the list of changes that `suggest` tries.
 4. No recipe that was tried fits better than mine, and none that fits as well is simpler.
 5. Every cell that still disagrees is listed, and no other.
 6. The search tries no more combinations than its limit, and tells me if it left any untried.
@@ -20,8 +24,10 @@
    by the recipe.
 8. Under one recipe, and `once_per` aside, a record that's in a withheld cell, and in no published
    part of it, changes no figure or difference that I'm shown. At most it changes whether a total
-   agrees.
+   agrees, has its missing row or label named, or alters the list of changes. A name isn't a figure.
 9. No record is in two cells, unless one is a total.
+10. A suggestion's rules, when rerun, make exactly as many cells agree as it says.
+11. No pairing that was tried fits better than the first suggestion.
 
 ## Other rules
 - The best fit has the fewest cells that disagree, and then the smallest sum of their differences. So
@@ -55,7 +61,8 @@
 - Exact totals aren't shown, since subtraction would give a withheld cell exactly. The exception is
   a cell that's marked as exactly zero, and isn't.
 - A combination whose rules clash, or leave something unsaid, stops the search. It isn't skipped.
-  Subtracting the same column twice is a clash.
+  Subtracting the same column twice is a clash. It stops `suggest` too, which only skips a pairing
+  that its own change makes clash.
 - A marker that's under both `withheld` and `zero` is refused. But the usual markers for a withheld
   cell give way to `zero`, whether `withheld` is left out or has exactly that list, as a saved
   recipe does.
@@ -68,3 +75,11 @@
   records, even those in withheld cells, though it sways no figure or score.
 - A missing row is named by a record's labels after `relabel` and `others_under`, so it may be one
   such as South / Other. A record whose column or year isn't in the table names no row.
+- When more than half the published cells disagree, the search says to try `suggest`, straight after
+  `Combinations tried` and before any spelling warning.
+- Suggestions, and a change's pairings, are ranked by fit and then by fewest rules, not counting a
+  rule that was replaced. Then they go by the list of changes (columns left to right, values as first
+  seen, months from January, start before end), and then by the order of the search's combinations.
+- A change spells its column and value as the records first do, without surrounding spaces. Whether
+  a column holds dates goes by the choices' `dates`.
+- `suggest` refuses an `--out` that's one of its inputs, even if it would have had nothing to save.

@@ -283,6 +283,22 @@ fn search_on(
 }
 
 const tried_one = "\nCombinations tried: all 1\n"
+const doubt = "Most cells disagree, so this recipe may be wrong. Try reconcile suggest.\n"
+
+test "a search is in doubt only if more than half the published cells disagree" with scenarios {
+  records = "program,amount\nArts,1\nSport,2\nYouth,3"
+  rules = [`{"leave_out": {"column": "program", "is": ["Parks"]}}`]
+  warning = "Check the spelling in the choices: no record's program is \"Parks\".\n"
+  with_tool(() => {
+    half = "Program,Amount\nArts,1\nSport,9\nYouth,x\nMusic,x"
+    expect search_on(records, half, `"rows": ["Program"]`, rules).stdout
+      .ends_with(tried_one + warning)
+    most = half.replace("Youth,x", "Youth,9")
+    expect search_on(records, most, `"rows": ["Program"]`, rules).stdout
+      .ends_with(tried_one + doubt + warning)
+    expect not run_command("rerun grants totals found").stdout.contains(doubt)
+  })
+}
 
 test "a total over a withheld cell isn't shown if it disagrees" with scenarios {
   records = "program,region,amount\nArts,North,100\nHeritage,North,558\nSport,North,50\n"
@@ -346,6 +362,7 @@ test "a total that leaves out the withheld cell is shown, and scores as before" 
       Total        150               145          -5
 
     Combinations tried: all 2
+    Most cells disagree, so this recipe may be wrong. Try reconcile suggest.
 
     The other answers, each at its best
       Withheld in totals?  yes  as many cells disagree, and by more
@@ -478,7 +495,7 @@ test "the rows that records need but the table lacks are named" with scenarios {
 
   with_tool(() => {
     expect search_on(nested_grants, main_and_other + "Total,Total,375\n", by_region)
-      == CommandResult { exit_code: 1, stdout: stdout + tried_one }
+      == CommandResult { exit_code: 1, stdout: stdout + tried_one + doubt }
   })
 }
 

@@ -77,6 +77,8 @@ pub spec fn Table.has_row_starting(self, labels: [Label]) -> Bool {
   }
 }
 
+pub fn Table.published_count(self) -> Size { @cells.count(cell => cell.figure is not none) }
+
 pub fn is_same_name(a: Str, b: Str) -> Bool { unicode.name_key(a) == unicode.name_key(b) }
 
 fn is_among(text: Str, names: [Text]) -> Bool { names.any(name => is_same_name(name, text)) }

@@ -188,6 +188,7 @@ fn best_recipe(record_file: Input, table_file: Input, choice_file: Input, limit:
   warnings = search.absent_values(done.tried, done.all)
     .map(((column, value)) => report.absent_text(column, value))
   account = report.tried_text(done.trials.size, done.offered.combination_count())
+    + report.doubt_text(done.chosen.fit, done.summary)
     + warnings.join("")
     + report.rivals_text(search.rivals(done.offered, done.trials, done.chosen), done.chosen.fit)
 

@@ -486,6 +486,8 @@ fn check_against_model(world: World) {
 
   compared = printed.count(cell => cell is not :withheld)
   expect text.contains("Published cells that agree: {compared - differences.size} of {compared}\n")
+  expect text.contains("{tried_line(world)}\nMost cells disagree")
+    == (differences.size > compared - differences.size)
 
   saved = Input { name: "recipe", text: searched.recipe_text }
   expect text.starts_with(rerun(grants, summary, saved).text + "\nCombinations")

@@ -191,6 +191,14 @@ pub fn tried_text(tried: Size, possible: Int?) -> Text {
     + "Another may fit better, so raise --limit.\n"
 }
 
+// If the choices lack one that the publisher made, chance may have picked the recipe.
+pub fn doubt_text(chosen: Fit, summary: Table) -> Text {
+  claim result.is_empty() == (2 * chosen.disagreeing <= summary.published_count())
+
+  if 2 * chosen.disagreeing <= summary.published_count() { return "" }
+  "Most cells disagree, so this recipe may be wrong. Try reconcile suggest.\n"
+}
+
 fn comparison(rival: Fit?, chosen: Fit) -> Text {
   other = rival else return "wasn't tried"
   if other == chosen { return "fits just as well" }

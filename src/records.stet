@@ -209,10 +209,14 @@ fn find_column(header: [Text], name: Str) -> Size {
 
 data Source { need: Need, position: Size, column: Column }
 
+fn read_header(edit reader: csv.Reader) -> List<Text> {
+  if not next_row(edit reader) { fail Problem("the file is empty") }
+  copy reader.row
+}
+
 pub fn read(text: Str, needs: Set<Need>, order: DateOrder) -> Records {
   var reader = csv.reader(text, ',')
-  if not next_row(edit reader) { fail Problem("the file is empty") }
-  header = copy reader.row
+  header = read_header(edit reader)
   var sources = needs.map(need => Source {
     need,
     position: find_column(header, need.column),
@@ -236,4 +240,53 @@ pub fn read(text: Str, needs: Set<Need>, order: DateOrder) -> Records {
   var columns = Map<Need, Column>()
   for source in take sources { columns[source.need] = source.column }
   Records { size, columns }
+}
+
+// The most different values that a survey lists for one column.
+const max_values = 20
+
+// What a survey finds in a column. A blank can be read as an amount and as a date.
+pub type Profile {
+  pub readonly name: Text,
+  spellings: Map<Text, Text> = Map(),  // by name key, until there are too many
+  is_blank: Bool = true,
+  reads_as_amounts: Bool = true,
+  reads_as_dates: Bool = true,
+}
+
+fn Profile.add(edit self, cell: Str, order: DateOrder) {
+  if @spellings.size <= max_values { _ = @spellings.get_or_insert(unicode.name_key(cell), cell) }
+  if not cell.is_empty() { @is_blank = false }
+  if @reads_as_amounts {
+    _ = read_amount(cell) catch _ { @reads_as_amounts = false }
+  }
+
+  if @reads_as_dates {
+    _ = read_date(cell, order) catch _ { @reads_as_dates = false }
+  }
+}
+
+// Returns the different values as they were first written, or none if there are too many.
+pub fn Profile.values(self) -> List<Text>? {
+  if @spellings.size <= max_values { @spellings.values() } else { none }
+}
+
+pub fn Profile.has_amounts(self) -> Bool { @reads_as_amounts and not @is_blank }
+pub fn Profile.has_dates(self) -> Bool { @reads_as_dates and not @is_blank }
+
+// Describes each column that a rule could name, from left to right.
+pub fn survey(text: Str, order: DateOrder) -> List<Profile> {
+  var reader = csv.reader(text, ',')
+  header = read_header(edit reader)
+  var profiles = header.map(title => Profile { name: unicode.trim(title) })
+  while next_row(edit reader) {
+    check_width(reader.row, header) catch e { fail e.within("line {reader.line}") }
+    for at, edit profile in profiles { profile.add(unicode.trim(reader.row[at]), order) }
+  }
+
+  var uses = Map<Text, Int>()
+  for title in header { uses.increment(unicode.name_key(title)) }
+  profiles.filter(profile => {
+    not profile.name.is_empty() and uses.get(unicode.name_key(profile.name)) == 1
+  })
 }

@@ -9,8 +9,9 @@ import ./reconcile { Findings, Input }
 // Reconciles a published summary table with the records behind it. Exits with 0 if every published
 // cell agrees, 1 if some disagree, and 2 if it couldn't compare them.
 type Command =
-  | search(SearchOptions)  // find the simplest recipe that fits best
-  | rerun(RerunOptions)    // count the table by a saved recipe
+  | search(SearchOptions)    // find the simplest recipe that fits best
+  | suggest(SuggestOptions)  // look for one rule that the choices lack
+  | rerun(RerunOptions)      // count the table by a saved recipe
 
 data SearchOptions {
   record_file: cli.File,
@@ -18,6 +19,13 @@ data SearchOptions {
   choice_file: cli.File,
   out: cli.File,          // save the recipe here
   limit: Limit = 10_000,  // try at most N combinations, simplest first
+}
+
+data SuggestOptions {
+  record_file: cli.File,
+  table_file: cli.File,
+  choice_file: cli.File,
+  limit: Limit = 10_000,  // try each change with at most N combinations, simplest first
 }
 
 data RerunOptions { record_file: cli.File, table_file: cli.File, recipe_file: cli.File }
@@ -29,6 +37,12 @@ SearchOptions is cli.Cli {
   table_file as "TABLE"
   choice_file as "CHOICES"
   out as "-o --out RECIPE"
+}
+
+SuggestOptions is cli.Cli {
+  record_file as "RECORDS"
+  table_file as "TABLE"
+  choice_file as "CHOICES"
 }
 
 RerunOptions is cli.Cli {
@@ -73,6 +87,12 @@ fn search_and_save(options: SearchOptions) -> Findings {
 fn run(command: Command) -> u8 {
   findings = match command {
     :search(options) => search_and_save(options)
+    :suggest(options) => reconcile.suggest(
+      read_input(options.record_file),
+      read_input(options.table_file),
+      read_input(options.choice_file),
+      options.limit,
+    )
     :rerun(options) => reconcile.rerun(
       read_input(options.record_file),
       read_input(options.table_file),

@@ -614,3 +614,284 @@ test "the demo prints its report" with scenarios {
       == CommandResult { exit_code: 1, stdout: demo_report.utf8_lossy() }
   })
 }
+
+fn write_inputs(records: Str, summary: Str, offered: Str) {
+  write_file("grants", records)
+  write_file("totals", summary)
+  write_file("choices", offered)
+}
+
+const suggest_command = "suggest grants totals choices"
+
+const some_canceled = """
+  Program,awarded,paid,amount,status
+  Arts,2021-11-05,2022-02-01,100,Paid
+  Arts,2022-03-01,2022-04-01,40,Canceled
+  Arts,2022-10-01,2023-01-15,70,Paid
+  Arts,2023-02-01,2023-03-01,30,canceled
+  Sport,2022-05-01,2022-06-01,200,Paid
+  Sport,2021-12-01,2022-01-20,25,Canceled
+  Sport,2022-12-01,2023-02-01,90,Open
+  Sport,2023-04-01,2023-05-01,90,CANCELED
+  Sport,2023-06-01,2023-07-01,60,Paid
+  """
+
+const without_canceled = "Program,2022,2023\nArts,100,70\nSport,200,150\nTotal,300,220\n"
+
+const only_dates = `{"table": {"rows": ["Program"], "columns": "Year", "years": "Year"}, `
+  + `"always": [{"sum": "amount"}], "choices": {`
+  + which_date
+  + "}}"
+
+test "a search that lacks the question about canceled grants says to try suggest" with scenarios {
+  stdout = """
+    Recipe
+      Always
+        Add up amount.
+      Which date? award
+        Take the year from awarded.
+
+    Figures from the records
+      Program  2022    2023
+      Arts      110 !    30 !
+      Sport     290 !   150
+      Total     400 !   180 !
+
+    Published cells that agree: 1 of 6
+
+    Cells that still disagree (marked ! above)
+      Cell          Published  From the records  Difference
+      Arts / 2022         100               110         +10
+      Arts / 2023          70                30         -40
+      Sport / 2022        200               290         +90
+      Total / 2022        300               400        +100
+      Total / 2023        220               180         -40
+
+    In the records but not the table, under Year: 2021
+
+    Combinations tried: all 2
+    Most cells disagree, so this recipe may be wrong. Try reconcile suggest.
+
+    The other answers, each at its best
+      Which date?  payment  1 more cell disagrees
+
+    """
+
+  with_tool(() => {
+    write_inputs(some_canceled, without_canceled, only_dates)
+    expect run_command(search_command) == CommandResult { exit_code: 1, stdout }
+  })
+}
+
+const canceled_suggestions = """
+  With your choices, 1 of 6 published cells agree.
+
+  Suggestion 1: 6 of 6 agree
+    Add up amount.
+    Take the year from paid.
+    New: Leave out records whose status is "Canceled".
+
+  Suggestion 2: 4 of 6 agree
+    Add up amount.
+    Take the year from paid.
+    New: Keep only records whose status is "Paid".
+
+  Changes tried: 92
+  Combinations tried: all 2
+
+  """
+
+test "suggest finds that canceled grants were left out" with scenarios {
+  with_tool(() => {
+    write_inputs(some_canceled, without_canceled, only_dates)
+    expect run_command(suggest_command)
+      == CommandResult { exit_code: 0, stdout: canceled_suggestions }
+  })
+}
+
+test "a suggested fiscal year takes the place of the one in the choices" with scenarios {
+  records = """
+    Program,paid,closed,amount
+    Arts,2021-09-30,2021-12-01,11
+    Arts,2021-10-01,n/a,120
+    Arts,2022-09-30,,300
+    Arts,2022-10-01,2023-01-01,45
+    Arts,2023-09-30,2023-10-01,500
+    Sport,2021-10-01,2022-01-01,70
+    Sport,2022-10-01,2023-01-01,800
+    Youth,2022-05-01,2022-06-01,9
+    Youth,2023-05-01,2023-06-01,33
+    """
+
+  summary = "Program,FY2022,FY2023\nArts,420,545\nSport,70,800\nYouth,x,35\n"
+  offered = `{"table": {"rows": ["Program"], "columns": "Year", "years": "Year"}, `
+    + `"always": [{"sum": "amount"}, {"date": "paid"}, `
+    + `{"fiscal_year": {"starts": 4, "named_by": "start"}}], "choices": {}}`
+  stdout = """
+    With your choices, 0 of 5 published cells agree.
+
+    Suggestion 1: 4 of 5 agree
+      Add up amount.
+      Take the year from paid.
+      New: Start each year in October, and name it by its end.
+
+    Changes tried: 84
+    Combinations tried: all 1
+
+    """
+
+  with_tool(() => {
+    write_inputs(records, summary, offered)
+    expect run_command(suggest_command) == CommandResult { exit_code: 1, stdout }
+  })
+}
+
+test "suggest keeps to its limit, and says if no change helps much" with scenarios {
+  programs = ["Arts", "Sport", "Youth"]
+  records = "Program,recipient,amount,kind\nArts,R1,10,Loan\n"
+    + List.filled_by(20, at => "{programs[(at + 1) / 7]},R{at + 2},10,Grant\n").join("")
+  summary = "Program,Amount\nArts,60\nSport,75\nYouth,77\n"
+  offered = `{"table": {"rows": ["Program"]}, "always": [{"sum": "amount"}], `
+    + `"choices": {"Do loans count?": {"yes": [], `
+    + `"no": [{"leave_out": {"column": "kind", "is": ["loan"]}}]}}}`
+  stdout = """
+    With your choices, 0 of 3 published cells agree.
+
+    No single change fits much better.
+
+    Changes tried: 14
+    Combinations tried: only the simplest 1 of 2. Another may fit better, so raise --limit.
+
+    """
+
+  with_tool(() => {
+    write_inputs(records, summary, offered)
+    expect run_command("{suggest_command} --limit 1") == CommandResult { exit_code: 1, stdout }
+  })
+}
+
+test "suggest shows the best five, and counts the rest" with scenarios {
+  records = """
+    Program,grant,note,part
+    Arts,G1,first,1
+    Arts,G1,,2
+    Arts,G2,first,1
+    Sport,G3,first,1
+    Sport,G3,amended,2
+    Sport,G4,first,1
+    """
+
+  summary = "Program,Grants\nArts,2\nSport,2\n"
+  offered = `{"table": {"rows": ["Program"]}, "always": ["count_records"], "choices": {}}`
+  stdout = """
+    With your choices, 0 of 2 published cells agree.
+
+    Suggestion 1: 2 of 2 agree
+      Count the records.
+      New: Leave out records whose part is "2".
+
+    Suggestion 2: 2 of 2 agree
+      Count the records.
+      New: Keep only records whose note is "first".
+
+    Suggestion 3: 2 of 2 agree
+      Count the records.
+      New: Use only the earliest record for each grant.
+
+    Suggestion 4: 1 of 2 agree
+      Count the records.
+      New: Leave out records whose grant is "G2".
+
+    Suggestion 5: 1 of 2 agree
+      Count the records.
+      New: Leave out records whose grant is "G4".
+
+    And 6 more.
+
+    Changes tried: 24
+    Combinations tried: all 1
+
+    """
+
+  with_tool(() => {
+    write_inputs(records, summary, offered)
+    expect run_command(suggest_command) == CommandResult { exit_code: 0, stdout }
+  })
+}
+
+test "a suggested sum is paired with the answers that suit it" with scenarios {
+  records = """
+    Program,paid,awarded_amount,paid_amount,refund,note,Note
+    Arts,2021-04-01,"5,000","4,200",200,a,b
+    Arts,2022-03-31,"3,000","2,900",,a,c
+    Arts,2022-04-01,"7,000","6,100",600,b,c
+    Sport,2021-12-01,"9,000","8,449",,b,b
+    Sport,2023-03-31,"2,000","1,550",100,a,b
+    """
+
+  summary = "Program,2021-22,2022-23\nArts,6.9,5.5\nSport,8.4,1.5\n"
+  offered = `{"table": {"rows": ["Program"], "columns": "Year", "years": "Year", `
+    + `"unit": "thousands"}, "always": [{"sum": "awarded_amount"}, {"date": "paid"}], `
+    + `"choices": {"Which year?": {"calendar": [], `
+    + `"fiscal": [{"fiscal_year": {"starts": 4, "named_by": "start"}}]}, `
+    + `"Net of refunds?": {"no": [], "yes": [{"subtract": "refund"}]}, `
+    + `"Do small grants count?": {`
+    + `"no": [{"leave_out": {"column": "paid_amount", "below": 1000}}], "yes": []}}}`
+  stdout = """
+    With your choices, 0 of 4 published cells agree.
+
+    Suggestion 1: 4 of 4 agree
+      Take the year from paid.
+      Start each year in April, and name it by its start.
+      Subtract refund.
+      New: Add up paid_amount.
+
+    Changes tried: 64
+    Combinations tried: all 8
+
+    """
+
+  with_tool(() => {
+    write_inputs(records, summary, offered)
+    expect run_command(suggest_command) == CommandResult { exit_code: 0, stdout }
+  })
+}
+
+test "suggest exits with 0 if the choices already fit" with scenarios {
+  with_tool(
+    () => expect run_command(suggest_command) == CommandResult {
+      exit_code: 0,
+      stdout: "With your choices, 5 of 5 published cells agree.\n\nNo single change fits much better.\n\n"
+        + "Changes tried: 77\nCombinations tried: all 8\n",
+    }
+  )
+}
+
+test "whatever stops a search stops suggest, in the same words" with scenarios {
+  clash = choices_of(which_date + `, "Again?": {"yes": [{"date": "paid"}]}`)
+  (name, text): (Str, Text) = each(
+    ("choices", clash),
+    ("choices", choices_of("")),
+    ("choices", choices_of(`"Which date?": {}`)),
+    ("totals", totals.replace("53", "many")),
+    ("grants", grants.replace("7000", "7k")),
+    ("grants", grants.replace("status", "PAID")),
+    ("grants", grants + "\nF,Arts"),
+    ("grants", ""),
+  )
+
+  with_tool(() => {
+    write_file(name, text)
+    searched = run_command(search_command)
+    expect searched.exit_code == 2
+    expect run_command(suggest_command) == searched
+  })
+}
+
+test "a suggested value can't send codes to the terminal" with scenarios {
+  with_tool(() => {
+    write_inputs(some_canceled.replace("Paid", "\u{1b}[2JPaid"), without_canceled, only_dates)
+    ran = run_command(suggest_command)
+    expect ran.stdout.contains("[2JPaid") and not ran.stdout.contains("\u{1b}")
+  })
+}

@@ -34,13 +34,15 @@ pub Recipe is Json {
   is_saved = true
 }
 
+pub fn Recipe.rules(self) -> List<Rule> { @always + @answers.flat_map(answer => answer.rules) }
+
 pub fn Recipe.plan(self, summary: Table) -> Plan {
   spec rules = @always + @answers.flat_map(answer => answer.rules)
   claim if succeeds {
     plans.selects_by(result, rules) and plans.measures_by(result, rules)
   }
 
-  Plan(@always + @answers.flat_map(answer => answer.rules), summary.headings)
+  Plan(@rules(), summary.headings)
 }
 
 // The search and a rerun both get their figures here.

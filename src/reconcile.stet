@@ -1,5 +1,6 @@
-// The two commands, from the text of their files to the text that they print and save.
+// The commands, from the text of their files to the text that they print and save.
 import json { Json }
+import ./changes
 import ./choices { Choices, Limit }
 import ./counting
 import ./fit { Fit, Outcome, Verdict }
@@ -10,6 +11,7 @@ import ./recipes { Fingerprints, Recipe }
 import ./records { Records }
 import ./report
 import ./search { Candidate, Trial }
+import ./suggesting
 import ./tally
 
 // A file's text, with its name for messages.
@@ -236,4 +238,25 @@ pub fn find_recipe(
     recipe_text,
     findings: Findings { ..findings, text: "{findings.text}\n{found.account}" },
   }
+}
+
+// The findings have the fit of the first suggestion, or that of the choices if there's none.
+pub fn suggest(
+  record_file: Input,
+  table_file: Input,
+  choice_file: Input,
+  limit: Limit,
+) -> Findings {
+  done = run_search(record_file, table_file, choice_file, limit)
+  columns = record_file.parse(text => records.survey(text, done.offered.dates))
+  listed = changes.list(columns, done.summary.headings)
+  var needs = search.needs(done.tried)
+  needs.extend(listed.filter_map(changes.need_of))
+  all = record_file.parse(text => records.read(text, needs, done.offered.dates))
+  starts = done.trials.map(trial => done.offered.recipe(trial.combination).rules())
+  ranked = suggesting.suggestions(listed, starts, done.chosen.fit, all, done.summary)
+
+  text = report.suggestions_text(done.chosen.fit, ranked, listed.size, done.summary)
+    + report.tried_text(done.trials.size, done.offered.combination_count())
+  Findings { text, fit: ranked.first()?.fit else done.chosen.fit }
 }

@@ -8,6 +8,7 @@ import ./plans { Rule }
 import ./published { Cell, Label, Table }
 import ./recipes { Fingerprints, Recipe }
 import ./search { Rival }
+import ./suggesting { Pairing }
 
 const month_names: List<Text> = [
   "January", "February", "March", "April", "May", "June",
@@ -212,4 +213,34 @@ pub fn rivals_text(rivals: [Rival], chosen: Fit) -> Text {
   rows: List<List<Text>> =
     rivals.map(rival => [rival.question, rival.answer, comparison(rival.fit, chosen)])
   "\nThe other answers, each at its best\n{aligned(rows, 3)}"
+}
+
+fn agreeing_text(score: Fit, summary: Table) -> Text {
+  published = summary.published_count()
+  "{published - score.disagreeing} of {published}"
+}
+
+fn suggestion_text(number: Size, pairing: Pairing, summary: Table) -> Text {
+  var text = "Suggestion {number}: {agreeing_text(pairing.fit, summary)} agree\n"
+  for at, rule in pairing.rules {
+    mark = if at == pairing.rules.size - 1 { "New: " } else { "" }
+    text.add(line("  {mark}{in_words(rule)}"))
+  }
+
+  text
+}
+
+const max_suggestions_shown = 5
+
+// It gives no cell's figure or difference, so no total can give away a withheld cell here.
+pub fn suggestions_text(own: Fit, ranked: [Pairing], change_count: Size, summary: Table) -> Text {
+  var paragraphs: List<Text> = [
+    "With your choices, {agreeing_text(own, summary)} published cells agree.\n",
+  ]
+  shown = ranked.first_items(max_suggestions_shown)
+  for at, pairing in shown { paragraphs.push(suggestion_text(at + 1, pairing, summary)) }
+  if ranked.is_empty() { paragraphs.push("No single change fits much better.\n") }
+  if ranked.size > shown.size { paragraphs.push("And {ranked.size - shown.size} more.\n") }
+  paragraphs.push("Changes tried: {change_count.with_commas()}\n")
+  paragraphs.join("\n")
 }

@@ -25,6 +25,7 @@ data SuggestOptions {
   record_file: cli.File,
   table_file: cli.File,
   choice_file: cli.File,
+  out: cli.File?,         // save the first suggestion here, as a recipe
   limit: Limit = 10_000,  // try each change with at most N combinations, simplest first
 }
 
@@ -43,6 +44,7 @@ SuggestOptions is cli.Cli {
   record_file as "RECORDS"
   table_file as "TABLE"
   choice_file as "CHOICES"
+  out as "-o --out RECIPE"
 }
 
 RerunOptions is cli.Cli {
@@ -51,11 +53,14 @@ RerunOptions is cli.Cli {
   recipe_file as "RECIPE"
 }
 
-// All that's ever written is the recipe that a search has just found.
+// All that's ever written is the recipe that has just been found or suggested.
 claim never uses files except [files.read, io.save]
 
 claim before io.save(_, text, _) {
-  last reconcile.find_recipe returned searched and text == searched.recipe_text
+  (last reconcile.find_recipe returned searched and text == searched.recipe_text)
+    or (last reconcile.suggest returned suggested
+      and suggested.recipe_text is some(recipe_text)
+      and text == recipe_text)
 }
 
 // It's only saved to a path that was found to be none of the files that were read.
@@ -67,13 +72,16 @@ fn read_input(file: cli.File) -> Input {
   Input { name: file.text(), text: io.read_text(file.path()) }
 }
 
-fn search_and_save(options: SearchOptions) -> Findings {
-  for input in [options.record_file, options.table_file, options.choice_file] {
-    if io.is_same_file(options.out.path(), input.path()) {
+fn check_apart(out: cli.File, inputs: [cli.File]) {
+  for input in inputs {
+    if io.is_same_file(out.path(), input.path()) {
       fail Problem("the recipe would overwrite {input.text()}")
     }
   }
+}
 
+fn search_and_save(options: SearchOptions) -> Findings {
+  check_apart(options.out, [options.record_file, options.table_file, options.choice_file])
   searched = reconcile.find_recipe(
     read_input(options.record_file),
     read_input(options.table_file),
@@ -84,15 +92,25 @@ fn search_and_save(options: SearchOptions) -> Findings {
   searched.findings
 }
 
+fn suggest_and_save(options: SuggestOptions) -> Findings {
+  if options.out is some(out) {
+    check_apart(out, [options.record_file, options.table_file, options.choice_file])
+  }
+
+  suggested = reconcile.suggest(
+    read_input(options.record_file),
+    read_input(options.table_file),
+    read_input(options.choice_file),
+    options.limit,
+  )
+  if options.out is some(out) and suggested.recipe_text is some(text) { io.save(out.path(), text) }
+  suggested.findings
+}
+
 fn run(command: Command) -> u8 {
   findings = match command {
     :search(options) => search_and_save(options)
-    :suggest(options) => reconcile.suggest(
-      read_input(options.record_file),
-      read_input(options.table_file),
-      read_input(options.choice_file),
-      options.limit,
-    )
+    :suggest(options) => suggest_and_save(options)
     :rerun(options) => reconcile.rerun(
       read_input(options.record_file),
       read_input(options.table_file),

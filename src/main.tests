@@ -895,3 +895,73 @@ test "a suggested value can't send codes to the terminal" with scenarios {
     expect ran.stdout.contains("[2JPaid") and not ran.stdout.contains("\u{1b}")
   })
 }
+
+test "the first suggestion is saved as a recipe, which remembers its files" with scenarios {
+  stdout = """
+    Recipe
+      Always
+        Add up amount.
+        Take the year from paid.
+        Leave out records whose status is "Canceled".
+
+    Figures from the records
+      Program  2022    2023
+      Arts      100      70
+      Sport     200     150
+      Total     300     220
+
+    Published cells that agree: 6 of 6
+
+    """
+
+  with_tool(() => {
+    write_inputs(some_canceled, without_canceled, only_dates)
+    expect run_command("{suggest_command} --out recipe")
+      == CommandResult { exit_code: 0, stdout: canceled_suggestions }
+    expect run_command("rerun grants totals recipe") == CommandResult { exit_code: 0, stdout }
+    write_file("revised", some_canceled.replace("200", "201"))
+    expect run_command("rerun revised totals recipe").stdout.starts_with("These aren't the records")
+    write_file("revised", without_canceled.replace("200", "201"))
+    expect run_command("rerun grants revised recipe").stdout.starts_with("This isn't the table")
+  })
+}
+
+test "a suggestion keeps the order of dates, and can leave out blanks" with scenarios {
+  records = " Batch ,program,awarded,paid\n ,Arts,31/03/2021,31/03/2022\n7,Arts,,01/04/2022"
+  offered =
+    `{"dates": "day_first", ` + only_dates[1..].replace(`{"sum": "amount"}`, `"count_records"`)
+  with_tool(() => {
+    write_inputs(records, "Program,2022\nArts,1", offered)
+    expect run_command("{suggest_command} --out found").stdout
+      .contains("  New: Leave out records whose Batch is \"\".\n\nSuggestion 2")
+    expect run_command("rerun grants totals found").exit_code == 0
+  })
+}
+
+test "with no suggestion, nothing is written" with scenarios {
+  with_tool(() => {
+    before = read_file("recipe")
+    expect run_command("{suggest_command} --out recipe").stdout.contains("No single change")
+    expect run_command("{suggest_command} --out found").exit_code == 0
+    expect read_file("recipe") == before and read_file("found") is none
+  })
+}
+
+test "a suggestion never overwrites an input" with scenarios {
+  with_tool(() => {
+    write_inputs(some_canceled, without_canceled, only_dates)
+    for name in ["grants", "totals", "choices"] {
+      before = read_file(name)
+      expect run_command("{suggest_command} --out ./{name}")
+        == refused("the recipe would overwrite {name}")
+      expect read_file(name) == before
+    }
+  })
+}
+
+test "whatever fails, the recipe is the old one or the suggested one" with scenarios {
+  with_tool(() => {
+    write_inputs(some_canceled, without_canceled, only_dates)
+    check_all_or_nothing("{suggest_command} --out recipe")
+  })
+}

@@ -240,13 +240,16 @@ pub fn find_recipe(
   }
 }
 
-// The findings have the fit of the first suggestion, or that of the choices if there's none.
+// The recipe is the first suggestion's, if there is one. The findings have its fit, or else that of
+// the choices.
+pub data Suggested { recipe_text: Text?, findings: Findings }
+
 pub fn suggest(
   record_file: Input,
   table_file: Input,
   choice_file: Input,
   limit: Limit,
-) -> Findings {
+) -> Suggested {
   done = run_search(record_file, table_file, choice_file, limit)
   columns = record_file.parse(text => records.survey(text, done.offered.dates))
   listed = changes.list(columns, done.summary.headings)
@@ -258,5 +261,16 @@ pub fn suggest(
 
   text = report.suggestions_text(done.chosen.fit, ranked, listed.size, done.summary)
     + report.tried_text(done.trials.size, done.offered.combination_count())
-  Findings { text, fit: ranked.first()?.fit else done.chosen.fit }
+  first = ranked.first()
+    else return Suggested { recipe_text: none, findings: Findings { text, fit: done.chosen.fit } }
+  recipe_text = saved_text(Recipe {
+    layout: done.offered.layout,
+    dates: done.offered.dates,
+    always: first.rules,
+    found_with: Fingerprints.of(record_file.text, table_file.text),
+  })
+
+  again = rerun(record_file, table_file, Input { name: "the new recipe", text: recipe_text })
+  if again.fit != first.fit { panic("the recipe doesn't fit as its suggestion did") }
+  Suggested { recipe_text, findings: Findings { text, fit: first.fit } }
 }

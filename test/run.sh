@@ -34,6 +34,8 @@ ln table.csv hard
 for link in soft hard; do
   expect_exit 2 "$PROGRAM" search records.csv table.csv choices.json --out "$link"
   expect_text err 'the recipe would overwrite'
+  expect_exit 2 "$PROGRAM" suggest records.csv table.csv choices.json --out "$link"
+  expect_text err 'the recipe would overwrite'
 done
 
 expect_exit 0 "$PROGRAM" --help

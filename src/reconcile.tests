@@ -413,17 +413,20 @@ fn table_file(world: World, printed: [Printed]) -> Input {
   Input { name: "table", text: world.grid_lines(cells, ",").join("\n") }
 }
 
+fn World.layout(self) -> Text {
+  @shape.layout.replace("YEAR", @year_text(2021))
+    + ", {@precision.layout}, \"rounding\": \"{@rounding.name}\", \"zero\": [\"-\"]"
+}
+
 fn choices_file(world: World) -> Input {
   questions = Question.all.map(question => {
     answers = world.offered(question).map(((name, rules)) => "\"{name}\": [{rules.join(",")}]")
     "\"{question.name}?\": \{{answers.join(",")}}"
   })
 
-  layout = world.shape.layout.replace("YEAR", world.year_text(2021))
-    + ", {world.precision.layout}, \"rounding\": \"{world.rounding.name}\", \"zero\": [\"-\"]"
   Input {
     name: "choices",
-    text: "\{\"table\": \{{layout}}, \"choices\": \{{questions.join(",")}}}",
+    text: "\{\"table\": \{{world.layout()}}, \"choices\": \{{questions.join(",")}}}",
   }
 }
 
@@ -685,4 +688,124 @@ test "withholding any one cell changes the totals as in the model" (seed: u64) {
     world.withhold(spot => spot == hidden)
     check_against_model(world)
   }
+}
+
+// The rest is a slow model of `suggest`. It writes each pairing out as a recipe, and reruns it.
+
+fn rule_for(kind: Str, column: Str, value: Str? = none) -> Text {
+  given = value else return "\{\"{kind}\": \"{column}\"}"
+  "\{\"{kind}\": \{\"column\": \"{column}\", \"is\": [\"{given}\"]}}"
+}
+
+// There are too few grants for a column to have over 20 values.
+fn model_changes(world: World) -> List<Text> {
+  rows = records_file(world.grants).text.lines().map(line => line.split(',').map(cell => copy cell))
+  columns = List.filled_by(rows[0].size, at => {
+    (copy rows[0][at], Set.of(rows[1..].map(row => copy row[at])).keys())
+  })
+
+  var listed = List<Text>()
+  for (kind, fewest) in [("leave_out", 2), ("keep_only", 3)] {
+    for (name, values) in columns {
+      if values.size >= fewest { listed += values.map(value => rule_for(kind, name, value)) }
+    }
+  }
+
+  filled = columns.filter(((_, values)) => values.any(value => value != "")).map(one => copy one.0)
+  if world.shape.has_years() {
+    listed += ["awarded", "paid", "closed"]
+      .filter(name => filled.has(name))
+      .map(name => rule_for("date", name))
+    for month in 1..=12 {
+      for naming in ["start", "end"] {
+        if naming == "end" and (month == 1 or world.has_spans) { continue }
+        listed.push("\{\"fiscal_year\": \{\"starts\": {month}, \"named_by\": \"{naming}\"}}")
+      }
+    }
+  }
+
+  for kind in ["sum", "subtract"] {
+    listed += ["amount", "refund"]
+      .filter(name => filled.has(name))
+      .map(name => rule_for(kind, name))
+  }
+
+  listed + columns.map(((name, _)) => rule_for("once_per", name))
+}
+
+fn World.rules_of(self, way: [Text]) -> List<Text> {
+  Question.all.flat_map(question => {
+    @offered(question).filter(((name, _)) => way.has(name)).flat_map(((_, rules)) => copy rules)
+  })
+}
+
+fn with_change(rules: [Text], change: Str) -> List<Text> {
+  kind = change.cut(':').0
+  takes_place = ["date", "fiscal_year", "sum", "once_per"].any(name => kind == "\{\"{name}\"")
+  var paired = rules.filter(rule => not (takes_place and rule.starts_with(kind)))
+  paired.push(change)
+  paired
+}
+
+// What a rerun says of some rules. `agreeing` is such as "3 of 5".
+data Rerun { words: List<Text>, agreeing: Text, fit: Fit }
+
+fn Rerun.of(findings: Findings) -> Rerun {
+  agreeing = findings.text.cut_text("cells that agree: ").1 else panic("every report has it")
+  words = findings.text.cut_text("\n\n").0.lines()[2..].map(line => copy line.trim())
+  Rerun { words, agreeing: agreeing.cut('\n').0, fit: findings.fit }
+}
+
+// Returns none if the rules are refused.
+fn World.rerun_of(self, rules: [Text], grants: Input, summary: Input) -> Rerun? {
+  text = "\{\"table\": \{{@layout()}}, \"always\": [{rules.join(",")}]}"
+  Rerun.of(rerun(grants, summary, Input { name: "recipe", text }) catch _ { return none })
+}
+
+fn best_first(reruns: [Rerun]) -> List<Rerun> {
+  reruns.sorted_by(one => (one.fit.disagreeing, one.fit.gap, one.words.size))
+}
+
+// `world` has the choices, which needn't have the answers that the table was made with.
+fn check_suggestions(world: World, summary: Input) {
+  grants = records_file(world.grants)
+  starts = world.ways().first_items(world.limit()).map(way => world.rules_of(way))
+  own = best_first(starts.filter_map(rules => world.rerun_of(rules, grants, summary)))[0]
+  listed = model_changes(world)
+  pairings = listed.map(change => {
+    starts.filter_map(rules => world.rerun_of(with_change(rules, change), grants, summary))
+  })
+
+  helpful = best_first(pairings.flat_map(tried => copy best_first(tried).first_items(1)))
+    .filter(one => own.fit.disagreeing > 0 and one.fit.disagreeing <= own.fit.disagreeing / 2)
+  var expected = "With your choices, {own.agreeing} published cells agree.\n\n"
+  for at, one in helpful.first_items(5) {
+    expected.add("Suggestion {at + 1}: {one.agreeing} agree\n")
+    for words in one.words[..one.words.size - 1] { expected.add("  {words}\n") }
+    expected.add("  New: {one.words[one.words.size - 1]}\n\n")
+  }
+
+  if helpful.is_empty() { expected.add("No single change fits much better.\n\n") }
+  if helpful.size > 5 { expected.add("And {helpful.size - 5} more.\n\n") }
+  expected.add("Changes tried: {listed.size}\n{tried_line(world)}\n")
+
+  suggested = suggest(grants, summary, choices_file(world), world.limit())
+  expect suggested.findings == Findings { text: expected, fit: helpful.first()?.fit else own.fit }
+  expect suggested.recipe_text.map(text => Rerun.of(rerun(grants, summary, Input {
+    name: "saved",
+    text,
+  }))) == helpful.first()
+}
+
+// The choices have just one answer to one of the questions, and it may not be the publisher's.
+test "suggest says what rerunning every pairing would" (seed: u64) {
+  set_time_limit(120s)
+  var world = busy_world(seed), rng = random.new(seed)
+  printed = world.printed()
+  if printed.all(cell => cell is :withheld) { return }
+  forgotten = Int(pick(edit rng, [Question.measure, :date, :year, :selection, :repeats]))
+  world.is_open[forgotten] = false
+  world.truth[forgotten] = u8(rng.below(12))
+  world.short_limit = ShortLimit(rng.between(1, 4))
+  check_suggestions(world, table_file(world, printed))
 }

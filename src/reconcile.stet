@@ -250,6 +250,43 @@ pub fn suggest(
   choice_file: Input,
   limit: Limit,
 ) -> Suggested {
+  // Every change is paired with each combination that the search tried, and set against its best.
+  claim before suggesting.suggestions(listed, starts, own, _, summary) {
+    last changes.list returned every_change
+      and listed == every_change
+      and last run_search(_, _, _, given) returned done
+      and given == limit
+      and own == done.chosen.fit
+      and identical(summary, done.summary)
+      and starts.size == done.trials.size
+      and every at, trial in done.trials {
+        starts[at] == done.offered.recipe(trial.combination).rules()
+      }
+  }
+
+  // The report is given those suggestions, in their order.
+  claim before report.suggestions_text(shown_own, shown, count, _) {
+    last suggesting.suggestions(listed, _, own, _, _) returned ranked
+      and shown == ranked
+      and (shown_own, count) == (own, listed.size)
+  }
+
+  // There's text to save just if there's a suggestion. It has the first one's rules, and a rerun of
+  // it on the same files fits as that one does.
+  claim if succeeds {
+    last suggesting.suggestions returned ranked
+      and (result.recipe_text is none) == ranked.is_empty()
+      and if result.recipe_text is some(text) {
+        last saved_text(recipe) returned written
+          and text == written
+          and recipe.always == ranked[0].rules
+          and recipe.answers.is_empty()
+          and last rerun(same_records, same_table, saved) returned again
+          and (same_records, same_table, saved.text) == (record_file, table_file, text)
+          and again.fit == ranked[0].fit == result.findings.fit
+      }
+  }
+
   done = run_search(record_file, table_file, choice_file, limit)
   columns = record_file.parse(text => records.survey(text, done.offered.dates))
   listed = changes.list(columns, done.summary.headings)

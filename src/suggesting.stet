@@ -16,13 +16,40 @@ fn Pairing.rank(self) -> (Size, Amount, Size) { (@fit.disagreeing, @fit.gap, @ru
 
 // Returns none if the rules clash.
 fn fit_of(rules: [Rule], all: Records, summary: Table) -> Fit? {
+  claim if result is some(score) {
+    score == Fit.of(recipes.outcomes(Plan(rules, summary.headings), all, summary))
+  }
+
+  claim (result is none) == (Plan.new failed _)
+
   plan = Plan(rules, summary.headings) catch _ { return none }
   Fit.of(recipes.outcomes(plan, all, summary))
+}
+
+spec fn fits_as_well(first: Fit, second: Fit) -> Bool {
+  first.disagreeing < second.disagreeing
+    or (first.disagreeing == second.disagreeing and first.gap <= second.gap)
+}
+
+// It fits better than rules with this fit, or fits the same and is no longer.
+spec fn Pairing.is_as_good(self, other: Fit, rule_count: Int) -> Bool {
+  fits_as_well(@fit, other) and (@fit != other or @rules.size <= rule_count)
 }
 
 // Returns none if the change always clashes. Of several that are equally good, it returns the
 // first.
 fn best_pairing(change: Rule, starts: [List<Rule>], all: Records, summary: Table) -> Pairing? {
+  claim if result is some(best) {
+    fit_of(best.rules, all, summary) == best.fit
+      and any start in starts { best.rules == changes.applied(change, start) }
+  }
+
+  claim every start in starts {
+    if fit_of(changes.applied(change, start), all, summary) is some(other) {
+      result is some(best) and best.is_as_good(other, changes.applied(change, start).size)
+    }
+  }
+
   var best: Pairing? = none
   for start in starts {
     rules = changes.applied(change, start)
@@ -35,6 +62,10 @@ fn best_pairing(change: Rule, starts: [List<Rule>], all: Records, summary: Table
   best
 }
 
+spec fn is_much_better(new: Fit, own: Fit) -> Bool {
+  own.disagreeing > 0 and new.disagreeing <= own.disagreeing / 2
+}
+
 // Returns the best pairing of each change that fits much better than `own`, from best to worst.
 // `starts` has each combination's rules, in the order that the search prefers them.
 pub fn suggestions(
@@ -44,6 +75,30 @@ pub fn suggestions(
   all: Records,
   summary: Table,
 ) -> List<Pairing> {
+  // Each is a combination with one change, and has the fit that its own rules give.
+  claim every pairing in result {
+    fit_of(pairing.rules, all, summary) == pairing.fit and any change in listed {
+      any start in starts { pairing.rules == changes.applied(change, start) }
+    }
+  }
+
+  claim every pairing in result { is_much_better(pairing.fit, own) }
+  claim every later, pairing in result {
+    every earlier in result[..later] { earlier.is_as_good(pairing.fit, pairing.rules.size) }
+  }
+
+  // No pairing beats the first suggestion. If there's none, no pairing is much better than `own`.
+  claim every change in listed {
+    every start in starts {
+      if fit_of(changes.applied(change, start), all, summary) is some(other) {
+        match result.first() {
+          some(first) => first.is_as_good(other, changes.applied(change, start).size)
+          none => not is_much_better(other, own)
+        }
+      }
+    }
+  }
+
   if own.disagreeing == 0 { return [] }
   cores
     .map(listed, change => best_pairing(change, starts, all, summary))

@@ -1,5 +1,6 @@
 #!/bin/sh
-# Searches many records for a known recipe. awk makes the records, and works out the table by itself.
+# Searches many records for a known recipe, and then has a missing rule suggested. awk makes the
+# records, and works out the table by itself.
 # Set RECORDS for a larger run.
 set -eu
 
@@ -60,3 +61,33 @@ done
 
 "$PROGRAM" rerun records.csv table.csv recipe.json > rerun
 head -n "$(wc -l < rerun)" searched | diff - rerun
+
+# Without the question about canceled grants, suggest has to find that rule.
+cat > lacking.json <<END
+{
+  "table": {"rows": ["Program"], "columns": "Year", "years": "Year", "unit": "thousands"},
+  "always": [{"sum": "amount"}],
+  "choices": {
+    "Which date?": {"award": [{"date": "awarded"}], "payment": [{"date": "paid"}]},
+    "Which year?": {"calendar": [], "fiscal": [{"fiscal_year": {"starts": 4, "named_by": "start"}}]},
+    $(leave_out kind K2)
+  }
+}
+END
+
+"$PROGRAM" suggest records.csv table.csv lacking.json --out suggested.json > suggested
+tail -n +3 suggested > rest
+diff - rest <<END
+Suggestion 1: 2190 of 2190 agree
+  Add up amount.
+  Take the year from paid.
+  Start each year in April, and name it by its start.
+  Leave out records whose kind is "K2".
+  New: Leave out records whose status is "canceled".
+
+Changes tried: 76
+Combinations tried: all 8
+END
+
+"$PROGRAM" rerun records.csv table.csv suggested.json > rerun
+grep -qF 'agree: 2190 of 2190' rerun

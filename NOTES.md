@@ -75,8 +75,8 @@
   records, even those in withheld cells, though it sways no figure or score.
 - A missing row is named by a record's labels after `relabel` and `others_under`, so it may be one
   such as South / Other. A record whose column or year isn't in the table names no row.
-- When more than half the published cells disagree, the search says to try `suggest`, straight after
-  `Combinations tried` and before any spelling warning.
+- The search's advice to try `suggest` comes straight after `Combinations tried`, and before any
+  spelling warning. `suggest` gives no such warnings itself.
 - Suggestions, and a change's pairings, are ranked by fit and then by fewest rules, not counting a
   rule that was replaced. Then they go by the list of changes (columns left to right, values as first
   seen, months from January, start before end), and then by the order of the search's combinations.

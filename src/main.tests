@@ -601,6 +601,7 @@ test "a record that's left out isn't named as having no place" with scenarios {
 const demo_grants: [u8] = embed "../demo/grants.csv"
 const demo_table: [u8] = embed "../demo/table.csv"
 const demo_choices: [u8] = embed "../demo/choices.json"
+const demo_fewer_choices: [u8] = embed "../demo/fewer_choices.json"
 const demo_report: [u8] = embed "../demo/report.txt"
 
 // The demo's table was made by payment date and fiscal year, without canceled grants, and with
@@ -963,5 +964,28 @@ test "whatever fails, the recipe is the old one or the suggested one" with scena
   with_tool(() => {
     write_inputs(some_canceled, without_canceled, only_dates)
     check_all_or_nothing("{suggest_command} --out recipe")
+  })
+}
+
+test "the demo's missing question is suggested, as README.md shows" with scenarios {
+  stdout = """
+    With your choices, 8 of 13 published cells agree.
+
+    Suggestion 1: 11 of 13 agree
+      Add up amount.
+      Take the year from payment_date.
+      Start each year in April, and name it by its start.
+      New: Leave out records whose status is "Canceled".
+
+    Changes tried: 43
+    Combinations tried: all 8
+
+    """
+
+  with_tool(() => {
+    write_file("grants", demo_grants)
+    write_file("totals", demo_table)
+    write_file("choices", demo_fewer_choices)
+    expect run_command(suggest_command) == CommandResult { exit_code: 1, stdout }
   })
 }

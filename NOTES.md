@@ -78,8 +78,9 @@
 - The search's advice to try `suggest` comes straight after `Combinations tried`, and before any
   spelling warning. `suggest` gives no such warnings itself.
 - Suggestions, and a change's pairings, are ranked by fit and then by fewest rules, not counting a
-  rule that was replaced. Then they go by the list of changes (columns left to right, values as first
-  seen, months from January, start before end), and then by the order of the search's combinations.
+  rule that was replaced. Then they go by the list of changes (columns left to right, values as
+  first seen, months from January, start before end), and then by the order of the search's
+  combinations.
 - A change spells its column and value as the records first do, without surrounding spaces. Whether
   a column holds dates goes by the choices' `dates`.
 - `suggest` refuses an `--out` that's one of its inputs, even if it would have had nothing to save.

@@ -862,7 +862,8 @@ test "suggest exits with 0 if the choices already fit" with scenarios {
   with_tool(
     () => expect run_command(suggest_command) == CommandResult {
       exit_code: 0,
-      stdout: "With your choices, 5 of 5 published cells agree.\n\nNo single change fits much better.\n\n"
+      stdout: "With your choices, 5 of 5 published cells agree.\n\n"
+        + "No single change fits much better.\n\n"
         + "Changes tried: 77\nCombinations tried: all 8\n",
     }
   )

@@ -1,14 +1,11 @@
 # Notes
 
 ## Open questions
-- **May a suggestion name an amount from a withheld cell?** The list of changes goes by all the
-  records, and a column of amounts with up to 20 values gives changes like any other. Say a withheld
-  cell has one grant, of 558, and the published total leaves it out. Then one suggestion is `Leave
-  out records whose amount is "558"`, and a reader could guess that this is the withheld figure.
-  Here it's shown. The alternative is no `leave_out` or `keep_only` for a column of amounts.
-- **Should a `sum` take the place of `count_records` or `count_distinct`?** Here it only takes the
-  place of another `sum`, and clashes with those two. So if the choices only count, adding up a
-  column is never suggested.
+- **May `--cell` list a withheld cell, or a total over one?** A reader could add up the withheld
+  figure from either list, which rules 3 and 8 forbid. And a total's list without those records
+  would break rule 12. So here both are refused, even if the total agrees. The totals are those that
+  the report would mark `not shown`, such as the demo's Total / 2021. The alternative is an
+  exception to rules 3 and 8, perhaps by an option for staff.
 
 ## Rules that must always hold
 1. One recipe counts the whole table, and rerunning it gives exactly the figures that I was shown.
@@ -28,6 +25,8 @@
 9. No record is in two cells, unless one is a total.
 10. A suggestion's rules, when rerun, make exactly as many cells agree as it says.
 11. No pairing that was tried fits better than the first suggestion.
+12. A cell's list has just the records that the recipe counts in it, each once, so I can work out its
+    figure from them.
 
 ## Other rules
 - The best fit has the fewest cells that disagree, and then the smallest sum of their differences. So
@@ -58,8 +57,8 @@
   from any parts of that subtotal that are published.
 - Without `rounded_to`, 12 is rounded to ones and 12.0 to tenths. So a table whose trailing zeros
   were dropped by a spreadsheet needs `rounded_to`.
-- Exact totals aren't shown, since subtraction would give a withheld cell exactly. The exception is
-  a cell that's marked as exactly zero, and isn't.
+- A report shows no exact totals, since subtraction would give a withheld cell exactly. The exception
+  is a cell that's marked as exactly zero, and isn't.
 - A combination whose rules clash, or leave something unsaid, stops the search. It isn't skipped.
   Subtracting the same column twice is a clash. It stops `suggest` too, which only skips a pairing
   that its own change makes clash.
@@ -69,7 +68,8 @@
 - A table with no published figure is refused. So is one with a blank label, other than a row's
   blank that reads as a total.
 - The search saves its recipe even if cells disagree, and replaces any earlier file of that name.
-- A rerun on files that differ from the search's says so first, and carries on.
+- A rerun on files that differ from the search's says so first, and carries on. With `--cell`, it
+  says so on standard error, and only if the cell is listed.
 - The report names up to 10 values under each heading that the table has no place for, and any value
   that an `is` in the choices names but no record has. That spelling warning looks at all the
   records, even those in withheld cells, though it sways no figure or score.
@@ -84,3 +84,12 @@
 - A change spells its column and value as the records first do, without surrounding spaces. Whether
   a column holds dates goes by the choices' `dates`.
 - `suggest` refuses an `--out` that's one of its inputs, even if it would have had nothing to save.
+- `suggest` lists no `leave_out` or `keep_only` for a column that any tried combination adds up or
+  subtracts. Other columns of numbers keep theirs, even one that a suggested `sum` would add up.
+- A suggested `sum` takes the place of another `sum` only. So choices that only count never get one.
+- `--cell` goes by the whole name, so the spaces around each `/` matter, and a year is written as the
+  table has it. A line break in a label can be given as it is, or as the list of differences has it.
+- Whatever stops `--cell`, the message begins with the name that was asked for.
+- A cell's list keeps each value's spaces, control characters and any leading `=`, but not the file's
+  byte-order mark. A value is quoted if it has a comma, a quote or a line break, if it begins with
+  a byte-order mark, or if it's `\.` alone on its line.

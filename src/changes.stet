@@ -1,14 +1,16 @@
 // The changes that `suggest` tries. Each is one rule that the choices may have lacked.
 import ./conditions { Condition }
 import ./plans { Rule }
-import ./published { Heading }
+import ./published { Heading, is_same_name }
 import ./records { Need, Profile }
 import ./years { YearStyle }
 
-// Lists every change, in the order that breaks ties.
-pub fn list(columns: [Profile], headings: [Heading]) -> List<Rule> {
-  var all = single_values(columns, at_least: 2).map(condition => Rule.leave_out(condition))
-    + single_values(columns, at_least: 3).map(condition => Rule.keep_only(condition))
+// Lists every change, in the order that breaks ties. No condition names a value of a `summed`
+// column, since that could be a withheld cell's figure.
+pub fn list(columns: [Profile], headings: [Heading], summed: [Text]) -> List<Rule> {
+  unsummed = columns.filter(column => not summed.any(name => is_same_name(name, column.name)))
+  var all = single_values(unsummed, at_least: 2).map(condition => Rule.leave_out(condition))
+    + single_values(unsummed, at_least: 3).map(condition => Rule.keep_only(condition))
   if headings.first_where(heading => heading.is_years) is some(heading) {
     all += columns.filter(column => column.has_dates()).map(column => Rule.date(column.name))
     all += year_styles(heading).map(style => Rule.fiscal_year(style))

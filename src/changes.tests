@@ -1,9 +1,9 @@
 import ./published { Layout }
 
-fn changes_for(record_text: Str, year: Text? = none) -> List<Rule> {
+fn changes_for(record_text: Str, year: Text? = none, summed: [Text] = []) -> List<Rule> {
   layout = Layout { columns: "Year", years: if year is none { none } else { "Year" } }
   summary = published.read("{year else "All"}\n1", layout)
-  list(records.survey(record_text, :year_first), summary.headings)
+  list(records.survey(record_text, :year_first), summary.headings, summed)
 }
 
 fn having(column: Str, value: Str) -> Condition { Condition { column, values: [value] } }
@@ -34,6 +34,19 @@ test "a column of more than 20 values gives no condition" {
   twenty = "id\n" + List.filled_by(20, at => "G{at}\n").join("")
   expect changes_for(twenty).size == 41
   expect changes_for(twenty + "G20") == [Rule.once_per("id")]
+}
+
+test "a column that's summed loses its conditions, and nothing else" {
+  expect changes_for("Fee,code\n5,1\n6,2\n7,2", summed: [" fee "]) == [
+    Rule.leave_out(having("code", "1")),
+    :leave_out(having("code", "2")),
+    :sum("Fee"),
+    :sum("code"),
+    :subtract("Fee"),
+    :subtract("code"),
+    :once_per("Fee"),
+    :once_per("code"),
+  ]
 }
 
 test "a table with years adds each column of dates, and each month" {

@@ -697,7 +697,7 @@ const canceled_suggestions = """
     Take the year from paid.
     New: Keep only records whose status is "Paid".
 
-  Changes tried: 92
+  Changes tried: 76
   Combinations tried: all 2
 
   """
@@ -736,7 +736,7 @@ test "a suggested fiscal year takes the place of the one in the choices" with sc
       Take the year from paid.
       New: Start each year in October, and name it by its end.
 
-    Changes tried: 84
+    Changes tried: 66
     Combinations tried: all 1
 
     """
@@ -847,7 +847,7 @@ test "a suggested sum is paired with the answers that suit it" with scenarios {
       Subtract refund.
       New: Add up paid_amount.
 
-    Changes tried: 64
+    Changes tried: 46
     Combinations tried: all 8
 
     """
@@ -858,13 +858,42 @@ test "a suggested sum is paired with the answers that suit it" with scenarios {
   })
 }
 
+test "suggest has no condition for a column that a tried combination sums" with scenarios {
+  records = "Program,amount,refund,code\nArts,100,0,1\nArts,40,5,2\nSport,200,10,1\nSport,40,5,2\n"
+  offered = `{"table": {"rows": ["Program"]}, "always": [{"sum": "Amount"}], `
+    + `"choices": {"Net of refunds?": {"no": [], "yes": [{"subtract": "refund"}]}}}`
+  stdout = """
+    With your choices, 0 of 3 published cells agree.
+
+    Suggestion 1: 3 of 3 agree
+      Add up Amount.
+      New: Leave out records whose code is "2".
+
+    Suggestion 2: 3 of 3 agree
+      Add up Amount.
+      New: Use only the earliest record for each Program.
+
+    Changes tried: 14
+    Combinations tried: all 2
+
+    """
+
+  with_tool(() => {
+    write_inputs(records, "Program,Amount\nArts,100\nSport,200\nTotal,300\n", offered)
+    expect run_command(suggest_command) == CommandResult { exit_code: 0, stdout }
+
+    // The one combination that's within this limit subtracts nothing, so refund has its six.
+    expect run_command("{suggest_command} --limit 1").stdout.contains("Changes tried: 20\n")
+  })
+}
+
 test "suggest exits with 0 if the choices already fit" with scenarios {
   with_tool(
     () => expect run_command(suggest_command) == CommandResult {
       exit_code: 0,
       stdout: "With your choices, 5 of 5 published cells agree.\n\n"
         + "No single change fits much better.\n\n"
-        + "Changes tried: 77\nCombinations tried: all 8\n",
+        + "Changes tried: 67\nCombinations tried: all 8\n",
     }
   )
 }

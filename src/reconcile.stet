@@ -289,7 +289,7 @@ pub fn suggest(
 
   done = run_search(record_file, table_file, choice_file, limit)
   columns = record_file.parse(text => records.survey(text, done.offered.dates))
-  listed = changes.list(columns, done.summary.headings)
+  listed = changes.list(columns, done.summary.headings, search.summed_columns(done.tried))
   var needs = search.needs(done.tried)
   needs.extend(listed.filter_map(changes.need_of))
   all = record_file.parse(text => records.read(text, needs, done.offered.dates))

@@ -698,7 +698,7 @@ fn rule_for(kind: Str, column: Str, value: Str? = none) -> Text {
 }
 
 // There are too few grants for a column to have over 20 values.
-fn model_changes(world: World) -> List<Text> {
+fn model_changes(world: World, starts: [List<Text>]) -> List<Text> {
   rows = records_file(world.grants).text.lines().map(line => line.split(',').map(cell => copy cell))
   columns = List.filled_by(rows[0].size, at => {
     (copy rows[0][at], Set.of(rows[1..].map(row => copy row[at])).keys())
@@ -707,6 +707,12 @@ fn model_changes(world: World) -> List<Text> {
   var listed = List<Text>()
   for (kind, fewest) in [("leave_out", 2), ("keep_only", 3)] {
     for (name, values) in columns {
+      if starts.any(
+        rules => rules.has(rule_for("sum", name)) or rules.has(rule_for("subtract", name))
+      ) {
+        continue
+      }
+
       if values.size >= fewest { listed += values.map(value => rule_for(kind, name, value)) }
     }
   }
@@ -771,7 +777,7 @@ fn check_suggestions(world: World, summary: Input) {
   grants = records_file(world.grants)
   starts = world.ways().first_items(world.limit()).map(way => world.rules_of(way))
   own = best_first(starts.filter_map(rules => world.rerun_of(rules, grants, summary)))[0]
-  listed = model_changes(world)
+  listed = model_changes(world, starts)
   pairings = listed.map(change => {
     starts.filter_map(rules => world.rerun_of(with_change(rules, change), grants, summary))
   })

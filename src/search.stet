@@ -39,6 +39,16 @@ pub fn needs(tried: [Candidate]) -> Set<Need> {
   all
 }
 
+// Returns each column that any of them adds up or subtracts.
+pub fn summed_columns(tried: [Candidate]) -> List<Text> {
+  var columns = Set<Text>()
+  for candidate in tried {
+    if candidate.plan.measure is :sum(sum) { columns.extend([sum.column] + sum.less) }
+  }
+
+  columns.keys()
+}
+
 pub data Trial { combination: Combination, fit: Fit }
 
 pub fn try_all(tried: [Candidate], all: Records, summary: Table) -> List<Trial> {

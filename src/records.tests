@@ -164,3 +164,21 @@ test "a column has amounts or dates if every value can be read, and one isn't bl
     expect not neither.has_amounts() and not neither.has_dates()
   }
 }
+
+test "an excerpt has each value as it was, quoted only where that's needed" {
+  text = "\u{feff} a ,\"b\"\r\n\"one\", =1 \r\n\r\n , \r\nskipped,\r\n\"x\r\ny\",\"\"\"q\"\", r\"\r\n,last"
+  expect excerpt(text, [0, 2, 3]) == " a ,b\none, =1 \n\"x\r\ny\",\"\"\"q\"\", r\"\n,last\n"
+  expect excerpt(text, []) == " a ,b\n"
+}
+
+test "an excerpt counts records as reading does, whatever they hold" (rows: List<(Text, Text)>) {
+  quoted = rows.map(((a, b)) => "\"{a.replace("\"", "\"\"")}\",\"{b.replace("\"", "\"\"")}\"\r\n")
+  text = "a,b\r\n" + quoted.join("")
+  ids = read_column(text, :id).coded(Need { column: "a", kind: :id })
+  filled = rows.filter(((a, b)) => not a.is_blank() or not b.is_blank())
+  expect ids.codes.size == filled.size
+  for at, (a, b) in filled {
+    expect csv.rows(excerpt(text, [at]), ',') == [["a", "b"], [a, b]]
+    expect ids.spelling(at) == unicode.trim(a)
+  }
+}

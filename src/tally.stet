@@ -52,6 +52,17 @@ proof fn same_records(
   if count > 0 { same_records(placement, plan, all, summary, at, count - 1) }
 }
 
+// Returns the position of each record that's counted in one of the table's cells, in file order.
+pub fn records_in(plan: Plan, all: Records, summary: Table, cell: Size) -> List<Size> {
+  placement = place_records(plan, all, summary)
+  var inside = List<Size>()
+  for record in 0..all.size {
+    if placement.cells(record).has(cell) { inside.push(record) }
+  }
+
+  inside
+}
+
 // Returns the values that counted records have under a heading, but that the table has no label
 // for. A blank is "".
 pub fn unlisted(plan: Plan, all: Records, summary: Table, heading: Size) -> List<Text> {

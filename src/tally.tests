@@ -169,3 +169,11 @@ test "rules that don't add up to one way of counting are refused" {
   expect counted(awards + `, {"group": {"heading": "Year", "by": "fund"}}`)
     == `"Year" holds years, which come from the "date" rule`
 }
+
+test "a cell's records are those that count in it, even with a blank amount or id" {
+  summary = published.read(grid, by_year)
+  plan = Plan(json.decode<List<Rule>>("[{awards}, \{\"once_per\": \"id\"}]"), summary.headings)
+  all = records.read(grants, Set.of(plan.needs()), :year_first)
+  expect List.filled_by(9, cell => records_in(plan, all, summary, cell))
+    == [[0], [2], [0, 2], [], [3, 5], [3, 5], [0], [2, 3, 5], [0, 2, 3, 5]]
+}

@@ -29,7 +29,12 @@ data SuggestOptions {
   limit: Limit = 10_000,  // try each change with at most N combinations, simplest first
 }
 
-data RerunOptions { record_file: cli.File, table_file: cli.File, recipe_file: cli.File }
+data RerunOptions {
+  record_file: cli.File,
+  table_file: cli.File,
+  recipe_file: cli.File,
+  cell: Text?,  // print this cell's records as CSV, and exit with 0 even if it disagrees
+}
 
 Command is cli.Cli
 
@@ -51,6 +56,7 @@ RerunOptions is cli.Cli {
   record_file as "RECORDS"
   table_file as "TABLE"
   recipe_file as "RECIPE"
+  cell as "--cell NAME"
 }
 
 // All that's ever written is the recipe that has just been found or suggested.
@@ -107,10 +113,33 @@ fn suggest_and_save(options: SuggestOptions) -> Findings {
   suggested.findings
 }
 
+fn print_cell(options: RerunOptions, name: Str) {
+  listed = reconcile.list_cell(
+    read_input(options.record_file),
+    read_input(options.table_file),
+    read_input(options.recipe_file),
+    name,
+  ) catch e {
+    reason = match e {
+      Problem(found) => found
+      io.Error(failure) => Problem(failure.unquoted())
+    }
+
+    fail reason.within("can't list \"{name}\"")
+  }
+
+  for line in listed.notice.lines() { io.print_error(line) }
+  io.with_stdout(add => add(listed.csv))
+}
+
 fn run(command: Command) -> u8 {
   findings = match command {
     :search(options) => search_and_save(options)
     :suggest(options) => suggest_and_save(options)
+    :rerun(options) if options.cell is some(name) => {
+      print_cell(options, name)
+      return 0
+    }
     :rerun(options) => reconcile.rerun(
       read_input(options.record_file),
       read_input(options.table_file),

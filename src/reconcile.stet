@@ -4,6 +4,7 @@ import ./changes
 import ./choices { Choices, Limit }
 import ./counting
 import ./fit { Fit, Outcome, Verdict }
+import ./listing
 import ./plans { Plan }
 import ./problem { Problem }
 import ./published { Layout, Table }
@@ -32,6 +33,23 @@ fn decode<T: Json + Owned>(text: Str) -> T {
 fn read_table(table_file: Input, layout: Layout, layout_file: Input) -> Table {
   layout.check() catch e { fail e.within(layout_file.name) }
   table_file.parse(text => published.read(text, layout))
+}
+
+// All that a rerun reads.
+data Loaded { recipe: Recipe, summary: Table, plan: Plan, all: Records }
+
+fn load(record_file: Input, table_file: Input, recipe_file: Input) -> Loaded {
+  recipe = recipe_file.parse(text => decode<Recipe>(text))
+  summary = read_table(table_file, recipe.layout, recipe_file)
+  plan = recipe.plan(summary) catch e { fail e.within(recipe_file.name) }
+  all = record_file.parse(text => records.read(text, Set.of(plan.needs()), recipe.dates))
+  Loaded { recipe, summary, plan, all }
+}
+
+// Returns "" unless the recipe was found with other files.
+fn changed_notice(recipe: Recipe, record_file: Input, table_file: Input) -> Text {
+  before = recipe.found_with else return ""
+  report.changed_text(before, Fingerprints.of(record_file.text, table_file.text))
 }
 
 pub data Findings { text: Text, fit: Fit }
@@ -79,10 +97,7 @@ pub fn rerun(record_file: Input, table_file: Input, recipe_file: Input) -> Findi
     last recipes.outcomes returned counted and result.fit == Fit.of(counted)
   }
 
-  recipe = recipe_file.parse(text => decode<Recipe>(text))
-  summary = read_table(table_file, recipe.layout, recipe_file)
-  plan = recipe.plan(summary) catch e { fail e.within(recipe_file.name) }
-  all = record_file.parse(text => records.read(text, Set.of(plan.needs()), recipe.dates))
+  Loaded { recipe, summary, plan, all } = load(record_file, table_file, recipe_file)
   judged = recipes.outcomes(plan, all, summary)
   verdicts = fit.verdicts(judged, tally.revealing_totals(plan, summary))
   prove every cell in summary.cells {
@@ -98,9 +113,8 @@ pub fn rerun(record_file: Input, table_file: Input, recipe_file: Input) -> Findi
     report.unlisted_text(summary.headings[at].name, tally.unlisted(plan, all, summary, at))
   })
 
-  now = Fingerprints.of(record_file.text, table_file.text)
   sections = [
-    recipe.found_with.map(before => report.changed_text(before, now)) else "",
+    changed_notice(recipe, record_file, table_file),
     report.recipe_text(recipe),
     report.figures_text(verdicts, summary),
     report.verdict_text(verdicts, summary),
@@ -110,6 +124,18 @@ pub fn rerun(record_file: Input, table_file: Input, recipe_file: Input) -> Findi
   Findings {
     text: sections.filter(section => not section.is_empty()).join("\n"),
     fit: Fit.of(judged),
+  }
+}
+
+pub data Listing { csv: Text, notice: Text }
+
+// Lists the records that the recipe counts in the cell with this name.
+pub fn list_cell(record_file: Input, table_file: Input, recipe_file: Input, name: Str) -> Listing {
+  Loaded { recipe, summary, plan, all } = load(record_file, table_file, recipe_file)
+  cell = listing.cell_to_list(name, plan, summary)
+  Listing {
+    csv: records.excerpt(record_file.text, tally.records_in(plan, all, summary, cell)),
+    notice: changed_notice(recipe, record_file, table_file),
   }
 }
 

@@ -81,6 +81,9 @@ fn aligned(rows: [List<Text>], label_count: Size) -> Text {
   unicode.format_table(rows, alignments).lines().map(row => "  {row.trim_end()}\n").join("")
 }
 
+// Returns the text as `aligned` writes it, which is without control characters or direction marks.
+pub fn as_in_table(text: Str) -> Text { unicode.format_table([[text]], []).trim_end() }
+
 // The whole table, with the figures that the recipe gives.
 pub fn figures_text(told: [Verdict], summary: Table) -> Text {
   label_count = summary.row_heading_count

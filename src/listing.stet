@@ -1,0 +1,35 @@
+// Which cell a name stands for, and whether its records may be listed.
+import unicode
+import ./plans { Plan }
+import ./problem { Problem }
+import ./published { Table }
+import ./report
+import ./tally
+
+// A name may be typed as the table has it, or copied from the list of differences.
+fn key_of(name: Str) -> Text { unicode.name_key(report.as_in_table(unicode.trim(name))) }
+
+// Returns the position of the one cell with this name.
+fn find_cell(name: Str, summary: Table) -> Size {
+  key = key_of(name)
+  fits = summary.cells.map(cell => key_of(cell.name) == key)
+  count = fits.count(is_named => is_named)
+  if count > 1 { fail Problem("{count} cells have that name") }
+  fits.find(true)
+    else fail Problem("no cell has that name. The first is \"{summary.cells[0].name}\"")
+}
+
+// Returns the position of the cell. Fails if a withheld figure could be added up from its records.
+// That goes by the table and the plan alone, so a refusal tells nothing of the records either.
+pub fn cell_to_list(name: Str, plan: Plan, summary: Table) -> Size {
+  at = find_cell(name, summary)
+  if summary.cells[at].figure is none {
+    fail Problem("it's withheld, and its records would give its figure away")
+  }
+
+  if tally.revealing_totals(plan, summary)[at] {
+    fail Problem("it's a total whose records could give away a withheld cell")
+  }
+
+  at
+}

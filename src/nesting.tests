@@ -167,11 +167,15 @@ fn World.table_text(self, official: fn(Spot) -> Int) -> Text {
   text
 }
 
+fn World.records_text(self) -> Text {
+  lines = @grants.map(grant => "{joined(grant.spot, ",")},{grant.amount}\n")
+  "{@headings.join(",")},amount\n{lines.join("")}"
+}
+
 // The lines that a rerun prints, without their padding.
 fn World.report(self, table_text: Str) -> List<Text> {
-  lines = @grants.map(grant => "{joined(grant.spot, ",")},{grant.amount}\n")
   findings = reconcile.rerun(
-    Input { name: "records", text: "{@headings.join(",")},amount\n{lines.join("")}" },
+    Input { name: "records", text: @records_text() },
     Input { name: "table", text: table_text },
     Input { name: "recipe", text: @recipe_text() },
   )
@@ -186,17 +190,60 @@ fn World.figures(self, table_text: Str) -> List<Text> {
   @report(table_text).filter(line => not line.is_empty() and not line.starts_with(no_place))
 }
 
+fn World.without_secrets(self) -> World {
+  World { ..self, grants: @grants.filter(grant => @hiding(@spot_of(grant)).is_empty()) }
+}
+
 // No figure can be -1, so every published cell disagrees, and shows all that it ever would.
 test "no figure or difference depends on the grants in withheld cells" (seed: u64) {
   var rng = random.new(seed)
   world = any_world(edit rng)
-  open = World {
-    ..world,
-    grants: world.grants.filter(grant => world.hiding(world.spot_of(grant)).is_empty()),
+  summary = world.table_text(_ => -1)
+  expect world.figures(summary) == world.without_secrets().figures(summary)
+}
+
+// A cell's list, or else why it's refused.
+fn World.listing(self, table_text: Str, spot: Spot) -> Text {
+  listed = reconcile.list_cell(
+    Input { name: "records", text: @records_text() },
+    Input { name: "table", text: table_text },
+    Input { name: "recipe", text: @recipe_text() },
+    joined(spot, " / "),
+  ) catch e {
+    return e.message
   }
 
-  summary = world.table_text(_ => -1)
-  expect world.figures(summary) == open.figures(summary)
+  listed.csv
+}
+
+test "nor does any cell's list, or its refusal" (seed: u64) {
+  set_time_limit(120s)
+  var rng = random.new(seed)
+  world = any_world(edit rng)
+  (open, summary) = (world.without_secrets(), world.table_text(_ => 0))
+  for spot in world.spots() {
+    expect world.listing(summary, spot) == open.listing(summary, spot)
+  }
+}
+
+test "a cell's list adds up to the model's figure, unless that's never shown" (seed: u64) {
+  set_time_limit(120s)
+  var rng = random.new(seed)
+  world = any_world(edit rng)
+  (placed, summary) = (world.placed(), world.table_text(_ => 0))
+  for spot in world.spots() {
+    text = world.listing(summary, spot)
+    if world.withheld.has(spot) {
+      expect text.starts_with("it's withheld")
+    } else if world.is_never_shown(spot) {
+      expect text.starts_with("it's a total")
+    } else {
+      expect text.starts_with("Area,")
+      expect text.lines()[1..]
+          .sum(line => line.cut_last(',').1?.to_int() else panic("it's an amount"))
+        == total_at(spot, placed)
+    }
+  }
 }
 
 // What the report says from its table of figures on, without blank lines.

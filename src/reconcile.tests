@@ -214,8 +214,8 @@ fn World.is_over_secret(self, total: Spot, way: [Text]) -> Bool {
   not way.has("shown") and spots.any(spot => total.covers(spot) and @is_withheld(spot, spots))
 }
 
-// Every cell's exact total, where `way` has the name of an answer to each question.
-fn totals(world: World, way: [Text]) -> List<Int> {
+// Every cell's grants, where `way` has the name of an answer to each question.
+fn grants_by_cell(world: World, way: [Text]) -> List<List<Grant>> {
   spots = world.shape.spots()
   placed = used_grants(world, way).filter_map(grant => {
     own = try spot_of(grant, world, spots, way)
@@ -224,10 +224,15 @@ fn totals(world: World, way: [Text]) -> List<Int> {
   })
 
   spots.map(spot => {
-    inside = placed.filter_map(((grant, own, secrets)) => {
+    placed.filter_map(((grant, own, secrets)) => {
       if spot.covers(own) and not secrets.any(secret => spot.covers(secret)) { grant } else { none }
     })
+  })
+}
 
+// Every cell's exact total.
+fn totals(world: World, way: [Text]) -> List<Int> {
+  grants_by_cell(world, way).map(inside => {
     if way.has("rows") { return inside.size }
     if way.has("ids") {
       return [1, 2, 3, 4, 5].count(id => inside.any(grant => grant.id == id))
@@ -428,6 +433,10 @@ fn choices_file(world: World) -> Input {
     name: "choices",
     text: "\{\"table\": \{{world.layout()}}, \"choices\": \{{questions.join(",")}}}",
   }
+}
+
+fn World.recipe_file(self, rules: [Text]) -> Input {
+  Input { name: "recipe", text: "\{\"table\": \{{@layout()}}, \"always\": [{rules.join(",")}]}" }
 }
 
 // The lines below a title, without their padding or commas.
@@ -690,6 +699,39 @@ test "withholding any one cell changes the totals as in the model" (seed: u64) {
   }
 }
 
+// Of several equal grants, those that count are the first in the file.
+fn World.in_file_order(self, picked: [Grant]) -> List<Grant> {
+  var ordered = List<Grant>()
+  for grant in @grants {
+    if ordered.count(other => other == grant) < picked.count(other => other == grant) {
+      ordered.push(grant)
+    }
+  }
+
+  ordered
+}
+
+test "each cell's list has the model's grants, in file order" (seed: u64) {
+  set_time_limit(120s)
+  world = busy_world(seed)
+  printed = world.printed()
+  if printed.all(cell => cell is :withheld) { return }
+  (grants, summary) = (records_file(world.grants), table_file(world, printed))
+  way = Question.all.map(question => world.true_answer(question).0)
+  recipe = world.recipe_file(world.rules_of(way))
+  spots = world.shape.spots()
+  for cell, inside in grants_by_cell(world, way) {
+    name = world.labels(spots[cell]).join(" / ").lower_ascii()
+    if printed[cell] is :withheld or world.is_over_secret(spots[cell], way) {
+      expect list_cell(grants, summary, recipe, name) fails Problem { .. }
+      continue
+    }
+
+    expect list_cell(grants, summary, recipe, name)
+      == Listing { csv: records_file(world.in_file_order(inside)).text, notice: "" }
+  }
+}
+
 // The rest is a slow model of `suggest`. It writes each pairing out as a recipe, and reruns it.
 
 fn rule_for(kind: Str, column: Str, value: Str? = none) -> Text {
@@ -764,8 +806,7 @@ fn Rerun.of(findings: Findings) -> Rerun {
 
 // Returns none if the rules are refused.
 fn World.rerun_of(self, rules: [Text], grants: Input, summary: Input) -> Rerun? {
-  text = "\{\"table\": \{{@layout()}}, \"always\": [{rules.join(",")}]}"
-  Rerun.of(rerun(grants, summary, Input { name: "recipe", text }) catch _ { return none })
+  Rerun.of(rerun(grants, summary, @recipe_file(rules)) catch _ { return none })
 }
 
 fn best_first(reruns: [Rerun]) -> List<Rerun> {

@@ -1,5 +1,6 @@
 // Which cell a name stands for, and whether its records may be listed.
 import unicode
+import ./counting
 import ./plans { Plan }
 import ./problem { Problem }
 import ./published { Table }
@@ -9,11 +10,18 @@ import ./tally
 // A name may be typed as the table has it, or copied from the list of differences.
 fn key_of(name: Str) -> Text { unicode.name_key(report.as_in_table(unicode.trim(name))) }
 
-// Returns the position of the one cell with this name.
+// Whether the cell at this position has the name, and no other does.
+pub spec fn is_named(name: Str, at: Int, summary: Table) -> Bool {
+  0 <= at < summary.cells.size
+    and every other, cell in summary.cells { (key_of(cell.name) == key_of(name)) == (other == at) }
+}
+
 fn find_cell(name: Str, summary: Table) -> Size {
+  claim if succeeds { is_named(name, result, summary) }
+
   key = key_of(name)
   fits = summary.cells.map(cell => key_of(cell.name) == key)
-  count = fits.count(is_named => is_named)
+  count = fits.count(is_fit => is_fit)
   if count > 1 { fail Problem("{count} cells have that name") }
   fits.find(true)
     else fail Problem("no cell has that name. The first is \"{summary.cells[0].name}\"")
@@ -22,6 +30,19 @@ fn find_cell(name: Str, summary: Table) -> Size {
 // Returns the position of the cell. Fails if a withheld figure could be added up from its records.
 // That goes by the table and the plan alone, so a refusal tells nothing of the records either.
 pub fn cell_to_list(name: Str, plan: Plan, summary: Table) -> Size {
+  claim if succeeds {
+    is_named(name, result, summary)
+      and summary.cells[result].figure is not none
+      and not counting.could_give_away(plan, summary, summary.cells[result])
+  }
+
+  // A cell that's found is refused for no other reason.
+  claim if fails {
+    every find_cell returned at {
+      summary.cells[at].figure is none or counting.could_give_away(plan, summary, summary.cells[at])
+    }
+  }
+
   at = find_cell(name, summary)
   if summary.cells[at].figure is none {
     fail Problem("it's withheld, and its records would give its figure away")

@@ -114,6 +114,13 @@ fn suggest_and_save(options: SuggestOptions) -> Findings {
 }
 
 fn print_cell(options: RerunOptions, name: Str) {
+  // Nothing but the list is printed, so the CSV stays clean.
+  claim if succeeds {
+    last reconcile.list_cell(_, _, _, given) returned found
+      and given == name
+      and io.printed() == found.csv.bytes
+  }
+
   listed = reconcile.list_cell(
     read_input(options.record_file),
     read_input(options.table_file),

@@ -54,12 +54,19 @@ proof fn same_records(
 
 // Returns the position of each record that's counted in one of the table's cells, in file order.
 pub fn records_in(plan: Plan, all: Records, summary: Table, cell: Size) -> List<Size> {
+  require cell < summary.cells.size
+
+  claim result == counting.records_in(plan, all, summary, summary.cells[cell])
+
   placement = place_records(plan, all, summary)
   var inside = List<Size>()
   for record in 0..all.size {
+    invariant inside == placement.records_in(cell, record)
+
     if placement.cells(record).has(cell) { inside.push(record) }
   }
 
+  proof same_records(placement, plan, all, summary, cell, all.size)
   inside
 }
 

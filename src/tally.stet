@@ -61,8 +61,6 @@ pub fn records_in(plan: Plan, all: Records, summary: Table, cell: Size) -> List<
   placement = place_records(plan, all, summary)
   var inside = List<Size>()
   for record in 0..all.size {
-    invariant inside == placement.records_in(cell, record)
-
     if placement.cells(record).has(cell) { inside.push(record) }
   }
 

@@ -1,6 +1,6 @@
 #!/bin/sh
-# Searches many records for a known recipe, and then has a missing rule suggested. awk makes the
-# records, and works out the table by itself.
+# Searches many records for a known recipe, lists a cell's, and then has a missing rule suggested.
+# awk makes the records, and works out the table and the list by itself.
 # Set RECORDS for a larger run.
 set -eu
 
@@ -61,6 +61,21 @@ done
 
 "$PROGRAM" rerun records.csv table.csv recipe.json > rerun
 head -n "$(wc -l < rerun)" searched | diff - rerun
+
+# P7 has a withheld cell, so its total can't be listed, but P70's can.
+"$PROGRAM" rerun records.csv table.csv recipe.json --cell 'P70 / Total' > listed
+awk -F, 'NR == 1 || ($2 == "P70" && $4 >= "2015-04" && $4 < "2025-04" && $6 == "active" && $7 != "K2")' \
+  records.csv | diff - listed
+code=0
+"$PROGRAM" rerun records.csv table.csv recipe.json --cell 'P7 / Total' > listed 2> refusal || code=$?
+[ "$code" = 2 ] && [ ! -s listed ] || { echo "expected no list and exit code 2, but got $code"; exit 1; }
+grep -qF 'could give away a withheld cell' refusal
+
+# One cell can hold every record.
+printf 'Grants\n1\n' > one.csv
+echo '{"table": {}, "always": ["count_records"]}' > one.json
+"$PROGRAM" rerun records.csv one.csv one.json --cell Grants > listed
+cmp records.csv listed
 
 # Without the question about canceled grants, suggest has to find that rule.
 cat > lacking.json <<END

@@ -1179,3 +1179,19 @@ test "whatever stops a rerun stops --cell, even in another cell's records" with 
       == not_listed("Total", "gone: no such file or folder")
   })
 }
+
+test "the demo's cell is listed, and its total refused, as README.md shows" with scenarios {
+  with_tool(() => {
+    write_file("grants", demo_grants)
+    write_file("totals", demo_table)
+    write_file("choices", demo_choices)
+    expect run_command("search grants totals choices --out recipe").exit_code == 1
+    expect list_cell("Sport / 2023") == listed([
+      "grant_id,program,award_date,payment_date,amount,status",
+      "G136,Sport,2022-11-09,2023-05-16,236935.47,Active",
+      "G141,Sport,2023-09-25,2023-11-29,233867.21,Active",
+      "G142,Sport,2023-11-09,2024-01-16,48945.26,Active",
+    ])
+    expect list_cell("Total / 2021") == not_listed("Total / 2021", is_revealing)
+  })
+}

@@ -25,8 +25,8 @@
 9. No record is in two cells, unless one is a total.
 10. A suggestion's rules, when rerun, make exactly as many cells agree as it says.
 11. No pairing that was tried fits better than the first suggestion.
-12. A cell's list has just the records that the recipe counts in it, each once, so I can work out its
-    figure from them.
+12. A cell's list has just the records that the recipe counts in it, each once, so I can work out
+    its figure from them.
 
 ## Other rules
 - The best fit has the fewest cells that disagree, and then the smallest sum of their differences. So
@@ -57,8 +57,8 @@
   from any parts of that subtotal that are published.
 - Without `rounded_to`, 12 is rounded to ones and 12.0 to tenths. So a table whose trailing zeros
   were dropped by a spreadsheet needs `rounded_to`.
-- A report shows no exact totals, since subtraction would give a withheld cell exactly. The exception
-  is a cell that's marked as exactly zero, and isn't.
+- A report shows no exact totals, since subtraction would give a withheld cell exactly. The
+  exception is a cell that's marked as exactly zero, and isn't.
 - A combination whose rules clash, or leave something unsaid, stops the search. It isn't skipped.
   Subtracting the same column twice is a clash. It stops `suggest` too, which only skips a pairing
   that its own change makes clash.
@@ -87,9 +87,10 @@
 - `suggest` lists no `leave_out` or `keep_only` for a column that any tried combination adds up or
   subtracts. Other columns of numbers keep theirs, even one that a suggested `sum` would add up.
 - A suggested `sum` takes the place of another `sum` only. So choices that only count never get one.
-- `--cell` goes by the whole name, so the spaces around each `/` matter, and a year is written as the
-  table has it. A line break in a label can be given as it is, or as the list of differences has it.
+- `--cell` goes by the whole name, so the spaces around each `/` matter, and a year is written as
+  the table has it. A line break in a label can be given as it is, or as the list of differences has
+  it.
 - Whatever stops `--cell`, the message begins with the name that was asked for.
-- A cell's list keeps each value's spaces, control characters and any leading `=`, but not the file's
-  byte-order mark. A value is quoted if it has a comma, a quote or a line break, if it begins with
-  a byte-order mark, or if it's `\.` alone on its line.
+- A cell's list keeps each value's spaces, control characters and any leading `=`, but not the
+  file's byte-order mark. A value is quoted if it has a comma, a quote or a line break, if it begins
+  with a byte-order mark, or if it's `\.` alone on its line.

@@ -1195,3 +1195,44 @@ test "the demo's cell is listed, and its total refused, as README.md shows" with
     expect list_cell("Total / 2021") == not_listed("Total / 2021", is_revealing)
   })
 }
+
+const by_program = `"rows": ["Program"]`
+
+const bracketed_grants = "program,amount\nArts,10\nArts,(1)\nSport,(12)\nYouth,558\n"
+const footnoted = "Program,Amount\nArts,9\nSport,(12)\nYouth,(1)\n"
+
+test "a footnote mark in place of a figure stops every command" with scenarios {
+  message = `totals: line 4: "(1)" may be a footnote mark, so list it under "withheld", `
+    + "or write it with a minus sign"
+  with_tool(() => {
+    expect search_on(bracketed_grants, footnoted, by_program) == refused(message)
+    expect read_file("found") is none
+    expect run_command(suggest_command) == refused(message)
+    write_file("recipe", `{"table": {"rows": ["Program"]}, "always": [{"sum": "amount"}]}`)
+    expect run_command("rerun grants totals recipe") == refused(message)
+    expect list_cell("Youth") == not_listed("Youth", message)
+  })
+}
+
+test "a footnote mark can be listed as withheld, and other brackets stay negative" with scenarios {
+  stdout = """
+    Recipe
+      Always
+        Add up amount.
+
+    Figures from the records
+      Program    Amount
+      Arts            9
+      Sport         -12
+      Youth    withheld
+
+    Published cells that agree: 2 of 2
+    Withheld cells, which weren't compared: 1
+
+    """
+
+  with_tool(() => {
+    expect search_on(bracketed_grants, footnoted, by_program + `, "withheld": ["(1)"]`)
+      == CommandResult { exit_code: 0, stdout: stdout + tried_one }
+  })
+}

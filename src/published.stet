@@ -152,6 +152,11 @@ fn read_figure(text: Str, layout: Layout) -> Figure? {
 
   claim if succeeds and result is none { is_among(text, layout.withheld) }
 
+  // Nor is what may be a footnote mark, unless staff say that it stands for zero.
+  claim if text.bytes is ['(', '1'..='9', ')'] and not is_among(text, layout.zero) {
+    fails or result is none
+  }
+
   if layout.marks_withheld(text) { return none }
   rounding = layout.rounding
   if is_among(text, layout.zero) { return Figure { value: 0, step: amounts.smallest, rounding } }

@@ -49,6 +49,22 @@ test "a usual marker for a withheld cell can be given to zero, and a number can 
     == ["0 by 0", "withheld", "withheld"]
 }
 
+test "a lone digit in brackets is only read as staff say, and other brackets are negative" {
+  (number, unit) = (each(0..=12), each(Unit.all))
+  (before, after) = each(("", ""), ("$", ""), ("0", ""), ("", "."), ("", ".0"))
+  inside = "{before}{number}{after}"
+  mark = "({inside})"
+  text = ",2021,2022\nArts,1, {mark} \n"
+  layout = Layout { ..by_year(), unit, rounded_to: each(none, 1) }
+  expect figures(text, Layout { ..layout, withheld: [mark] })[1] == "withheld"
+  expect figures(text, Layout { ..layout, zero: [mark] })[1] == "0 by 0"
+  if inside.size == 1 and number > 0 {
+    expect refusal(text, layout).starts_with("line 2: \"{mark}\" may be a footnote mark")
+  } else {
+    expect figures(text, layout) == figures(text.replace(mark, "-{inside}"), layout)
+  }
+}
+
 fn row_label() -> Str { each("Arts", "total", "All", "", " ") }
 
 test "a row's blanks read as the total that they follow, and are otherwise refused" {

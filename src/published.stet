@@ -160,6 +160,12 @@ fn read_figure(text: Str, layout: Layout) -> Figure? {
   if layout.marks_withheld(text) { return none }
   rounding = layout.rounding
   if is_among(text, layout.zero) { return Figure { value: 0, step: amounts.smallest, rounding } }
+  if text.bytes is ['(', '1'..='9', ')'] {
+    fail Problem(
+      "\"{text}\" may be a footnote mark, so list it under \"withheld\", or write it with a minus sign"
+    )
+  }
+
   written = amounts.read(text, layout.unit)
     else fail Problem("\"{text}\" isn't a number, and isn't listed under \"withheld\" or \"zero\"")
   step = layout.rounded_to.map(size => amounts.from_hundredths(size.units)) else written.last_digit

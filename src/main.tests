@@ -1236,3 +1236,54 @@ test "a footnote mark can be listed as withheld, and other brackets stay negativ
       == CommandResult { exit_code: 0, stdout: stdout + tried_one }
   })
 }
+
+test "a misspelled label that others_under takes in is named" with scenarios {
+  records = """
+    program,status,amount
+    Arts,Paid,10
+    Youth & Family,Paid,558
+    Music,Paid,3
+    MUSIC,Paid,1
+    ,Paid,2
+    Dance,Canceled,70
+    Opera,Paid,5
+    """
+
+  summary = "Program,Amount\nArts,15\nYouth and Family,x\nOther,6\n"
+  rules = [
+    `{"leave_out": {"column": "status", "is": ["canceled"]}}`,
+    `{"relabel": {"heading": "Program", "from": ["Opera"], "to": "Arts"}}`,
+    other_programs,
+  ]
+
+  stdout = """
+    Recipe
+      Always
+        Add up amount.
+        Leave out records whose status is "canceled".
+        Count Program "Opera" as "Arts".
+        Count any Program that the table doesn't list as "Other".
+
+    Figures from the records
+      Program             Amount
+      Arts                    15
+      Youth and Family  withheld
+      Other                  564 !
+
+    Published cells that agree: 1 of 2
+    Withheld cells, which weren't compared: 1
+
+    Cells that still disagree (marked ! above)
+      Cell   Published  From the records  Difference
+      Other          6               564        +558
+
+    Counted as "Other", under Program: (blank), Music, Youth & Family
+
+    """
+
+  with_tool(() => {
+    expect search_on(records, summary, by_program, rules)
+      == CommandResult { exit_code: 1, stdout: stdout + tried_one }
+    expect run_command("rerun grants totals found") == CommandResult { exit_code: 1, stdout }
+  })
+}

@@ -1287,3 +1287,19 @@ test "a misspelled label that others_under takes in is named" with scenarios {
     expect run_command("rerun grants totals found") == CommandResult { exit_code: 1, stdout }
   })
 }
+
+test "others_under names up to 100 labels and counts the rest, even if its cell is withheld"
+    with scenarios {
+  count = each(0, 1, 11, 100, 101, 250)
+  names = List.filled_by(count, at => "P{at.zero_pad(3)}")
+  records =
+    "program,amount\nArts,1\nother,1\n" + names.reversed().map(name => "{name},1\n").join("")
+  summary = "Program,Amount\nArts,1\nOther,{each("x", "0")}\n"
+  rule = `{"others_under": {"heading": "program", "label": "OTHER"}}`
+  more = if count > 100 { ", and {count - 100} more" } else { "" }
+  line = `Counted as "OTHER", under Program: ` + names.first_items(100).join(", ") + more
+  with_tool(() => {
+    printed = search_on(records, summary, by_program, [rule]).stdout.lines().map(one => copy one)
+    expect printed.filter(one => one.contains(", under ")) == List.filled(Int(count > 0), line)
+  })
+}

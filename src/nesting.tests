@@ -92,11 +92,16 @@ fn World.lists(self, name: Name, heading: Int) -> Bool {
 
 fn World.starts_a_row(self, names: [Name]) -> Bool { @rows.any(row => row.starts_with(names)) }
 
+// A grant's label under one heading, before any `others_under`.
+fn World.own_name(self, grant: Grant, heading: Int) -> Name {
+  if grant.spot[heading] is :blue and @relabeled.has(heading) { :red } else { grant.spot[heading] }
+}
+
 // Where a grant is counted.
 fn World.spot_of(self, grant: Grant) -> Spot {
   var spot = Spot()
-  for at, given in grant.spot {
-    own = if given is :blue and @relabeled.has(at) { Name.red } else { given }
+  for at in 0..grant.spot.size {
+    own = @own_name(grant, at)
     is_left_over = not @starts_a_row(spot + [own]) and @starts_a_row(spot + [Name.other])
     is_other = @with_others.has(at) and (is_left_over or not @lists(own, at))
     spot.push(if is_other { :other } else { own })
@@ -184,10 +189,13 @@ fn World.report(self, table_text: Str) -> List<Text> {
 }
 
 const no_place = "In the records but not the table"
+const taken_in = `Counted as "other"`
+
+fn gives_names(line: Str) -> Bool { line.starts_with(no_place) or line.starts_with(taken_in) }
 
 // The report, apart from the lines that only give names.
 fn World.figures(self, table_text: Str) -> List<Text> {
-  @report(table_text).filter(line => not line.is_empty() and not line.starts_with(no_place))
+  @report(table_text).filter(line => not line.is_empty() and not gives_names(line))
 }
 
 fn World.without_secrets(self) -> World {
@@ -308,29 +316,39 @@ fn World.has_room_for(self, row: [Name]) -> Bool {
   @rows.any(holder => covers(holder, row) and @rows.count(part => covers(holder, part)) == 1)
 }
 
-fn naming_line(heading: Str, names: Set<Text>) -> List<Text> {
+fn naming_line(start: Str, heading: Str, names: Set<Text>) -> List<Text> {
   if names.is_empty() { return [] }
-  more = if names.size > 10 { ", and {names.size - 10} more" } else { "" }
-  ["{no_place}, under {heading}: {names.keys().sorted().first_items(10).join(", ")}{more}"]
+  most = if start == taken_in { 100 } else { 10 }
+  more = if names.size > most { ", and {names.size - most} more" } else { "" }
+  ["{start}, under {heading}: {names.keys().sorted().first_items(most).join(", ")}{more}"]
 }
 
-test "every grant that has no row is named, by its label or else by its row" (seed: u64) {
+test "every unlisted label is named, even if it's counted, and so is every missing row" (
+  seed: u64,
+) {
   var rng = random.new(seed)
   world = any_world(edit rng)
   depth = world.headings.size - 1
   var labels = List.filled(depth + 1, Set<Text>()), rows = Set<Text>()
   for grant in world.grants {
+    for at in 0..=depth {
+      own = world.own_name(grant, at)
+      if not world.lists(own, at) { labels[at].add(own.name) }
+    }
+
     spot = world.spot_of(grant)
-    unlisted = List.filled_by(spot.size, at => at).filter(at => not world.lists(spot[at], at))
-    for at in unlisted { labels[at].add(spot[at].name) }
-    if unlisted.is_empty() and not world.has_room_for(spot[..depth]) {
+    is_listed = every at, name in spot { world.lists(name, at) }
+    if is_listed and not world.has_room_for(spot[..depth]) {
       rows.add(joined(spot[..depth], " / "))
     }
   }
 
   var expected = List<Text>()
-  for at, heading in world.headings { expected.append(naming_line(heading, labels[at])) }
-  expected.append(naming_line(world.headings[..depth].join(" / "), rows))
-  expect world.report(world.table_text(_ => 0)).filter(line => line.starts_with(no_place))
-    == expected
+  for at, heading in world.headings {
+    start = if world.with_others.has(at) { taken_in } else { no_place }
+    expected.append(naming_line(start, heading, labels[at]))
+  }
+
+  expected.append(naming_line(no_place, world.headings[..depth].join(" / "), rows))
+  expect world.report(world.table_text(_ => 0)).filter(line => gives_names(line)) == expected
 }

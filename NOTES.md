@@ -27,6 +27,8 @@
 11. No pairing that was tried fits better than the first suggestion.
 12. A cell's list has just the records that the recipe counts in it, each once, so I can work out
     its figure from them.
+13. When `others_under` counts a label that the table doesn't list, the report names it, or says how
+    many more there are.
 
 ## Other rules
 - The best fit has the fewest cells that disagree, and then the smallest sum of their differences. So
@@ -70,9 +72,10 @@
 - The search saves its recipe even if cells disagree, and replaces any earlier file of that name.
 - A rerun on files that differ from the search's says so first, and carries on. With `--cell`, it
   says so on standard error, and only if the cell is listed.
-- The report names up to 10 values under each heading that the table has no place for, and any value
-  that an `is` in the choices names but no record has. That spelling warning looks at all the
-  records, even those in withheld cells, though it sways no figure or score.
+- The report names up to 10 values under each heading that the table has no place for, or 100 if
+  `others_under` takes them in. It also names any value that an `is` in a tried combination names but
+  no record has. That spelling warning looks at all the records, even those in withheld cells, though
+  it sways no figure or score.
 - A missing row is named by a record's labels after `relabel` and `others_under`, so it may be one
   such as South / Other. A record whose column or year isn't in the table names no row.
 - The search's advice to try `suggest` comes straight after `Combinations tried`, and before any

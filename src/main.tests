@@ -458,6 +458,8 @@ test "others_under takes a program that's only listed in another region" with sc
 
     Published cells that agree: 5 of 5
 
+    Counted as "Other", under Program: Music
+
     """
 
   with_tool(() => {
@@ -523,6 +525,7 @@ test "a row is still named if its group has no row for others" with scenarios {
     Published cells that agree: 4 of 4
     Withheld cells, which weren't compared: 1
 
+    Counted as "Other", under Region: East, West
     In the records but not the table, under Region / Program: South / Arts
 
     """

@@ -45,6 +45,7 @@ pub data ByColumn {
   column: Text,
   relabeled: Map<Text, Label>,  // by the name key of the column's value
   others: Label,                // for any other value that the table, or its group, doesn't list
+  others_spelling: Text?,       // that label as `others_under` spells it, if there's such a rule
 }
 
 // A record counts only if its meeting the condition equals `keeps`.
@@ -218,6 +219,7 @@ fn by_column(heading: Heading, rules: [Rule]) -> ByColumn {
     column: column else heading.name,
     relabeled: relabeled(heading, rules),
     others: if others is some(name) { listed_label(heading, name) } else { :unlisted },
+    others_spelling: others,
   }
 }
 

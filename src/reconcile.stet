@@ -110,7 +110,8 @@ pub fn rerun(record_file: Input, table_file: Input, recipe_file: Input) -> Findi
   }
 
   unlisted = List.filled_by(summary.headings.size, at => {
-    report.unlisted_text(summary.headings[at].name, tally.unlisted(plan, all, summary, at))
+    values = tally.unlisted(plan, all, summary, at)
+    report.unlisted_text(summary.headings[at].name, plan.groupings[at], values)
   })
 
   sections = [

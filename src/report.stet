@@ -4,7 +4,7 @@ import unicode { Align }
 import ./amounts { Amount }
 import ./conditions
 import ./fit { Difference, Fit, Verdict }
-import ./plans { Rule }
+import ./plans { Grouping, Rule }
 import ./published { Cell, Label, Table }
 import ./recipes { Fingerprints, Recipe }
 import ./search { Rival }
@@ -155,16 +155,26 @@ pub fn changed_text(before: Fingerprints, now: Fingerprints) -> Text {
   text
 }
 
+const no_place = "In the records but not the table"
 const max_values_shown = 10
+const max_others_shown = 100
+
+// It gives no counts or amounts, which might be those of a withheld cell.
+fn naming_line(start: Str, heading: Str, values: [Text], most: Size) -> Text {
+  if values.is_empty() { return "" }
+  shown = values.first_items(most).map(value => if value.is_empty() { "(blank)" } else { value })
+  more = if values.size > shown.size { ", and {values.size - shown.size} more" } else { "" }
+  line("{start}, under {heading}: {shown.join(", ")}{more}")
+}
 
 // Names the records' values that have no row or column, since a misspelled label is a common
-// reason for a difference. It gives no counts or amounts, which might be those of a withheld cell.
-pub fn unlisted_text(heading: Str, values: [Text]) -> Text {
-  if values.is_empty() { return "" }
-  shown = values.first_items(max_values_shown)
-    .map(value => if value.is_empty() { "(blank)" } else { value })
-  more = if values.size > shown.size { ", and {values.size - shown.size} more" } else { "" }
-  line("In the records but not the table, under {heading}: {shown.join(", ")}{more}")
+// reason for a difference.
+pub fn unlisted_text(heading: Str, grouping: Grouping, values: [Text]) -> Text {
+  if grouping is :by_column(by) and by.others_spelling is some(label) {
+    return naming_line("Counted as \"{label}\"", heading, values, max_others_shown)
+  }
+
+  naming_line(no_place, heading, values, max_values_shown)
 }
 
 fn row_name(row: [Label], summary: Table) -> Text {
@@ -178,7 +188,8 @@ fn row_name(row: [Label], summary: Table) -> Text {
 
 pub fn missing_rows_text(rows: Set<List<Label>>, summary: Table) -> Text {
   headings = summary.headings[..summary.row_heading_count].map(heading => heading.name)
-  unlisted_text(headings.join(" / "), rows.map(row => row_name(row, summary)).sorted())
+  row_names = rows.map(row => row_name(row, summary)).sorted()
+  naming_line(no_place, headings.join(" / "), row_names, max_values_shown)
 }
 
 pub fn absent_text(column: Str, value: Str) -> Text {

@@ -69,9 +69,10 @@ pub fn records_in(plan: Plan, all: Records, summary: Table, cell: Size) -> List<
 }
 
 // Returns the values that counted records have under a heading, but that the table has no label
-// for. A blank is "".
+// for, whether or not `others_under` takes them in. A blank is "".
 pub fn unlisted(plan: Plan, all: Records, summary: Table, heading: Size) -> List<Text> {
-  grouping = plan.groupings[heading]
+  var grouping = copy plan.groupings[heading]
+  if edit grouping is :by_column(by) { by.others = :unlisted }
   labels = labels_under(summary.headings[heading], grouping, all)
   var values = Set<Text>()
   for record, counts in counted_records(plan, all) {

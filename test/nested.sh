@@ -37,6 +37,7 @@ rerun ', {"others_under": {"heading": "Program", "label": "Other"}}, "totals_lea
 expect_lines 1 'agree: 100000 of 175001$'
 expect_lines 50000 'not shown !$'
 expect_lines 0 'In the records but not the table'
+expect_lines 0 'Counted as'
 
 "$PROGRAM" rerun records.csv table.csv recipe.json --cell 'r49998 / total' > out
 printf 'region,program,amount\nR49998,P49998,1\nR49998,P49999,2\n' | diff - out

@@ -1306,3 +1306,85 @@ test "others_under names up to 100 labels and counts the rest, even if its cell 
     expect printed.filter(one => one.contains(", under ")) == List.filled(Int(count > 0), line)
   })
 }
+
+const without_youth = "Program,Amount\nArts,100\nSport,200\nYouth,x\nTotal,300\n"
+
+fn summing(column: Str) -> Text {
+  "\{\"table\": \{{by_program}}, \"always\": [\{\"sum\": \"{column}\"}], \"choices\": \{}}"
+}
+
+test "no suggestion names a withheld grant's person or amount" with scenarios {
+  records = """
+    program,name,awarded,paid
+    Arts,Al Ray,100,100
+    Sport,Bo Lee,200,200
+    Youth,Jo Bloggs,558,558
+    """
+
+  stdout = """
+    With your choices, 2 of 3 published cells agree.
+
+    Suggestion 1: 3 of 3 agree
+      Add up paid.
+      New: Leave out records whose program is "Youth".
+
+    Changes tried: 26
+    Combinations tried: all 1
+
+    """
+
+  with_tool(() => {
+    write_inputs(records, without_youth, summing("paid"))
+    expect run_command(suggest_command) == CommandResult { exit_code: 0, stdout }
+  })
+}
+
+test "a value isn't secret if a cell's list has it, but a record in no cell is no excuse"
+    with scenarios {
+  records = """
+    program,name,status,amount
+    Arts,Al Ray,Paid,100
+    Arts,Cy Fox,Canceled,30
+    Sport,Bo Lee,Paid,200
+    Youth,Di Low,Paid,40
+    Youth,Jo Bloggs,Canceled,558
+    Youth,Jo Bloggs,Paid,30
+    Music,Jo Bloggs,Paid,9
+    """
+
+  stdout = """
+    With your choices, 1 of 3 published cells agree.
+
+    Suggestion 1: 3 of 3 agree
+      Add up amount.
+      New: Leave out records whose status is "Canceled".
+
+    Suggestion 2: 2 of 3 agree
+      Add up amount.
+      New: Use only the earliest record for each program.
+
+    Suggestion 3: 2 of 3 agree
+      Add up amount.
+      New: Leave out records whose name is "Cy Fox".
+
+    Changes tried: 26
+    Combinations tried: all 1
+
+    """
+
+  with_tool(() => {
+    write_inputs(records, without_youth.replace("300", "370"), summing("amount"))
+    expect run_command(suggest_command) == CommandResult { exit_code: 0, stdout }
+  })
+}
+
+test "nor is a secret value saved" with scenarios {
+  records = "name,program,paid\nAl Ray,Arts,100\nBo Lee,Sport,200\nJo Bloggs,Youth,558\n"
+  with_tool(() => {
+    write_inputs(records, without_youth, summing("paid"))
+    expect run_command("{suggest_command} --out found").exit_code == 0
+    expect read_file("found") is some(saved)
+      and saved.contains("Youth")
+      and not saved.contains("Jo")
+  })
+}

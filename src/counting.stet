@@ -132,6 +132,18 @@ pub spec fn is_in(plan: Plan, all: Records, summary: Table, cell: Cell, record: 
   is_counted(plan, all, record) and takes(plan, summary, cell, place_of(plan, all, summary, record))
 }
 
+// Whether the cell holds the records with this place, though a withheld one doesn't count them.
+pub spec fn is_home_to(plan: Plan, summary: Table, cell: Cell, place: [Label]) -> Bool {
+  if cell.figure is not none { return takes(plan, summary, cell, place) }
+  covers(cell, place) and not is_left_out(plan, place)
+}
+
+// It's the same as `is_in`, except that a withheld cell has its records too.
+pub spec fn falls_in(plan: Plan, all: Records, summary: Table, cell: Cell, record: Int) -> Bool {
+  is_counted(plan, all, record)
+    and is_home_to(plan, summary, cell, place_of(plan, all, summary, record))
+}
+
 // A blank amount adds nothing.
 pub spec fn net_amount(sum: Sum, all: Records, record: Int) -> Int {
   (all.amount_at(sum.column, record) else 0)

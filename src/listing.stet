@@ -16,6 +16,14 @@ pub spec fn is_named(name: Str, at: Int, summary: Table) -> Bool {
     and every other, cell in summary.cells { (key_of(cell.name) == key_of(name)) == (other == at) }
 }
 
+// Whether `--cell` would list the cell at this position.
+pub spec fn is_listable(at: Int, plan: Plan, summary: Table) -> Bool {
+  summary.cells.get(at) is some(cell)
+    and cell.figure is not none
+    and not counting.could_give_away(plan, summary, cell)
+    and is_named(cell.name, at, summary)
+}
+
 fn find_cell(name: Str, summary: Table) -> Size {
   claim if succeeds { is_named(name, result, summary) }
 

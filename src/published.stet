@@ -54,7 +54,8 @@ pub type Table {
   pub readonly row_heading_count: Size,
   pub readonly header: List<Text>,
   pub readonly row_labels: List<List<Text>> = [],
-  pub readonly cells: List<Cell> = [],  // in reading order
+  pub readonly label_keys: Set<Text> = Set(),  // of each label as it's written, totals too
+  pub readonly cells: List<Cell> = [],         // in reading order
   pub readonly cell_at: Map<Place, Size> = Map(),
   // each row's first label, first two, and so on
   pub readonly row_starts: Set<List<Label>> = Set(),
@@ -219,6 +220,7 @@ fn Table.add_row(edit self, row: [Text], layout: Layout) {
     var labels = copy row_labels
     if layout.columns is not none { labels.push(@header[column]) }
     labels.append(layout.whole_table.values())
+    for label in labels { @label_keys.add(unicode.name_key(label)) }
     var place = Place()
     for at, edit heading in @headings { place.push(heading.add_label(labels[at], layout)) }
     name = if labels.is_empty() { @header[column] } else { labels.join(" / ") }

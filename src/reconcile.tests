@@ -795,6 +795,33 @@ fn with_change(rules: [Text], change: Str) -> List<Text> {
   paired
 }
 
+// Returns each value of these grants, after the name of its column.
+fn values_of(grants: [Grant]) -> List<(Text, Text)> {
+  rows = records_file(grants).text.lines().map(line => line.split(',').map(cell => copy cell))
+  rows[1..].flat_map(row => List.filled_by(row.size, at => (copy rows[0][at], copy row[at])))
+}
+
+// The changes that name a value which is secret under these answers.
+fn World.secret_changes(self, way: [Text]) -> List<Text> {
+  spots = @shape.spots()
+  hidden = used_grants(self, way).filter(grant => {
+    own = spot_of(grant, self, spots, way) else return false
+    spots.any(spot => spot.covers(own) and @is_withheld(spot, spots))
+  })
+
+  var open = List<Grant>()
+  for cell, inside in grants_by_cell(self, way) {
+    if @edits[cell] is not :withheld and not @is_over_secret(spots[cell], way) { open += inside }
+  }
+
+  (shown, labels) = (values_of(open), spots.flat_map(spot => @labels(spot)))
+  values_of(hidden)
+    .filter(pair => not shown.has(pair) and not labels.has(pair.1.upper_ascii()))
+    .flat_map(
+      ((name, value)) => ["leave_out", "keep_only"].map(kind => rule_for(kind, name, value))
+    )
+}
+
 // What a rerun says of some rules. `agreeing` is such as "3 of 5".
 data Rerun { words: List<Text>, agreeing: Text, fit: Fit }
 
@@ -816,11 +843,16 @@ fn best_first(reruns: [Rerun]) -> List<Rerun> {
 // `world` has the choices, which needn't have the answers that the table was made with.
 fn check_suggestions(world: World, summary: Input) {
   grants = records_file(world.grants)
-  starts = world.ways().first_items(world.limit()).map(way => world.rules_of(way))
+  ways = copy world.ways().first_items(world.limit())
+  starts = ways.map(way => world.rules_of(way))
+  skipped = ways.map(way => world.secret_changes(way))
   own = best_first(starts.filter_map(rules => world.rerun_of(rules, grants, summary)))[0]
   listed = model_changes(world, starts)
   pairings = listed.map(change => {
-    starts.filter_map(rules => world.rerun_of(with_change(rules, change), grants, summary))
+    List
+      .filled_by(starts.size, at => at)
+      .filter(at => not skipped[at].has(change))
+      .filter_map(at => world.rerun_of(with_change(starts[at], change), grants, summary))
   })
 
   helpful = best_first(pairings.flat_map(tried => copy best_first(tried).first_items(1)))
@@ -855,4 +887,22 @@ test "suggest says what rerunning every pairing would" (seed: u64) {
   world.truth[forgotten] = u8(rng.below(12))
   world.short_limit = ShortLimit(rng.between(1, 4))
   check_suggestions(world, table_file(world, printed))
+}
+
+// The publisher left the withheld cells out of the totals, and the choices lack that. So it helps
+// to leave out their grants by any value that they have.
+test "and skips just the pairings that name a secret value" (seed: u64) {
+  set_time_limit(120s)
+  var world = busy_world(seed), rng = random.new(seed)
+  world.truth[Int(Question.totals)] = 2
+  expect world.true_answer(:totals).0 == "shown"
+  hidden = pick(edit rng, world.shape.inner_spots())
+  world.grants[0] = world.grant_in(hidden, 45)
+  world.edits = [Edit.kept; 21]
+  world.withhold(spot => spot == hidden)
+  summary = table_file(world, world.printed())
+  world.is_open = [false; 7]
+  world.is_open[Int(pick(edit rng, [Question.date, :selection, :repeats, :labels]))] = true
+  world.truth[Int(Question.totals)] = 0
+  check_suggestions(world, summary)
 }

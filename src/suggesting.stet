@@ -7,6 +7,7 @@ import ./plans { Plan, Rule }
 import ./published { Table }
 import ./recipes
 import ./records { Records }
+import ./secrets
 
 // A combination's rules with one change, which comes last.
 pub data Pairing { rules: List<Rule>, fit: Fit }
@@ -75,10 +76,14 @@ pub fn suggestions(
   all: Records,
   summary: Table,
 ) -> List<Pairing> {
-  // Each is a combination with one change, and has the fit that its own rules give.
+  // Each is a combination with one change, and has the fit that its own rules give. The change
+  // names no value that's secret under that combination.
   claim every pairing in result {
     fit_of(pairing.rules, all, summary) == pairing.fit and any change in listed {
-      any start in starts { pairing.rules == changes.applied(change, start) }
+      any start in starts {
+        pairing.rules == changes.applied(change, start)
+          and not secrets.names_secret(change, Plan(start, summary.headings), all, summary)
+      }
     }
   }
 

@@ -13,7 +13,7 @@
 3. A withheld cell never sways the result, is never compared or scored, and never gets a figure. The
    only exceptions are that its records count in published totals, can displace others under
    `once_per`, can silence the spelling warning, can have their missing rows and labels named, and
-   go into the list of changes that `suggest` tries.
+   go into the list of changes that `suggest` tries, and decide which pairings it skips.
 4. No recipe that was tried fits better than mine, and none that fits as well is simpler.
 5. Every cell that still disagrees is listed, and no other.
 6. The search tries no more combinations than its limit, and tells me if it left any untried.
@@ -21,14 +21,16 @@
    by the recipe.
 8. Under one recipe, and `once_per` aside, a record that's in a withheld cell, and in no published
    part of it, changes no figure or difference that I'm shown. At most it changes whether a total
-   agrees, has its missing row or label named, or alters the list of changes. A name isn't a figure.
+   agrees, has its missing row or label named, or alters the list of changes and which pairings are
+   skipped. A name isn't a figure.
 9. No record is in two cells, unless one is a total.
 10. A suggestion's rules, when rerun, make exactly as many cells agree as it says.
-11. No pairing that was tried fits better than the first suggestion.
+11. No pairing that was tried, and not skipped, fits better than the first suggestion.
 12. A cell's list has just the records that the recipe counts in it, each once, so I can work out
     its figure from them.
 13. When `others_under` counts a label that the table doesn't list, the report names it, or says how
     many more there are.
+14. No suggestion's new rule names a value that's secret, whether it's shown or saved.
 
 ## Other rules
 - The best fit has the fewest cells that disagree, and then the smallest sum of their differences. So
@@ -63,7 +65,7 @@
   exception is a cell that's marked as exactly zero, and isn't.
 - A combination whose rules clash, or leave something unsaid, stops the search. It isn't skipped.
   Subtracting the same column twice is a clash. It stops `suggest` too, which only skips a pairing
-  that its own change makes clash.
+  that its own change makes clash, or that names a secret value.
 - A marker that's under both `withheld` and `zero` is refused. But the usual markers for a withheld
   cell give way to `zero`, whether `withheld` is left out or has exactly that list, as a saved
   recipe does.
@@ -89,6 +91,11 @@
 - `suggest` refuses an `--out` that's one of its inputs, even if it would have had nothing to save.
 - `suggest` lists no `leave_out` or `keep_only` for a column that any tried combination adds up or
   subtracts. Other columns of numbers keep theirs, even one that a suggested `sum` would add up.
+- For secret values, a withheld total holds all the records that it would count if it were
+  published, and those of the withheld cells under it. A cell that shares its name with another
+  can't be listed, so its records don't make a value public.
+- The table's own labels, which are never secret in any column, take in those of its totals and of
+  `whole_table`. A year goes by how the table writes it, so FY2022 doesn't make 2022 public.
 - A suggested `sum` takes the place of another `sum` only. So choices that only count never get one.
 - `--cell` goes by the whole name, so the spaces around each `/` matter, and a year is written as
   the table has it. A line break in a label can be given as it is, or as the list of differences has

@@ -140,6 +140,8 @@ pub spec fn is_home_to(plan: Plan, summary: Table, cell: Cell, place: [Label]) -
 
 // It's the same as `is_in`, except that a withheld cell has its records too.
 pub spec fn falls_in(plan: Plan, all: Records, summary: Table, cell: Cell, record: Int) -> Bool {
+  opaque
+
   is_counted(plan, all, record)
     and is_home_to(plan, summary, cell, place_of(plan, all, summary, record))
 }

@@ -62,3 +62,33 @@ pub fn cell_to_list(name: Str, plan: Plan, summary: Table) -> Size {
 
   at
 }
+
+// Whether `--cell` would list one of the cells that are picked.
+pub fn lists_any(picked: [Bool], plan: Plan, summary: Table) -> Bool {
+  require picked.size == summary.cells.size
+
+  claim result == any at in 0..picked.size { picked[at] and is_listable(at, plan, summary) }
+
+  is_revealing = tally.revealing_totals(plan, summary)
+  for at, cell in summary.cells {
+    if picked[at]
+        and cell.figure is not none
+        and not is_revealing[at]
+        and has_own_name(at, summary) {
+      return true
+    }
+  }
+
+  false
+}
+
+fn has_own_name(at: Size, summary: Table) -> Bool {
+  claim result == is_named(summary.cells[at].name, at, summary)
+
+  key = key_of(summary.cells[at].name)
+  for other, cell in summary.cells {
+    if (key_of(cell.name) == key) != (other == at) { return false }
+  }
+
+  true
+}

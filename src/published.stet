@@ -220,7 +220,7 @@ fn Table.add_row(edit self, row: [Text], layout: Layout) {
     var labels = copy row_labels
     if layout.columns is not none { labels.push(@header[column]) }
     labels.append(layout.whole_table.values())
-    for label in labels { @label_keys.add(unicode.name_key(label)) }
+    @label_keys.extend(labels.map(label => unicode.name_key(label)))
     var place = Place()
     for at, edit heading in @headings { place.push(heading.add_label(labels[at], layout)) }
     name = if labels.is_empty() { @header[column] } else { labels.join(" / ") }

@@ -12,7 +12,7 @@ import ./recipes { Fingerprints, Recipe }
 import ./records { Records }
 import ./report
 import ./search { Candidate, Trial }
-import ./suggesting
+import ./suggesting { Start }
 import ./tally
 
 // A file's text, with its name for messages.
@@ -204,6 +204,17 @@ fn run_search(record_file: Input, table_file: Input, choice_file: Input, limit: 
     }
   }
 
+  // Each trial's plan is kept, at the same position.
+  claim if succeeds {
+    result.tried.size == result.trials.size and every at, trial in result.trials {
+      result.tried[at].combination == trial.combination
+        and identical(
+          result.tried[at].plan,
+          result.offered.recipe(trial.combination).plan(result.summary),
+        )
+    }
+  }
+
   claim if succeeds {
     result.trials.has(result.chosen) and search.is_unbeaten(result.chosen, result.trials)
   }
@@ -318,7 +329,8 @@ pub fn suggest(
       and identical(summary, done.summary)
       and starts.size == done.trials.size
       and every at, trial in done.trials {
-        starts[at] == done.offered.recipe(trial.combination).rules()
+        starts[at].rules == done.offered.recipe(trial.combination).rules()
+          and identical(starts[at].plan, done.tried[at].plan)
       }
   }
 
@@ -351,7 +363,11 @@ pub fn suggest(
   var needs = search.needs(done.tried)
   needs.extend(listed.filter_map(changes.need_of))
   all = record_file.parse(text => records.read(text, needs, done.offered.dates))
-  starts = done.trials.map(trial => done.offered.recipe(trial.combination).rules())
+  starts = done.tried.map(candidate => Start {
+    rules: done.offered.recipe(candidate.combination).rules(),
+    plan: candidate.plan,
+  })
+
   ranked = suggesting.suggestions(listed, starts, done.chosen.fit, all, done.summary)
 
   text = report.suggestions_text(done.chosen.fit, ranked, listed.size, done.summary)

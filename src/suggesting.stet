@@ -9,6 +9,9 @@ import ./recipes
 import ./records { Records }
 import ./secrets
 
+// A combination's own rules, and the plan that the search made of them.
+pub data Start { rules: List<Rule>, plan: read Plan }
+
 // A combination's rules with one change, which comes last.
 pub data Pairing { rules: List<Rule>, fit: Fit }
 
@@ -37,41 +40,51 @@ spec fn Pairing.is_as_good(self, other: Fit, rule_count: Int) -> Bool {
   fits_as_well(@fit, other) and (@fit != other or @rules.size <= rule_count)
 }
 
-// Returns none if the change always clashes. Of several that are equally good, it returns the
-// first.
-fn best_pairing(change: Rule, starts: [List<Rule>], all: Records, summary: Table) -> Pairing? {
+spec fn is_much_better(new: Fit, own: Fit) -> Bool {
+  own.disagreeing > 0 and new.disagreeing <= own.disagreeing / 2
+}
+
+// Returns none unless a pairing fits much better than `own`, and names no secret value. Of several
+// that are equally good, it returns the first.
+fn best_pairing(change: Rule, starts: [Start], own: Fit, all: Records, summary: Table) -> Pairing? {
+  proved require own.disagreeing > 0
   claim if result is some(best) {
     fit_of(best.rules, all, summary) == best.fit
-      and any start in starts { best.rules == changes.applied(change, start) }
+      and is_much_better(best.fit, own)
+      and any start in starts {
+        best.rules == changes.applied(change, start.rules)
+          and not secrets.names_secret(change, start.plan, all, summary)
+      }
   }
 
   claim every start in starts {
-    if fit_of(changes.applied(change, start), all, summary) is some(other) {
-      result is some(best) and best.is_as_good(other, changes.applied(change, start).size)
+    if fit_of(changes.applied(change, start.rules), all, summary) is some(other)
+        and is_much_better(other, own)
+        and not secrets.names_secret(change, start.plan, all, summary) {
+      result is some(best) and best.is_as_good(other, changes.applied(change, start.rules).size)
     }
   }
 
   var best: Pairing? = none
   for start in starts {
-    rules = changes.applied(change, start)
+    rules = changes.applied(change, start.rules)
     fit = fit_of(rules, all, summary) else continue
+    if 2 * fit.disagreeing > own.disagreeing { continue }
     pairing = Pairing { rules, fit }
     if best is some(leader) and leader.rank() <= pairing.rank() { continue }
-    best = pairing
+
+    // This comes last, since it takes another pass over the records.
+    if not secrets.would_tell(change, start.plan, all, summary) { best = pairing }
   }
 
   best
 }
 
-spec fn is_much_better(new: Fit, own: Fit) -> Bool {
-  own.disagreeing > 0 and new.disagreeing <= own.disagreeing / 2
-}
-
 // Returns the best pairing of each change that fits much better than `own`, from best to worst.
-// `starts` has each combination's rules, in the order that the search prefers them.
+// `starts` has each combination, in the order that the search prefers them.
 pub fn suggestions(
   listed: [Rule],
-  starts: [List<Rule>],
+  starts: [Start],
   own: Fit,
   all: Records,
   summary: Table,
@@ -81,8 +94,8 @@ pub fn suggestions(
   claim every pairing in result {
     fit_of(pairing.rules, all, summary) == pairing.fit and any change in listed {
       any start in starts {
-        pairing.rules == changes.applied(change, start)
-          and not secrets.names_secret(change, Plan(start, summary.headings), all, summary)
+        pairing.rules == changes.applied(change, start.rules)
+          and not secrets.names_secret(change, start.plan, all, summary)
       }
     }
   }
@@ -92,12 +105,14 @@ pub fn suggestions(
     every earlier in result[..later] { earlier.is_as_good(pairing.fit, pairing.rules.size) }
   }
 
-  // No pairing beats the first suggestion. If there's none, no pairing is much better than `own`.
+  // Of the pairings that name no secret value, none beats the first suggestion. If there's no
+  // suggestion, none is much better than `own`.
   claim every change in listed {
     every start in starts {
-      if fit_of(changes.applied(change, start), all, summary) is some(other) {
+      if fit_of(changes.applied(change, start.rules), all, summary) is some(other)
+          and not secrets.names_secret(change, start.plan, all, summary) {
         match result.first() {
-          some(first) => first.is_as_good(other, changes.applied(change, start).size)
+          some(first) => first.is_as_good(other, changes.applied(change, start.rules).size)
           none => not is_much_better(other, own)
         }
       }
@@ -106,8 +121,7 @@ pub fn suggestions(
 
   if own.disagreeing == 0 { return [] }
   cores
-    .map(listed, change => best_pairing(change, starts, all, summary))
+    .map(listed, change => best_pairing(change, starts, own, all, summary))
     .filter_map(best => copy best)
-    .filter(best => 2 * best.fit.disagreeing <= own.disagreeing)
     .sorted_by(best => best.rank())
 }

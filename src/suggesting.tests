@@ -18,7 +18,9 @@ fn suggested(listed: [Rule], starts: [List<Rule>], disagreeing: Size = 2) -> Lis
 
   all = records.read(grants, Set.of(needs), :year_first)
   summary = published.read("program,Amount\nArts,10\nSport,20", Layout { rows: ["program"] })
-  suggestions(listed, starts, Fit { disagreeing, gap: 0 }, all, summary)
+  planned = starts.map(rules => Plan(rules, summary.headings))
+  paired = List.filled_by(starts.size, at => Start { rules: starts[at], plan: planned[at] })
+  suggestions(listed, paired, Fit { disagreeing, gap: 0 }, all, summary)
     .map(pairing => copy pairing.rules)
 }
 

@@ -1,5 +1,5 @@
 // Counts the records into the table's cells, as a plan says. counting.stet defines the answers.
-part tally/selecting, tally/placing, tally/adding, tally/revealing, tally/missing
+part tally/selecting, tally/placing, tally/adding, tally/revealing, tally/missing, tally/holding
 
 import time { Date }
 import ./amounts { Amount }

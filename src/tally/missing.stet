@@ -12,7 +12,7 @@ pub fn missing_rows(plan: Plan, all: Records, summary: Table) -> Set<List<Label>
     }
   }
 
-  rows_lacking(counted_places(plan, all, summary), summary)
+  rows_lacking(places_of(counted_records(plan, all), plan, all, summary), summary)
 }
 
 fn rows_lacking(places: Set<Place>, summary: Table) -> Set<List<Label>> {
@@ -43,26 +43,25 @@ fn rows_lacking(places: Set<Place>, summary: Table) -> Set<List<Label>> {
   rows
 }
 
-// Returns each place where a record is counted.
-fn counted_places(plan: Plan, all: Records, summary: Table) -> Set<Place> {
+// Returns the place of each record that's picked.
+fn places_of(picked: [Bool], plan: Plan, all: Records, summary: Table) -> Set<Place> {
+  proved require picked.size == all.size
   claim every place: Place {
     result.has(place) == any record in 0..all.size {
-      counting.is_counted(plan, all, record)
-        and counting.place_of(plan, all, summary, record) == place
+      picked[record] and counting.place_of(plan, all, summary, record) == place
     }
   }
 
   labels = labels_by_heading(plan, all, summary)
   var places = Set<Place>()
-  for record, counts in counted_records(plan, all) {
+  for record, is_picked in picked {
     invariant every known: Place {
       places.has(known) == any done in 0..record {
-        counting.is_counted(plan, all, done)
-          and counting.place_of(plan, all, summary, done) == known
+        picked[done] and counting.place_of(plan, all, summary, done) == known
       }
     }
 
-    if not counts { continue }
+    if not is_picked { continue }
     own = labels.map(column => column[record])
     prove own == counting.labels_of(plan, all, summary, record)
     places.add(regrouped(own, plan, summary))

@@ -1,0 +1,66 @@
+// Which cells hold some of the records, whether they're published or withheld.
+part of tally
+
+// Returns whether each of the table's cells holds one of the records that are picked.
+pub fn cells_holding(picked: [Bool], plan: Plan, all: Records, summary: Table) -> List<Bool> {
+  require picked.size == all.size
+
+  claim result.size == summary.cells.size
+  claim every at, cell in summary.cells {
+    result[at] == any record in 0..all.size {
+      picked[record] and counting.falls_in(plan, all, summary, cell, record)
+    }
+  }
+
+  counted = counted_records(plan, all)
+  both = List.filled_by(all.size, record => picked[record] and counted[record])
+  prove every cell in summary.cells {
+    every record in 0..all.size {
+      counting.falls_in(plan, all, summary, cell, record)
+        == (counted[record]
+          and counting.is_home_to(
+            plan,
+            summary,
+            cell,
+            counting.place_of(plan, all, summary, record),
+          ))
+    }
+  } by {
+    unfold counting.falls_in(plan, all, summary, cell, record)
+  }
+
+  homes_of(places_of(both, plan, all, summary).keys(), plan, summary)
+}
+
+fn homes_of(places: [Place], plan: Plan, summary: Table) -> List<Bool> {
+  claim result.size == summary.cells.size
+  claim every at, cell in summary.cells {
+    result[at] == any place in places { counting.is_home_to(plan, summary, cell, place) }
+  }
+
+  shapes = shapes_of(summary)
+  var is_home = List.filled(summary.cells.size, false)
+  for done, place in places {
+    invariant every at, cell in summary.cells {
+      is_home[at]
+        == any earlier in places[..done] { counting.is_home_to(plan, summary, cell, earlier) }
+    }
+
+    if is_left_out(place, plan) { continue }
+    covering = covering_cells(place, shapes, summary)
+    spec before = is_home
+    for seen, at in covering {
+      invariant every other, cell in summary.cells {
+        is_home[other]
+          == (before[other]
+            or (covering[..seen].has(other) and counting.is_home_to(plan, summary, cell, place)))
+      }
+
+      if summary.cells[at].figure is none or not is_kept_from(at, place, covering, plan, summary) {
+        is_home[at] = true
+      }
+    }
+  }
+
+  is_home
+}

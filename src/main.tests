@@ -1388,3 +1388,38 @@ test "nor is a secret value saved" with scenarios {
       and not saved.contains("Jo")
   })
 }
+
+test "Turkish capitals match the table's labels, and name its cells" with scenarios {
+  records = """
+    program,durum,amount
+    EĞİTİM,Ödendi,558
+    TARIM,Ödendi,40
+    Eğitim,İPTAL,7
+    tarım,Ödendi,2
+    """
+
+  summary = "Program,Amount\nEğitim,558\nTarım,42\nTotal,600\n"
+  rules = [`{"leave_out": {"column": "durum", "is": ["iptal"]}}`]
+  stdout = """
+    Recipe
+      Always
+        Add up amount.
+        Leave out records whose durum is "iptal".
+
+    Figures from the records
+      Program  Amount
+      Eğitim      558
+      Tarım        42
+      Total       600
+
+    Published cells that agree: 3 of 3
+
+    """
+
+  with_tool(() => {
+    expect search_on(records, summary, by_program, rules)
+      == CommandResult { exit_code: 0, stdout: stdout + tried_one }
+    expect run_command("rerun grants totals found --cell EĞİTİM")
+      == listed(["program,durum,amount", "EĞİTİM,Ödendi,558"])
+  })
+}

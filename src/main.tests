@@ -1,4 +1,5 @@
 // These tests run the real main on a simulated machine.
+import random
 import server/scenarios {
   CommandResult, check_all_or_nothing, read_file, run_command, start_command, write_file,
 }
@@ -1421,5 +1422,75 @@ test "Turkish capitals match the table's labels, and name its cells" with scenar
       == CommandResult { exit_code: 0, stdout: stdout + tried_one }
     expect run_command("rerun grants totals found --cell EĞİTİM")
       == listed(["program,durum,amount", "EĞİTİM,Ödendi,558"])
+  })
+}
+
+// The last is İ, typed as two characters.
+const forms_of_i: List<Text> = ["i", "I", "İ", "ı", "I\u{307}"]
+
+// Writes an i for each #, in any of its forms.
+fn respelled(text: Str, edit rng: random.Rng) -> Text {
+  var spelled = ""
+  for char in text.chars {
+    if char == '#' {
+      spelled.add(forms_of_i[rng.below(forms_of_i.size)])
+    } else {
+      spelled.push_char(char)
+    }
+  }
+
+  spelled
+}
+
+fn with_plain_i(ran: CommandResult) -> CommandResult {
+  stdout = ran.stdout.replace("I\u{307}", "i").replace("İ", "i").replace("ı", "i").replace("I", "i")
+  CommandResult { ..ran, stdout }
+}
+
+// These have a # in each kind of name whose case doesn't matter.
+const any_i_grants = """
+  b#r#m,c#ns,#l,m#ktar,#ade,hal#,not#,not#
+  Eğ#t#m,h#be,#zm#r,100,1,b#tt#,,
+  Eğ#t#m,h#be,#zm#r,20,0,#ptal,,
+  Müz#k,h#be,#zm#r,30,0,b#tt#,,
+  Tar#m,h#be,#zm#r,40,0,b#tt#,,
+  Tar#m,h#be,#zm#r,5,0,bekl#yor,,
+  B#l#m,h#be,#zm#r,6,0,b#tt#,,
+  B#l#m,h#be,#zm#r,7,0,b#tt#,,
+  Sağl#k,h#be,#zm#r,8,0,g#zl#,,
+  """
+
+const any_i_table =
+  "Da#re,H#be\nEğ#t#m,129\nTar#m,40\nSağl#k,g#zl#\nF#lm,h#ç\nD#ğer,13\nHeps#,182\n"
+
+const any_i_choices = `{"table": {"rows": ["Da#re"], "columns": "C#ns", `
+  + `"whole_table": {"#l": "#zm#r"}, "total": ["Heps#"], "withheld": ["g#zl#"], "zero": ["h#ç"]}, `
+  + `"always": [{"sum": "m#ktar"}, {"subtract": "#ade"}, `
+  + `{"group": {"heading": "Da#re", "by": "b#r#m"}}, `
+  + `{"relabel": {"heading": "Da#re", "from": ["Müz#k"], "to": "Eğ#t#m"}}, `
+  + `{"others_under": {"heading": "Da#re", "label": "D#ğer"}}, `
+  + `{"totals_include_unlisted": "C#ns"}, {"leave_out": {"column": "hal#", "is": ["#ptal"]}}, `
+  + `{"leave_out": {"column": "hal#", "is": ["bekl#yor"]}}], "choices": {}}`
+
+test "every command does the same, however each i of each name is written" (seed: u64)
+    with scenarios {
+  var rng = random.new(seed)
+  commands = [
+    search_command,
+    suggest_command,
+    "rerun grants totals found --cell 'Eğ#t#m / H#be / #zm#r'",
+  ]
+  with_tool(() => {
+    plain = [any_i_grants, any_i_table, any_i_choices].map(text => text.replace("#", "i"))
+    write_inputs(plain[0], plain[1], plain[2])
+    expected = commands.map(command => with_plain_i(run_command(command.replace("#", "i"))))
+    expect expected.map(ran => ran.exit_code) == [1, 0, 0]
+    write_inputs(
+      respelled(any_i_grants, edit rng),
+      respelled(any_i_table, edit rng),
+      respelled(any_i_choices, edit rng),
+    )
+    expect commands.map(command => with_plain_i(run_command(respelled(command, edit rng))))
+      == expected
   })
 }

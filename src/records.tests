@@ -16,6 +16,12 @@ test "labels ignore case, and ids don't" {
   expect read_column(text, :id).coded(Need { column: "a", kind: :id }).codes == [0, 1, 2]
 }
 
+test "the four forms of i are one letter in labels, and four in ids" {
+  text = "a\ni\nI\nİ\nı\n"
+  expect read_column(text, :label).coded(Need { column: "a", kind: :label }).codes == [0, 0, 0, 0]
+  expect read_column(text, :id).coded(Need { column: "a", kind: :id }).codes == [0, 1, 2, 3]
+}
+
 test "a blank amount is none, and a column that isn't needed can hold anything" {
   all = read_column("a,b\n\"$1,000.50\",?\n,?\n", :amount)
   expect all.size == 2

@@ -37,8 +37,10 @@
   a longer recipe that only narrows a difference beats a shorter one.
 - The simplest recipe has the fewest rules. After that, the answers that staff listed first win.
 - A published total is evidence, even if it covers a withheld cell.
-- Labels, markers and column names are compared without regard to case or surrounding spaces. The
-  ids of `once_per` and `count_distinct` do depend on case.
+- Labels, markers and column names are compared without regard to case or surrounding spaces. So
+  are values in conditions, and the name after `--cell`. The ids of `once_per` and `count_distinct`
+  do depend on case.
+- Where i, I, İ and ı are one letter, a separate dot above an i is ignored too.
 - Amounts are exact, with up to 18 digits before the point and 6 after. They may have thousands
   commas, a leading $, £, € or ¥, and a minus sign or parentheses before that. A decimal comma isn't
   supported.

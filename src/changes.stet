@@ -1,7 +1,8 @@
 // The changes that `suggest` tries. Each is one rule that the choices may have lacked.
 import ./conditions { Condition }
+import ./names { is_same_name }
 import ./plans { Rule }
-import ./published { Heading, is_same_name }
+import ./published { Heading }
 import ./records { Need, Profile }
 import ./years { YearStyle }
 

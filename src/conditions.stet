@@ -1,8 +1,8 @@
 // The conditions that a recipe can select records by.
 import json { Json }
 import time { Date }
-import unicode
 import ./amounts
+import ./names
 import ./records { Kind, Need, Records }
 
 pub type Threshold = Decimal(2)
@@ -44,7 +44,7 @@ pub spec fn Condition.is_met(self, all: Records, record: Int) -> Bool {
     return all.date_at(@column, record) is some(date) and date > last_day
   }
 
-  any value in @values { all.label_at(@column, record) == unicode.name_key(value) }
+  any value in @values { all.label_at(@column, record) == names.key(value) }
 }
 
 // Returns whether each record meets the condition.
@@ -65,10 +65,10 @@ pub fn Condition.met_by(self, all: Records) -> List<Bool> {
   var is_named = List.filled(coded.spellings.size, false)
   for at, value in @values {
     invariant every code, named in is_named {
-      named == any done in @values[..at] { coded.code_of.keys()[code] == unicode.name_key(done) }
+      named == any done in @values[..at] { coded.code_of.keys()[code] == names.key(done) }
     }
 
-    if coded.code_of.get(unicode.name_key(value)) is some(code) { is_named[code] = true }
+    if coded.code_of.get(names.key(value)) is some(code) { is_named[code] = true }
   }
 
   coded.codes.map(code => is_named[code])
@@ -76,7 +76,7 @@ pub fn Condition.met_by(self, all: Records) -> List<Bool> {
 
 // Returns the values that it names but no record has, which may be misspelled.
 pub fn Condition.absent_values(self, all: Records) -> List<Text> {
-  @values.filter(value => not all.coded(@need()).code_of.has(unicode.name_key(value)))
+  @values.filter(value => not all.coded(@need()).code_of.has(names.key(value)))
 }
 
 pub fn Condition.in_words(self) -> Text {

@@ -1,6 +1,7 @@
 // Which cell a name stands for, and whether its records may be listed.
 import unicode
 import ./counting
+import ./names
 import ./plans { Plan }
 import ./problem { Problem }
 import ./published { Table }
@@ -8,7 +9,7 @@ import ./report
 import ./tally
 
 // A name may be typed as the table has it, or copied from the list of differences.
-fn key_of(name: Str) -> Text { unicode.name_key(report.as_in_table(unicode.trim(name))) }
+fn key_of(name: Str) -> Text { names.key(report.as_in_table(unicode.trim(name))) }
 
 // Whether the cell at this position has the name, and no other does.
 pub spec fn is_named(name: Str, at: Int, summary: Table) -> Bool {

@@ -1447,9 +1447,11 @@ fn with_plain_i(ran: CommandResult) -> CommandResult {
   CommandResult { ..ran, stdout }
 }
 
-// These have a # in each kind of name whose case doesn't matter.
+// These have a # in each kind of name whose case doesn't matter. Ids do depend on it, so the grant
+// that the total omits comes first, where no `once_per` can drop it.
 const any_i_grants = """
   b#r#m,c#ns,#l,m#ktar,#ade,hal#,not#,not#
+  Sağl#k,h#be,#zm#r,8,0,g#zl#,,
   Eğ#t#m,h#be,#zm#r,100,1,b#tt#,,
   Eğ#t#m,h#be,#zm#r,20,0,#ptal,,
   Müz#k,h#be,#zm#r,30,0,b#tt#,,
@@ -1457,7 +1459,6 @@ const any_i_grants = """
   Tar#m,h#be,#zm#r,5,0,bekl#yor,,
   B#l#m,h#be,#zm#r,6,0,b#tt#,,
   B#l#m,h#be,#zm#r,7,0,b#tt#,,
-  Sağl#k,h#be,#zm#r,8,0,g#zl#,,
   """
 
 const any_i_table =

@@ -1,9 +1,9 @@
 // The rules that recipes are made of, and the plan for counting that a list of them adds up to.
 import json { Json }
-import unicode
 import ./conditions { Condition }
+import ./names { is_same_name }
 import ./problem { Problem }
-import ./published { Heading, Label, is_same_name }
+import ./published { Heading, Label }
 import ./records { Need }
 import ./years { YearStyle }
 
@@ -101,7 +101,7 @@ pub fn Plan.new(rules: [Rule], headings: [Heading]) -> Plan {
 
   // Nothing is taken off a record twice, however its column is spelled.
   claim if succeeds and result.measure is :sum(sum) {
-    sum.less.all_distinct(column => unicode.name_key(column))
+    sum.less.all_distinct(column => names.key(column))
   }
 
   for rule in rules { rule.check_suits(headings) }
@@ -224,7 +224,7 @@ fn by_column(heading: Heading, rules: [Rule]) -> ByColumn {
 }
 
 fn listed_label(heading: Heading, name: Str) -> Label {
-  label = heading.label(unicode.name_key(name))
+  label = heading.label(names.key(name))
   if label is :unlisted {
     fail Problem("the table has no \"{name}\" under {heading.name}")
   }
@@ -239,7 +239,7 @@ fn relabeled(heading: Heading, rules: [Rule]) -> Map<Text, Label> {
     if not is_same_name(change.heading, heading.name) { continue }
     label = listed_label(heading, change.to)
     for value in change.values {
-      if labels.get_or_insert(unicode.name_key(value), label) != label {
+      if labels.get_or_insert(names.key(value), label) != label {
         fail Problem("\"{value}\" is relabeled in two ways")
       }
     }

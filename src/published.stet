@@ -3,6 +3,7 @@ import csv
 import json { Json }
 import unicode
 import ./amounts { Unit }
+import ./names { is_same_name }
 import ./problem { Problem, check_width, next_row }
 import ./rounding { Figure, Rounding }
 import ./years
@@ -80,9 +81,7 @@ pub spec fn Table.has_row_starting(self, labels: [Label]) -> Bool {
 
 pub fn Table.published_count(self) -> Size { @cells.count(cell => cell.figure is not none) }
 
-pub fn is_same_name(a: Str, b: Str) -> Bool { unicode.name_key(a) == unicode.name_key(b) }
-
-fn is_among(text: Str, names: [Text]) -> Bool { names.any(name => is_same_name(name, text)) }
+fn is_among(text: Str, listed: [Text]) -> Bool { listed.any(name => is_same_name(name, text)) }
 
 fn Layout.heading_names(self) -> List<Text> {
   var names = copy @rows
@@ -126,7 +125,7 @@ pub fn Heading.label(self, key: Str) -> Label {
 fn Heading.add_label(edit self, text: Str, layout: Layout) -> Label {
   if text.is_empty() { fail Problem("a label for {@name} is blank") }
   if is_among(text, layout.total) { return :total }
-  var key = unicode.name_key(text)
+  var key = names.key(text)
   if @is_years {
     year = years.read_label(text)
       else fail Problem("\"{text}\" isn't a year, and isn't listed under \"total\"")
@@ -220,7 +219,7 @@ fn Table.add_row(edit self, row: [Text], layout: Layout) {
     var labels = copy row_labels
     if layout.columns is not none { labels.push(@header[column]) }
     labels.append(layout.whole_table.values())
-    @label_keys.extend(labels.map(label => unicode.name_key(label)))
+    @label_keys.extend(labels.map(label => names.key(label)))
     var place = Place()
     for at, edit heading in @headings { place.push(heading.add_label(labels[at], layout)) }
     name = if labels.is_empty() { @header[column] } else { labels.join(" / ") }

@@ -4,8 +4,8 @@ import csv
 import time { Date }
 import unicode
 import ./amounts { Amount }
+import ./names { is_same_name }
 import ./problem { Problem, check_width, next_row }
-import ./published { is_same_name }
 
 // How to read a date such as 03/04/2022. One such as 2022-04-03 is always accepted.
 pub type DateOrder = year_first | day_first | month_first
@@ -70,7 +70,7 @@ fn Column.push(edit self, cell: Str, order: DateOrder) {
   claim if succeeds { @size() == (old self).size() + 1 }
 
   match edit self {
-    :labels(coded) => coded.push(unicode.name_key(cell), cell)
+    :labels(coded) => coded.push(names.key(cell), cell)
     :ids(coded) => coded.push(cell, cell)
     :amounts(values) => values.push(read_amount(cell))
     :dates(values) => values.push(read_date(cell, order))
@@ -277,7 +277,7 @@ pub type Profile {
 }
 
 fn Profile.add(edit self, cell: Str, order: DateOrder) {
-  if @spellings.size <= max_values { _ = @spellings.get_or_insert(unicode.name_key(cell), cell) }
+  if @spellings.size <= max_values { _ = @spellings.get_or_insert(names.key(cell), cell) }
   if not cell.is_empty() { @is_blank = false }
   if @reads_as_amounts {
     _ = read_amount(cell) catch _ { @reads_as_amounts = false }
@@ -307,8 +307,8 @@ pub fn survey(text: Str, order: DateOrder) -> List<Profile> {
   }
 
   var uses = Map<Text, Int>()
-  for title in header { uses.increment(unicode.name_key(title)) }
+  for title in header { uses.increment(names.key(title)) }
   profiles.filter(profile => {
-    not profile.name.is_empty() and uses.get(unicode.name_key(profile.name)) == 1
+    not profile.name.is_empty() and uses.get(names.key(profile.name)) == 1
   })
 }

@@ -1,8 +1,8 @@
 // Which of the records' values a suggestion mustn't name.
-import unicode
 import ./conditions { Condition }
 import ./counting
 import ./listing
+import ./names
 import ./plans { Plan, Rule }
 import ./published { Table }
 import ./records { Records }
@@ -18,7 +18,7 @@ spec fn holds(
   summary: Table,
 ) -> Bool {
   summary.cells.get(at) is some(cell) and any record in 0..all.size {
-    all.label_at(column, record) == unicode.name_key(value)
+    all.label_at(column, record) == names.key(value)
       and counting.falls_in(plan, all, summary, cell, record)
   }
 }
@@ -27,7 +27,7 @@ spec fn holds(
 spec fn is_secret(column: Text, value: Text, plan: Plan, all: Records, summary: Table) -> Bool {
   opaque
 
-  not summary.label_keys.has(unicode.name_key(value))
+  not summary.label_keys.has(names.key(value))
     and (any at, cell in summary.cells {
       cell.figure is none and holds(at, column, value, plan, all, summary)
     })
@@ -61,7 +61,7 @@ pub fn would_tell(change: Rule, plan: Plan, all: Records, summary: Table) -> Boo
 fn is_only_withheld(column: Text, value: Text, plan: Plan, all: Records, summary: Table) -> Bool {
   claim result == is_secret(column, value, plan, all, summary)
 
-  if summary.label_keys.has(unicode.name_key(value)) { return false }
+  if summary.label_keys.has(names.key(value)) { return false }
   has_value = Condition { column, values: [value] }.met_by(all)
   holding = tally.cells_holding(has_value, plan, all, summary)
   prove every at in 0..summary.cells.size {

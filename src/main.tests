@@ -1495,3 +1495,36 @@ test "every command does the same, however each i of each name is written" (seed
       == expected
   })
 }
+
+const mixed_decimals =
+  `The figures differ in their number of decimals. If zeros were dropped, give "rounded_to".`
+
+test "a figure that may have lost a zero is judged as it's written, with a warning" with scenarios {
+  records = "program,amount\nArts,12400000\nSport,3100000\nYouth,558\n"
+  summary = "Program,Amount\nArts,12\nSport,3.1\nYouth,x\n"
+  stdout = """
+    Recipe
+      Always
+        Add up amount.
+
+    Figures from the records, in millions
+      Program    Amount
+      Arts           12
+      Sport         3.1
+      Youth    withheld
+
+    Published cells that agree: 2 of 2
+    Withheld cells, which weren't compared: 1
+    {mixed_decimals}
+
+    """
+
+  with_tool(() => {
+    expect search_on(records, summary, by_program + `, "unit": "millions"`)
+      == CommandResult { exit_code: 0, stdout: stdout + tried_one }
+    expect run_command("rerun grants totals found") == CommandResult { exit_code: 0, stdout }
+    expect not run_command(suggest_command).stdout.contains("decimals")
+    expect run_command("rerun grants totals found --cell Arts")
+      == listed(["program,amount", "Arts,12400000"])
+  })
+}

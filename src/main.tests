@@ -1528,3 +1528,44 @@ test "a figure that may have lost a zero is judged as it's written, with a warni
       == listed(["program,amount", "Arts,12400000"])
   })
 }
+
+type Decimals = Int where 0 <= it <= 8
+
+// What a table has in a cell. The two markers are written like numbers.
+type Entry = figure(Decimals, Form) | withheld | zero
+type Form = plain | nought | bracketed | with_commas | with_point
+
+fn Entry.written(self) -> Text {
+  :figure(decimals, form) = self else return if self is :zero { "0.0000000000" } else { "9.999" }
+  fraction = if decimals == 0 and form is not :with_point { "" } else { ".{"0".repeat(decimals)}" }
+  match form {
+    :plain | :with_point => "12{fraction}"
+    :nought => "0{fraction}"
+    :bracketed => "($12{fraction})"
+    :with_commas => "\"1,200{fraction}\""
+  }
+}
+
+test "a report warns just if figures differ in decimals, and nothing says how they were rounded" (
+  decimals: Decimals,
+  others: List<Entry>,
+  is_in_millions: Bool,
+  has_rounded_to: Bool,
+) with scenarios {
+  entries = [Entry.figure(decimals, :plain)] + others.first_items(4)
+  rows = List.filled_by(entries.size, at => "P{at},{entries[at].written()}\n")
+  settings = by_program
+    + `, "withheld": ["9.999"], "zero": ["0.0000000000"]`
+    + (if is_in_millions { `, "unit": "millions"` } else { "" })
+    + if has_rounded_to { `, "rounded_to": 1` } else { "" }
+  differ = entries.any(entry => entry is :figure(other, _) and other != decimals)
+  var expected: List<Text> = ["Published"]
+  if entries.has(:withheld) { expected.push("Withheld") }
+  if differ and not has_rounded_to { expected.push(mixed_decimals) }
+  with_tool(() => {
+    text = search_on("program,amount\n", "Program,Amount\n{rows.join("")}", settings).stdout
+    verdict = text.split_text("\n\n")[2].lines()
+    expect verdict.map(line => if line.contains(": ") { copy line.cut(' ').0 } else { copy line })
+      == expected
+  })
+}

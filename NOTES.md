@@ -61,8 +61,8 @@
   that combination of labels.
 - `totals_leave_out_withheld` has a total leave out each withheld cell under it, subtotals too, apart
   from any parts of that subtotal that are published.
-- Without `rounded_to`, 12 is rounded to ones and 12.0 to tenths. So a table whose trailing zeros
-  were dropped by a spreadsheet needs `rounded_to`.
+- Without `rounded_to`, 12 is rounded to ones and 12.0 to tenths. For the warning about decimals,
+  every digit after the point counts, so `12.` has none. Totals are figures too.
 - A report shows no exact totals, since subtraction would give a withheld cell exactly. The
   exception is a cell that's marked as exactly zero, and isn't.
 - A combination whose rules clash, or leave something unsaid, stops the search. It isn't skipped.

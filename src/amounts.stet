@@ -21,8 +21,9 @@ pub table Unit | size: Amount {
 
 pub fn from_hundredths(hundredths: Int) -> Amount { i128(hundredths) * (one / 100) }
 
-// A number, and what its last digit is worth: 1.25 million has a `last_digit` of 10,000.
-pub data Written { value: Amount, last_digit: Amount }
+// A number, and what its last digit is worth: 1.25 million has 2 `decimals`, and a `last_digit` of
+// 10,000.
+pub data Written { value: Amount, decimals: Size, last_digit: Amount }
 
 // Reads a number such as 1234.5, -$1,234.50 or (1,234). Returns none for anything else, and for a
 // number that can't be held exactly.
@@ -48,7 +49,7 @@ pub fn read(text: Str, unit: Unit) -> Written? {
     value += last_digit * i128(digit)
   }
 
-  Written { value: if is_negative { -value } else { value }, last_digit }
+  Written { value: if is_negative { -value } else { value }, decimals: fraction.size, last_digit }
 }
 
 fn split_sign(text: Str) -> (Bool, Str) {

@@ -21,8 +21,10 @@ test "a number that can't be held exactly is refused" {
 }
 
 test "the last digit says how finely a number was written" {
-  expect read("1.20", :millions) == Written { value: 1_200_000 * one, last_digit: 10_000 * one }
-  expect read("120", :thousands) == Written { value: 120_000 * one, last_digit: 1000 * one }
+  expect read("1.20", :millions)
+    == Written { value: 1_200_000 * one, decimals: 2, last_digit: 10_000 * one }
+  expect read("120", :thousands)
+    == Written { value: 120_000 * one, decimals: 0, last_digit: 1000 * one }
 }
 
 test "an amount is written in full" {

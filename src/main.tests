@@ -19,6 +19,9 @@ const totals = """
   Sport,x,53,60
   """
 
+const mixed_decimals =
+  `The figures differ in their number of decimals. If zeros were dropped, give "rounded_to".`
+
 const layout =
   `"table": {"rows": ["Program"], "columns": "Year", "years": "Year", "unit": "thousands"}`
 
@@ -68,6 +71,7 @@ test "a rerun shows the recipe, its figures and the cells that disagree" with sc
 
     Published cells that agree: 4 of 5
     Withheld cells, which weren't compared: 1
+    {mixed_decimals}
 
     Cells that still disagree (marked ! above)
       Cell          Published  From the records  Difference
@@ -85,7 +89,9 @@ test "a rerun exits with 0 when every published cell agrees" with scenarios {
     write_file("totals", totals.replace("53", "60"))
     ran = run_command("rerun grants totals recipe")
     expect ran.exit_code == 0
-    expect ran.stdout.ends_with("agree: 5 of 5\nWithheld cells, which weren't compared: 1\n")
+    expect ran.stdout.ends_with(
+      "agree: 5 of 5\nWithheld cells, which weren't compared: 1\n{mixed_decimals}\n"
+    )
   })
 }
 
@@ -167,7 +173,8 @@ test "a search says how the other answers fit" with scenarios {
 
   with_tool(() => {
     write_file("totals", totals.replace("53", "60"))
-    expect run_command(search_command).stdout.cut_text("compared: 1\n\n").1 == account
+    expect run_command(search_command).stdout.cut_text("compared: 1\n{mixed_decimals}\n\n").1
+      == account
     write_file("totals", totals.replace("53", "58"))
     expect run_command(search_command).stdout
       .contains("April    as many cells disagree, and by more")
@@ -1495,9 +1502,6 @@ test "every command does the same, however each i of each name is written" (seed
       == expected
   })
 }
-
-const mixed_decimals =
-  `The figures differ in their number of decimals. If zeros were dropped, give "rounded_to".`
 
 test "a figure that may have lost a zero is judged as it's written, with a warning" with scenarios {
   records = "program,amount\nArts,12400000\nSport,3100000\nYouth,558\n"

@@ -81,6 +81,11 @@ pub spec fn Table.has_row_starting(self, labels: [Label]) -> Bool {
 
 pub fn Table.published_count(self) -> Size { @cells.count(cell => cell.figure is not none) }
 
+// Whether some figures are judged by fewer decimals than others, as when zeros were dropped.
+pub fn Table.has_mixed_decimals(self) -> Bool {
+  Set.of(@cells.filter_map(cell => cell.figure?.decimals)).size > 1
+}
+
 fn is_among(text: Str, listed: [Text]) -> Bool { listed.any(name => is_same_name(name, text)) }
 
 fn Layout.heading_names(self) -> List<Text> {
@@ -173,7 +178,8 @@ fn read_figure(text: Str, layout: Layout) -> Figure? {
     fail Problem("\"{text}\" isn't a multiple of \"rounded_to\"")
   }
 
-  Figure { value: written.value, step, rounding }
+  decimals = if layout.rounded_to is none { written.decimals } else { none }
+  Figure { value: written.value, step, rounding, decimals }
 }
 
 fn check_header(header: [Text], layout: Layout) {

@@ -124,6 +124,12 @@ pub fn verdict_text(told: [Verdict], summary: Table) -> Text {
     text.add("Withheld cells, which weren't compared: {withheld}\n")
   }
 
+  if summary.has_mixed_decimals() {
+    text.add(
+      "The figures differ in their number of decimals. If zeros were dropped, give \"rounded_to\".\n"
+    )
+  }
+
   var rows: List<List<Text>> = [["Cell", "Published", "From the records", "Difference"]]
   for (at, difference) in fit.differences(told) {
     rows.push(difference_row(difference, summary.cells[at], summary))

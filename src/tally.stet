@@ -71,12 +71,32 @@ pub fn records_in(plan: Plan, all: Records, summary: Table, cell: Size) -> List<
 // Returns the values that counted records have under a heading, but that the table has no label
 // for, whether or not `others_under` takes them in. A blank is "".
 pub fn unlisted(plan: Plan, all: Records, summary: Table, heading: Size) -> List<Text> {
+  // None is missed, whatever `others_under` does with it.
+  claim if plan.groupings[heading] is :by_column(by) {
+    every record in 0..all.size {
+      if counting.is_counted(plan, all, record)
+          and all.label_at(by.column, record) is some(key)
+          and not summary.headings[heading].labels.has(key)
+          and not by.relabeled.has(key) {
+        result.has(value_under(plan.groupings[heading], all, record))
+      }
+    }
+  }
+
   var grouping = copy plan.groupings[heading]
   if edit grouping is :by_column(by) { by.others = :unlisted }
   labels = labels_under(summary.headings[heading], grouping, all)
   var values = Set<Text>()
   for record, counts in counted_records(plan, all) {
-    if counts and labels[record] is :unlisted { values.add(value_under(grouping, all, record)) }
+    invariant every done in 0..record {
+      if counting.is_counted(plan, all, done) and labels[done] is :unlisted {
+        values.has(value_under(plan.groupings[heading], all, done))
+      }
+    }
+
+    if counts and labels[record] is :unlisted {
+      values.add(value_under(plan.groupings[heading], all, record))
+    }
   }
 
   values.keys().sorted()

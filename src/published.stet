@@ -86,7 +86,10 @@ pub fn Table.has_mixed_decimals(self) -> Bool {
   Set.of(@cells.filter_map(cell => cell.figure?.decimals)).size > 1
 }
 
-fn is_among(text: Str, listed: [Text]) -> Bool { listed.any(name => is_same_name(name, text)) }
+fn is_among(text: Str, listed: [Text]) -> Bool {
+  key = names.key(text)
+  listed.any(name => names.key(name) == key)
+}
 
 fn Layout.heading_names(self) -> List<Text> {
   var names = copy @rows

@@ -1,11 +1,7 @@
 # Notes
 
 ## Open questions
-- **May `--cell` list a withheld cell, or a total over one?** A reader could add up the withheld
-  figure from either list, which rules 3 and 8 forbid. And a total's list without those records
-  would break rule 12. So here both are refused, even if the total agrees. The totals are those that
-  the report would mark `not shown`, such as the demo's Total / 2021. The alternative is an
-  exception to rules 3 and 8, perhaps by an option for staff.
+There are none.
 
 ## Rules that must always hold
 1. One recipe counts the whole table, and rerunning it gives exactly the figures that I was shown.
@@ -77,9 +73,9 @@
 - A rerun on files that differ from the search's says so first, and carries on. With `--cell`, it
   says so on standard error, and only if the cell is listed.
 - The report names up to 10 values under each heading that the table has no place for, or 100 if
-  `others_under` takes them in. It also names any value that an `is` in a tried combination names but
-  no record has. That spelling warning looks at all the records, even those in withheld cells, though
-  it sways no figure or score.
+  `others_under` takes them in. It also names any value that an `is` in a tried combination names
+  but no record has. That spelling warning looks at all the records, even those in withheld cells,
+  though it sways no figure or score.
 - A missing row is named by a record's labels after `relabel` and `others_under`, so it may be one
   such as South / Other. A record whose column or year isn't in the table names no row.
 - The search's advice to try `suggest` comes straight after `Combinations tried`, and before any
@@ -102,7 +98,7 @@
 - `--cell` goes by the whole name, so the spaces around each `/` matter, and a year is written as
   the table has it. A line break in a label can be given as it is, or as the list of differences has
   it.
-- Whatever stops `--cell`, the message begins with the name that was asked for.
+- Whatever stops `--cell` from making its list, the message begins with the name that was asked for.
 - A cell's list keeps each value's spaces, control characters and any leading `=`, but not the
   file's byte-order mark. A value is quoted if it has a comma, a quote or a line break, if it begins
   with a byte-order mark, or if it's `\.` alone on its line.

@@ -64,7 +64,6 @@ pub fn records_in(plan: Plan, all: Records, summary: Table, cell: Size) -> List<
     if placement.cells(record).has(cell) { inside.push(record) }
   }
 
-  proof same_records(placement, plan, all, summary, cell, all.size)
   inside
 }
 

@@ -231,6 +231,9 @@ fn Table.add_row(edit self, row: [Text], layout: Layout) {
     @label_keys.extend(labels.map(label => names.key(label)))
     var place = Place()
     for at, edit heading in @headings { place.push(heading.add_label(labels[at], layout)) }
+
+    // This keeps the proof of Table's first claim short.
+    prove place.size == @headings.size and not place.has(:unlisted)
     name = if labels.is_empty() { @header[column] } else { labels.join(" / ") }
     if @cell_at.has(place) { fail Problem("there's already a cell for {name}") }
     figure = read_figure(row[column], layout)

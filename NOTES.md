@@ -4,29 +4,29 @@
 There are none.
 
 ## Rules that must always hold
-1. One recipe counts the whole table, and rerunning it gives exactly the figures that I was shown.
+1. One recipe counts the whole table. Rerunning a search's recipe gives exactly the figures that I
+   was shown, and rerunning a suggestion's makes exactly as many cells agree as it says.
 2. A rounded cell agrees when the exact total would round to it, and at no other time.
-3. A withheld cell never sways the result, is never compared or scored, and never gets a figure. The
-   only exceptions are that its records count in published totals, can displace others under
-   `once_per`, can silence the spelling warning, can have their missing rows and labels named, and
-   go into the list of changes that `suggest` tries, and decide which pairings it skips.
-4. No recipe that was tried fits better than mine, and none that fits as well is simpler.
+3. A withheld cell is never compared or scored, and never gets a figure. A withheld record is one
+   that's in a withheld cell, and in no published part of it. Under one recipe, it changes no figure
+   or difference that I'm shown, unless it displaces another record under `once_per`. Apart from
+   that, all it can do is:
+   - count in a published total, and so sway whether that agrees, and which recipe fits best
+   - silence the spelling warning
+   - have its label or its missing row named, since a name isn't a figure
+   - alter the list of changes that `suggest` tries, and which pairings it skips.
+4. No recipe that was tried fits better than mine, and none that fits as well is simpler. No pairing
+   that was tried, and not skipped, fits better than the first suggestion.
 5. Every cell that still disagrees is listed, and no other.
 6. The search tries no more combinations than its limit, and tells me if it left any untried.
-7. A value that can't be read is never counted as something else, and my files are never overwritten
-   by the recipe.
-8. Under one recipe, and `once_per` aside, a record that's in a withheld cell, and in no published
-   part of it, changes no figure or difference that I'm shown. At most it changes whether a total
-   agrees, has its missing row or label named, or alters the list of changes and which pairings are
-   skipped. A name isn't a figure.
+7. A value that can't be read is never counted as something else.
+8. My files are never overwritten by the recipe.
 9. No record is in two cells, unless one is a total.
-10. A suggestion's rules, when rerun, make exactly as many cells agree as it says.
-11. No pairing that was tried, and not skipped, fits better than the first suggestion.
-12. A cell's list has just the records that the recipe counts in it, each once, so I can work out
+10. A cell's list has just the records that the recipe counts in it, each once, so I can work out
     its figure from them.
-13. When `others_under` counts a label that the table doesn't list, the report names it, or says how
+11. When `others_under` counts a label that the table doesn't list, the report names it, or says how
     many more there are.
-14. No suggestion's new rule names a value that's secret, whether it's shown or saved.
+12. No suggestion's new rule names a value that's secret, whether it's shown or saved.
 
 ## Other rules
 - The best fit has the fewest cells that disagree, and then the smallest sum of their differences. So

@@ -1,7 +1,14 @@
 // These tests run the real main on a simulated machine.
 import random
-import server/scenarios {
-  CommandResult, check_all_or_nothing, read_file, run_command, start_command, write_file,
+import server/scenarios { CommandResult, check_all_or_nothing, read_file, run_command, write_file }
+import ./commands/fixtures { Files, mixed_decimals, refused, search_command }
+
+// Runs the scene on a simulated machine that has main installed, and just these files.
+pub fn with_files(given: Files, scene: fn()) {
+  var files: List<(Str, [u8])> = [("grants", given.grants), ("totals", given.totals)]
+  if given.choices is some(text) { files.push(("choices", text)) }
+  if given.recipe is some(text) { files.push(("recipe", text)) }
+  scenarios.run(main, autostart: false, files: files, scene)
 }
 
 const grants = """
@@ -18,9 +25,6 @@ const totals = """
   Arts,"1,200.4",340.0,"1,540"
   Sport,x,53,60
   """
-
-const mixed_decimals =
-  `The figures differ in their number of decimals. If zeros were dropped, give "rounded_to".`
 
 const layout =
   `"table": {"rows": ["Program"], "columns": "Year", "years": "Year", "unit": "thousands"}`
@@ -39,8 +43,6 @@ const which_year = `"Which year?": {`
   + `"from January": [{"fiscal_year": {"starts": 1, "named_by": "end"}}],`
   + `"calendar": []}`
 
-const search_command = "search grants totals choices --out found"
-
 fn with_tool(scene: fn()) {
   by_payment = recipe_of(`{"sum": "amount"}, {"date": "paid"}`)
   offered = choices_of("{which_date}, {which_year}")
@@ -53,79 +55,11 @@ fn with_tool(scene: fn()) {
   scenarios.run(main, autostart: false, files: files, scene)
 }
 
-fn refused(message: Str) -> CommandResult {
-  CommandResult { exit_code: 2, stderr: "reconcile: {message}\n" }
-}
-
-test "a rerun shows the recipe, its figures and the cells that disagree" with scenarios {
-  stdout = """
-    Recipe
-      Always
-        Add up amount.
-        Take the year from paid.
-
-    Figures from the records, in thousands
-      Program      2021     2022    Total
-      Arts      1,200.4    340.0    1,540
-      Sport    withheld       60 !     60
-
-    Published cells that agree: 4 of 5
-    Withheld cells, which weren't compared: 1
-    {mixed_decimals}
-
-    Cells that still disagree (marked ! above)
-      Cell          Published  From the records  Difference
-      Sport / 2022         53                60          +7
-
-    """
-
-  with_tool(() => {
-    expect run_command("rerun grants totals recipe") == CommandResult { exit_code: 1, stdout }
-  })
-}
-
-test "a rerun exits with 0 when every published cell agrees" with scenarios {
-  with_tool(() => {
-    write_file("totals", totals.replace("53", "60"))
-    ran = run_command("rerun grants totals recipe")
-    expect ran.exit_code == 0
-    expect ran.stdout.ends_with(
-      "agree: 5 of 5\nWithheld cells, which weren't compared: 1\n{mixed_decimals}\n"
-    )
-  })
-}
-
-test "a problem names its file" with scenarios {
-  with_tool(() => {
-    expect run_command("rerun gone totals recipe") == refused("gone: no such file or folder")
-    expect run_command("rerun grants grants recipe")
-      == refused(`grants: column 1 is headed "id", but "rows" says "Program"`)
-    write_file("grants", grants.replace("7000", "7k"))
-    expect run_command("rerun grants totals recipe") == refused(
-      `grants: line 5, column amount: "7k" isn't an amount such as 1,234.50, with 6 decimals at most`
-    )
-    write_file("recipe", recipe_of(`{"date": "paid"}`))
-    expect run_command("rerun grants totals recipe")
-      == refused(`recipe: there's no "sum", "count_records" or "count_distinct" rule`)
-    write_file("recipe", recipe_of("\n" + `{"fiscal_year": {"starts": 13, "named_by": "end"}}`))
-    expect run_command("rerun grants totals recipe")
-      == refused(`recipe: line 2: "always[0].fiscal_year.starts": must be 1 to 12`)
-  })
-}
-
 test "a label can't send codes to the terminal" with scenarios {
   with_tool(() => {
     write_file("totals", totals.replace("Sport", "\u{1b}[2JSport"))
     ran = run_command("rerun grants totals recipe")
     expect ran.exit_code == 1 and not ran.stdout.contains("\u{1b}")
-  })
-}
-
-test "a reader that goes away ends the tool with 141" with scenarios {
-  with_tool(() => {
-    process = start_command("rerun grants totals recipe")
-    process.close_output()
-    expect process.wait_for_exit(1m) == 141
   })
 }
 
@@ -139,16 +73,6 @@ test "a search saves the best recipe, and a rerun shows the same figures" with s
     again = run_command("rerun grants totals found")
     expect again.exit_code == 0 and again.stdout.contains("agree: 5 of 5")
     expect searched.stdout.starts_with(again.stdout)
-  })
-}
-
-test "a rerun says when a file has changed since the search" with scenarios {
-  with_tool(() => {
-    expect run_command(search_command).stdout.starts_with("Recipe\n")
-    write_file("revised", grants.replace("7000", "7001"))
-    expect run_command("rerun revised totals found").stdout.starts_with("These aren't the records")
-    write_file("revised", totals.replace("53", "54"))
-    expect run_command("rerun grants revised found").stdout.starts_with("This isn't the table")
   })
 }
 

@@ -1,0 +1,56 @@
+// The files and the answers that the tests of several commands share.
+import server/scenarios { CommandResult }
+
+// The files that a test starts with, each under its field's name. `totals` is the published table.
+pub data Files { grants: Text, totals: Text, choices: Text? = none, recipe: Text? = none }
+
+pub const search_command = "search grants totals choices --out found"
+pub const rerun_command = "rerun grants totals recipe"
+
+pub fn refused(message: Str) -> CommandResult {
+  CommandResult { exit_code: 2, stderr: "reconcile: {message}\n" }
+}
+
+pub const mixed_decimals =
+  `The figures differ in their number of decimals. If zeros were dropped, give "rounded_to".`
+
+// The table was made by payment date, with years from April. The recipe has calendar years, so
+// Sport / 2022 disagrees with it.
+pub const sample = Files {
+  grants: """
+    id,program,awarded,paid,amount,status
+    A,Arts,2021-02-01,2021-05-01,"$1,200,449.99",open
+    B,Arts,2021-11-01,2022-04-01,300000,open
+    C,Arts,2022-05-01,2022-06-01,40000,canceled
+    D,Sport,2021-06-01,2022-03-31,7000,open
+    E,Sport,2022-01-01,2022-12-01,52500,open
+    """,
+  totals: """
+    Program,2021,2022,Total
+    Arts,"1,200.4",340.0,"1,540"
+    Sport,x,53,60
+    """,
+  choices: `
+    {"table": {"rows": ["Program"], "columns": "Year", "years": "Year", "unit": "thousands"},
+     "always": [{"sum": "amount"}],
+     "choices": {
+       "Which date?": {"award": [{"date": "awarded"}], "payment": [{"date": "paid"}]},
+       "Which year?": {
+         "from July": [{"fiscal_year": {"starts": 7, "named_by": "start"}}],
+         "from April": [{"fiscal_year": {"starts": 4, "named_by": "start"}}],
+         "from January": [{"fiscal_year": {"starts": 1, "named_by": "end"}}],
+         "calendar": []}}}
+    `,
+  recipe: `
+    {"table": {"rows": ["Program"], "columns": "Year", "years": "Year", "unit": "thousands"},
+     "always": [{"sum": "amount"}, {"date": "paid"}]}
+    `,
+}
+
+// The sample's table, as calendar years would have it.
+pub const calendar_totals = sample.totals.replace("53", "60")
+
+pub const recipe_without_measure = `
+  {"table": {"rows": ["Program"], "columns": "Year", "years": "Year", "unit": "thousands"},
+   "always": [{"date": "paid"}]}
+  `

@@ -1,7 +1,7 @@
 // These tests run the real main on a simulated machine.
 import random
 import server/scenarios { CommandResult, check_all_or_nothing, read_file, run_command, write_file }
-import ./commands/fixtures { Files, mixed_decimals, refused, search_command }
+import ./commands/fixtures { Files, doubt, mixed_decimals, refused, search_command, tried_one }
 
 // Runs the scene on a simulated machine that has main installed, and just these files.
 pub fn with_files(given: Files, scene: fn()) {
@@ -63,59 +63,6 @@ test "a label can't send codes to the terminal" with scenarios {
   })
 }
 
-test "a search saves the best recipe, and a rerun shows the same figures" with scenarios {
-  with_tool(() => {
-    searched = run_command(search_command)
-    expect searched.exit_code == 0
-    expect searched.stdout.contains("Which date? payment\n")
-    expect searched.stdout.contains("Which year? from April\n")
-    expect searched.stdout.contains("Combinations tried: all 8\n")
-    again = run_command("rerun grants totals found")
-    expect again.exit_code == 0 and again.stdout.contains("agree: 5 of 5")
-    expect searched.stdout.starts_with(again.stdout)
-  })
-}
-
-test "of two recipes that fit alike, the one with fewer rules wins" with scenarios {
-  with_tool(() => {
-    write_file("totals", totals.replace("53", "60"))
-    expect run_command(search_command).stdout.contains("Which year? calendar\n")
-  })
-}
-
-test "a search says how the other answers fit" with scenarios {
-  account = """
-    Combinations tried: all 8
-
-    The other answers, each at its best
-      Which date?  award         3 more cells disagree
-      Which year?  from July     4 more cells disagree
-      Which year?  from April    1 more cell disagrees
-      Which year?  from January  fits just as well
-
-    """
-
-  with_tool(() => {
-    write_file("totals", totals.replace("53", "60"))
-    expect run_command(search_command).stdout.cut_text("compared: 1\n{mixed_decimals}\n\n").1
-      == account
-    write_file("totals", totals.replace("53", "58"))
-    expect run_command(search_command).stdout
-      .contains("April    as many cells disagree, and by more")
-  })
-}
-
-test "a search that reaches its limit says so" with scenarios {
-  with_tool(() => {
-    searched = run_command("{search_command} --limit 2")
-    expect searched.exit_code == 1
-    expect searched.stdout.contains("Which year? calendar\n")
-    expect searched.stdout.contains("only the simplest 2 of 8. Another may fit better")
-    expect searched.stdout.contains("from April    wasn't tried")
-    expect run_command("{search_command} --limit 0").exit_code == 2
-  })
-}
-
 test "records that the table has no place for are named" with scenarios {
   strays = List.filled_by(11, n => "\nF,P{n.zero_pad(2)},2021-01-01,2021-01-01,1,open").join("")
   with_tool(() => {
@@ -130,36 +77,6 @@ test "records that the table has no place for are named" with scenarios {
   })
 }
 
-test "a value that no record has gets a warning" with scenarios {
-  canceled =
-    `"Canceled?": {"in": [], "out": [{"leave_out": {"column": "status", "is": ["cancelled"]}}]}`
-  with_tool(() => {
-    write_file("choices", choices_of("{which_date}, {canceled}"))
-    expect run_command(search_command).stdout.contains(`no record's status is "cancelled".`)
-  })
-}
-
-test "choices that clash are refused, and nothing is saved" with scenarios {
-  with_tool(() => {
-    write_file("choices", choices_of(which_date + `, "Again?": {"yes": [{"date": "paid"}]}`))
-    expect run_command(search_command)
-      == refused(`choices: with "award", "yes": there's more than one "date" rule`)
-    expect read_file("found") is none
-  })
-}
-
-test "two answers can't take the same column off twice" with scenarios {
-  questions = `"Net?": {"no": [], "yes": [{"subtract": "refund"}]}, `
-    + `"Basis?": {"accrual": [], "cash": [{"subtract": "Refund"}]}`
-  with_tool(() => {
-    write_file("grants", "program,awarded,paid,amount,refund\nArts,2021-01-01,,100000,10000")
-    write_file("totals", "Program,2021\nArts,80")
-    write_file("choices", choices_of("{which_date}, {questions}"))
-    expect run_command(search_command)
-      == refused(`choices: with "award", "yes", "cash": "Refund" is subtracted twice`)
-  })
-}
-
 test "a marker that's both withheld and zero is refused by both commands" with scenarios {
   clash = `"withheld": ["x"], "zero": ["X"], "unit"`
   message = `"X" is listed under both "withheld" and "zero"`
@@ -169,17 +86,6 @@ test "a marker that's both withheld and zero is refused by both commands" with s
     expect read_file("found") is none
     write_file("recipe", recipe_of(`{"sum": "amount"}, {"date": "paid"}`).replace(`"unit"`, clash))
     expect run_command("rerun grants totals recipe") == refused("recipe: {message}")
-  })
-}
-
-test "a recipe that reads a blank as zero can be rerun" with scenarios {
-  with_tool(() => {
-    write_file("totals", totals.replace("53", ""))
-    write_file("choices", choices_of(which_date).replace(`"unit"`, `"zero": [""], "unit"`))
-    searched = run_command(search_command)
-    again = run_command("rerun grants totals found")
-    expect again.stdout.contains(" of 5\nWithheld cells, which weren't compared: 1\n")
-    expect searched.stdout.starts_with(again.stdout)
   })
 }
 
@@ -212,24 +118,6 @@ fn search_on(
     "\{\"table\": \{{headings}}, \"always\": [{always}], \"choices\": \{{questions}}}",
   )
   run_command(search_command)
-}
-
-const tried_one = "\nCombinations tried: all 1\n"
-const doubt = "Most cells disagree, so this recipe may be wrong. Try reconcile suggest.\n"
-
-test "a search is in doubt only if more than half the published cells disagree" with scenarios {
-  records = "program,amount\nArts,1\nSport,2\nYouth,3"
-  rules = [`{"leave_out": {"column": "program", "is": ["Parks"]}}`]
-  warning = "Check the spelling in the choices: no record's program is \"Parks\".\n"
-  with_tool(() => {
-    half = "Program,Amount\nArts,1\nSport,9\nYouth,x\nMusic,x"
-    expect search_on(records, half, `"rows": ["Program"]`, rules).stdout
-      .ends_with(tried_one + warning)
-    most = half.replace("Youth,x", "Youth,9")
-    expect search_on(records, most, `"rows": ["Program"]`, rules).stdout
-      .ends_with(tried_one + doubt + warning)
-    expect not run_command("rerun grants totals found").stdout.contains(doubt)
-  })
 }
 
 test "a total over a withheld cell isn't shown if it disagrees" with scenarios {
@@ -482,46 +370,6 @@ test "a missing row is spelled as the table first does, if its record counts" wi
   })
 }
 
-test "the recipe never overwrites an input" with scenarios {
-  with_tool(() => {
-    for name in ["grants", "totals", "choices"] {
-      before = read_file(name)
-      expect run_command("search grants totals choices --out ./{name}")
-        == refused("the recipe would overwrite {name}")
-      expect read_file(name) == before
-    }
-  })
-}
-
-test "whatever fails, the recipe is the old one or the new one" with scenarios {
-  with_tool(() => check_all_or_nothing("search grants totals choices --out recipe"))
-}
-
-test "a search and its rerun both follow the order of dates, and the label for totals"
-    with scenarios {
-  settings = `"dates": "day_first", "table": {"total": ["All"], `
-  with_tool(() => {
-    write_file("grants", "program,awarded,paid,amount\n Arts , 01/04/2021 , 01/04/2022 , 5000 \n")
-    write_file("totals", "Program,2021,2022,All\nArts,0,5,5")
-    april = `"Which year?": {"April": [{"fiscal_year": {"starts": 4, "named_by": "start"}}]}`
-    write_file("choices", choices_of("{which_date}, {april}").replace(`"table": {`, settings))
-    searched = run_command(search_command)
-    expect searched.exit_code == 0 and searched.stdout.contains("Which date? payment\n")
-    expect run_command("rerun grants totals found").stdout.ends_with("agree: 3 of 3\n")
-  })
-}
-
-test "a misspelled setting or a repeated question is refused" with scenarios {
-  with_tool(() => {
-    write_file("choices", choices_of(which_date).replace(`"unit"`, `"witheld": ["0"], "unit"`))
-    misspelled = run_command(search_command)
-    expect misspelled.exit_code == 2 and misspelled.stderr.contains("witheld")
-    write_file("choices", choices_of("{which_date}, {which_date}"))
-    expect run_command(search_command) == refused(`choices: line 1: "choices.*": appears twice`)
-    expect read_file("found") is none
-  })
-}
-
 test "a record that's left out isn't named as having no place" with scenarios {
   live = `{"leave_out": {"column": "status", "is": ["canceled"]}}`
   with_tool(() => {
@@ -578,46 +426,6 @@ const only_dates = `{"table": {"rows": ["Program"], "columns": "Year", "years": 
   + `"always": [{"sum": "amount"}], "choices": {`
   + which_date
   + "}}"
-
-test "a search that lacks the question about canceled grants says to try suggest" with scenarios {
-  stdout = """
-    Recipe
-      Always
-        Add up amount.
-      Which date? award
-        Take the year from awarded.
-
-    Figures from the records
-      Program  2022    2023
-      Arts      110 !    30 !
-      Sport     290 !   150
-      Total     400 !   180 !
-
-    Published cells that agree: 1 of 6
-
-    Cells that still disagree (marked ! above)
-      Cell          Published  From the records  Difference
-      Arts / 2022         100               110         +10
-      Arts / 2023          70                30         -40
-      Sport / 2022        200               290         +90
-      Total / 2022        300               400        +100
-      Total / 2023        220               180         -40
-
-    In the records but not the table, under Year: 2021
-
-    Combinations tried: all 2
-    Most cells disagree, so this recipe may be wrong. Try reconcile suggest.
-
-    The other answers, each at its best
-      Which date?  payment  1 more cell disagrees
-
-    """
-
-  with_tool(() => {
-    write_inputs(some_canceled, without_canceled, only_dates)
-    expect run_command(search_command) == CommandResult { exit_code: 1, stdout }
-  })
-}
 
 const canceled_suggestions = """
   With your choices, 1 of 6 published cells agree.

@@ -11,6 +11,9 @@ pub fn refused(message: Str) -> CommandResult {
   CommandResult { exit_code: 2, stderr: "reconcile: {message}\n" }
 }
 
+pub const tried_one = "\nCombinations tried: all 1\n"
+pub const doubt = "Most cells disagree, so this recipe may be wrong. Try reconcile suggest.\n"
+
 pub const mixed_decimals =
   `The figures differ in their number of decimals. If zeros were dropped, give "rounded_to".`
 
@@ -54,3 +57,33 @@ pub const recipe_without_measure = `
   {"table": {"rows": ["Program"], "columns": "Year", "years": "Year", "unit": "thousands"},
    "always": [{"date": "paid"}]}
   `
+
+pub const clashing_choices = `
+  {"table": {"rows": ["Program"], "columns": "Year", "years": "Year", "unit": "thousands"},
+   "always": [{"sum": "amount"}],
+   "choices": {
+     "Which date?": {"award": [{"date": "awarded"}], "payment": [{"date": "paid"}]},
+     "Again?": {"yes": [{"date": "paid"}]}}}
+  `
+
+// The table is by payment date and without canceled grants, but the choices only ask about dates.
+pub const lacking_a_choice = Files {
+  grants: """
+    Program,awarded,paid,amount,status
+    Arts,2021-11-05,2022-02-01,100,Paid
+    Arts,2022-03-01,2022-04-01,40,Canceled
+    Arts,2022-10-01,2023-01-15,70,Paid
+    Arts,2023-02-01,2023-03-01,30,canceled
+    Sport,2022-05-01,2022-06-01,200,Paid
+    Sport,2021-12-01,2022-01-20,25,Canceled
+    Sport,2022-12-01,2023-02-01,90,Open
+    Sport,2023-04-01,2023-05-01,90,CANCELED
+    Sport,2023-06-01,2023-07-01,60,Paid
+    """,
+  totals: "Program,2022,2023\nArts,100,70\nSport,200,150\nTotal,300,220\n",
+  choices: `
+    {"table": {"rows": ["Program"], "columns": "Year", "years": "Year"},
+     "always": [{"sum": "amount"}],
+     "choices": {"Which date?": {"award": [{"date": "awarded"}], "payment": [{"date": "paid"}]}}}
+    `,
+}

@@ -1,7 +1,9 @@
 // These tests run the real main on a simulated machine.
 import random
 import server/scenarios { CommandResult, check_all_or_nothing, read_file, run_command, write_file }
-import ./commands/fixtures { Files, doubt, mixed_decimals, refused, search_command, tried_one }
+import ./commands/fixtures {
+  Files, mixed_decimals, nested_grants, refused, search_command, tried_one,
+}
 
 // Runs the scene on a simulated machine that has main installed, and just these files.
 pub fn with_files(given: Files, scene: fn()) {
@@ -55,28 +57,6 @@ fn with_tool(scene: fn()) {
   scenarios.run(main, autostart: false, files: files, scene)
 }
 
-test "a label can't send codes to the terminal" with scenarios {
-  with_tool(() => {
-    write_file("totals", totals.replace("Sport", "\u{1b}[2JSport"))
-    ran = run_command("rerun grants totals recipe")
-    expect ran.exit_code == 1 and not ran.stdout.contains("\u{1b}")
-  })
-}
-
-test "records that the table has no place for are named" with scenarios {
-  strays = List.filled_by(11, n => "\nF,P{n.zero_pad(2)},2021-01-01,2021-01-01,1,open").join("")
-  with_tool(() => {
-    write_file(
-      "grants",
-      grants + "\nF,Arts,2021-01-01,,1,open\nG,Arts,2021-01-01,2023-01-01,1,open" + strays,
-    )
-    expect run_command("rerun grants totals recipe").stdout.cut_text("+7\n\n").1
-      == "In the records but not the table, under Program: "
-        + "P00, P01, P02, P03, P04, P05, P06, P07, P08, P09, and 1 more\n"
-        + "In the records but not the table, under Year: (blank), 2023\n"
-  })
-}
-
 test "a marker that's both withheld and zero is refused by both commands" with scenarios {
   clash = `"withheld": ["x"], "zero": ["X"], "unit"`
   message = `"X" is listed under both "withheld" and "zero"`
@@ -86,19 +66,6 @@ test "a marker that's both withheld and zero is refused by both commands" with s
     expect read_file("found") is none
     write_file("recipe", recipe_of(`{"sum": "amount"}, {"date": "paid"}`).replace(`"unit"`, clash))
     expect run_command("rerun grants totals recipe") == refused("recipe: {message}")
-  })
-}
-
-test "a total that leaves out withheld cells doesn't give away a withheld subtotal" with scenarios {
-  settings = `{"table": {"rows": ["Program", "Region"]}, `
-    + `"always": [{"sum": "amount"}, "totals_leave_out_withheld"]}`
-  with_tool(() => {
-    write_file("grants", "program,region,amount\nArts,North,10\nArts,South,20\nSport,North,437")
-    write_file("totals", ",,Grants\nArts,North,10\nArts,South,20\nSport,Total,x\nTotal,Total,30")
-    write_file("recipe", settings)
-    ran = run_command("rerun grants totals recipe")
-    expect not ran.stdout.contains("437")
-    expect ran.exit_code == 0
   })
 }
 
@@ -120,266 +87,9 @@ fn search_on(
   run_command(search_command)
 }
 
-test "a total over a withheld cell isn't shown if it disagrees" with scenarios {
-  records = "program,region,amount\nArts,North,100\nHeritage,North,558\nSport,North,50\n"
-    + "Arts,South,20\nHeritage,South,7\nSport,South,30\n"
-  summary = "Program,North,South\nArts,100,20\nHeritage,x,7\nSport,50,34\nTotal,150,61\n"
-  stdout = """
-    Recipe
-      Always
-        Add up amount.
-
-    Figures from the records
-      Program       North    South
-      Arts            100       20
-      Heritage   withheld        7
-      Sport            50       30 !
-      Total     not shown !     57 !
-
-    Published cells that agree: 4 of 7
-    Withheld cells, which weren't compared: 1
-
-    Cells that still disagree (marked ! above)
-      Cell           Published  From the records  Difference
-      Sport / South         34                30          -4
-      Total / North        150         not shown   not shown
-      Total / South         61                57          -4
-    A total isn't shown if it could give away a withheld cell.
-
-    """
-
-  with_tool(() => {
-    expect search_on(records, summary, `"rows": ["Program"], "columns": "Region"`)
-      == CommandResult { exit_code: 1, stdout: stdout + tried_one }
-    expect run_command("rerun grants totals found") == CommandResult { exit_code: 1, stdout }
-  })
-}
-
-test "a total that leaves out the withheld cell is shown, and scores as before" with scenarios {
-  records = "program,amount\nArts,100\nHeritage,558\nSport,45\n"
-  summary = "Program,Amount\nArts,100\nHeritage,x\nSport,50\nTotal,150\n"
-  questions = `"Withheld in totals?": {"yes": [], "no": ["totals_leave_out_withheld"]}`
-  stdout = """
-    Recipe
-      Always
-        Add up amount.
-      Withheld in totals? no
-        In totals, leave out the withheld cells.
-
-    Figures from the records
-      Program     Amount
-      Arts           100
-      Heritage  withheld
-      Sport           45 !
-      Total          145 !
-
-    Published cells that agree: 1 of 3
-    Withheld cells, which weren't compared: 1
-
-    Cells that still disagree (marked ! above)
-      Cell   Published  From the records  Difference
-      Sport         50                45          -5
-      Total        150               145          -5
-
-    Combinations tried: all 2
-    Most cells disagree, so this recipe may be wrong. Try reconcile suggest.
-
-    The other answers, each at its best
-      Withheld in totals?  yes  as many cells disagree, and by more
-
-    """
-
-  with_tool(() => {
-    expect search_on(records, summary, `"rows": ["Program"]`, questions: questions)
-      == CommandResult { exit_code: 1, stdout }
-  })
-}
-
-test "a total that crosses a withheld subtotal isn't shown if it disagrees" with scenarios {
-  records =
-    "program,region,amount\nArts,North,10\nArts,South,20\nSport,North,300\nSport,South,137\n"
-  summary = "Program,Region,Amount\nArts,North,10\nArts,South,20\nSport,Total,x\n"
-    + "Total,North,10\nTotal,South,20\nTotal,Total,30\n"
-  rules = [`"totals_leave_out_withheld"`]
-  stdout = """
-    Recipe
-      Always
-        Add up amount.
-        In totals, leave out the withheld cells.
-
-    Figures from the records
-      Program  Region     Amount
-      Arts     North          10
-      Arts     South          20
-      Sport    Total    withheld
-      Total    North   not shown !
-      Total    South   not shown !
-      Total    Total          30
-
-    Published cells that agree: 3 of 5
-    Withheld cells, which weren't compared: 1
-
-    Cells that still disagree (marked ! above)
-      Cell           Published  From the records  Difference
-      Total / North         10         not shown   not shown
-      Total / South         20         not shown   not shown
-    A total isn't shown if it could give away a withheld cell.
-
-    """
-
-  with_tool(() => {
-    expect search_on(records, summary, `"rows": ["Program", "Region"]`, rules)
-      == CommandResult { exit_code: 1, stdout: stdout + tried_one }
-  })
-}
-
 const by_region = `"rows": ["Region", "Program"]`
 
-const nested_grants = "region,program,amount\nsouth,arts,40\nNorth,Arts,100\nNorth,Sport,30\n"
-  + "North,Music,5\nSouth,Sport,200\n"
-
-test "a blank label after a total reads and prints as that total" with scenarios {
-  with_tool(() => {
-    ran = search_on(nested_grants, "Region,Program,Amount\nNorth,Arts,100\nTotal,,100\n", by_region)
-    expect ran.exit_code == 0
-    expect ran.stdout.contains("\n  Total   Total       100\n")
-  })
-}
-
-test "a blank label before a total is refused" with scenarios {
-  with_tool(() => {
-    expect search_on(
-      nested_grants,
-      "Region,Program,Amount\nNorth,Arts,100\n,Total,135\n",
-      by_region,
-    ) == refused("totals: line 3: a label for Region is blank")
-  })
-}
-
-const main_and_other =
-  "Region,Program,Amount\nNorth,Arts,100\nNorth,Other,35\nSouth,Sport,200\n" + "South,Other,40\n"
-
 const other_programs = `{"others_under": {"heading": "Program", "label": "Other"}}`
-
-test "others_under takes a program that's only listed in another region" with scenarios {
-  stdout = """
-    Recipe
-      Always
-        Add up amount.
-        Count any Program that the table doesn't list as "Other".
-
-    Figures from the records
-      Region  Program  Amount
-      North   Arts        100
-      North   Other        35
-      South   Sport       200
-      South   Other        40
-      Total   Total       375
-
-    Published cells that agree: 5 of 5
-
-    Counted as "Other", under Program: Music
-
-    """
-
-  with_tool(() => {
-    expect search_on(nested_grants, main_and_other + "Total,,375\n", by_region, [other_programs])
-      == CommandResult { exit_code: 0, stdout: stdout + tried_one }
-  })
-}
-
-test "the rows that records need but the table lacks are named" with scenarios {
-  stdout = """
-    Recipe
-      Always
-        Add up amount.
-
-    Figures from the records
-      Region  Program  Amount
-      North   Arts        100
-      North   Other         0 !
-      South   Sport       200
-      South   Other         0 !
-      Total   Total       370 !
-
-    Published cells that agree: 2 of 5
-
-    Cells that still disagree (marked ! above)
-      Cell           Published  From the records  Difference
-      North / Other         35                 0         -35
-      South / Other         40                 0         -40
-      Total / Total        375               370          -5
-
-    In the records but not the table, under Program: Music
-    In the records but not the table, under Region / Program: North / Sport, South / Arts
-
-    """
-
-  with_tool(() => {
-    expect search_on(nested_grants, main_and_other + "Total,Total,375\n", by_region)
-      == CommandResult { exit_code: 1, stdout: stdout + tried_one + doubt }
-  })
-}
-
-test "a row is still named if its group has no row for others" with scenarios {
-  records = "region,program,amount\nNorth,Arts,100\nNorth,Sport,30\nSouth,Sport,200\n"
-    + "South,Arts,40\nWest,Arts,8\nEast,Sport,3\n"
-  summary = "Region,Program,Amount\nNorth,Arts,x\nNorth,Other,30\nSouth,Sport,200\n"
-    + "Other,Other,11\nTotal,,381\n"
-  rules = [`{"others_under": {"heading": "Region", "label": "Other"}}`, other_programs]
-  stdout = """
-    Recipe
-      Always
-        Add up amount.
-        Count any Region that the table doesn't list as "Other".
-        Count any Program that the table doesn't list as "Other".
-
-    Figures from the records
-      Region  Program    Amount
-      North   Arts     withheld
-      North   Other          30
-      South   Sport         200
-      Other   Other          11
-      Total   Total         381
-
-    Published cells that agree: 4 of 4
-    Withheld cells, which weren't compared: 1
-
-    Counted as "Other", under Region: East, West
-    In the records but not the table, under Region / Program: South / Arts
-
-    """
-
-  with_tool(() => {
-    expect search_on(records, summary, by_region, rules)
-      == CommandResult { exit_code: 0, stdout: stdout + tried_one }
-  })
-}
-
-test "a missing row is spelled as the table first does, if its record counts" with scenarios {
-  records =
-    "region,paid,kind,amount\nsouth,2021-06-01,a,1\nwest,2021-06-01,a,0\n" + "west,2022-06-01,b,1\n"
-  summary = "Region,Year,A\nNorth,FY2021,0\nSouth,2022,0\nSOUTH,2023,0\nWest,2023,0\nEast,2021,0\n"
-  headings = `"rows": ["Region", "Year"], "columns": "Kind", "years": "Year"`
-  rules = [`{"date": "paid"}`, `{"leave_out": {"column": "amount", "below": 1}}`]
-  with_tool(() => {
-    expect search_on(records, summary, headings, rules).stdout.cut_text("5 of 5\n\n").1
-      == "In the records but not the table, under Kind: b\n"
-        + "In the records but not the table, under Region / Year: South / FY2021\n"
-        + tried_one
-  })
-}
-
-test "a record that's left out isn't named as having no place" with scenarios {
-  live = `{"leave_out": {"column": "status", "is": ["canceled"]}}`
-  with_tool(() => {
-    write_file("grants", grants + "\nF,Parks,2021-01-01,2021-01-01,1,canceled")
-    expect run_command("rerun grants totals recipe").stdout.ends_with("under Program: Parks\n")
-    write_file("recipe", recipe_of(`{"sum": "amount"}, {"date": "paid"}, ` + live))
-    ran = run_command("rerun grants totals recipe")
-    expect ran.exit_code == 1 and not ran.stdout.contains("Parks")
-  })
-}
 
 const demo_grants: [u8] = embed "../demo/grants.csv"
 const demo_table: [u8] = embed "../demo/table.csv"
@@ -980,73 +690,6 @@ test "a footnote mark can be listed as withheld, and other brackets stay negativ
   })
 }
 
-test "a misspelled label that others_under takes in is named" with scenarios {
-  records = """
-    program,status,amount
-    Arts,Paid,10
-    Youth & Family,Paid,558
-    Music,Paid,3
-    MUSIC,Paid,1
-    ,Paid,2
-    Dance,Canceled,70
-    Opera,Paid,5
-    """
-
-  summary = "Program,Amount\nArts,15\nYouth and Family,x\nOther,6\n"
-  rules = [
-    `{"leave_out": {"column": "status", "is": ["canceled"]}}`,
-    `{"relabel": {"heading": "Program", "from": ["Opera"], "to": "Arts"}}`,
-    other_programs,
-  ]
-
-  stdout = """
-    Recipe
-      Always
-        Add up amount.
-        Leave out records whose status is "canceled".
-        Count Program "Opera" as "Arts".
-        Count any Program that the table doesn't list as "Other".
-
-    Figures from the records
-      Program             Amount
-      Arts                    15
-      Youth and Family  withheld
-      Other                  564 !
-
-    Published cells that agree: 1 of 2
-    Withheld cells, which weren't compared: 1
-
-    Cells that still disagree (marked ! above)
-      Cell   Published  From the records  Difference
-      Other          6               564        +558
-
-    Counted as "Other", under Program: (blank), Music, Youth & Family
-
-    """
-
-  with_tool(() => {
-    expect search_on(records, summary, by_program, rules)
-      == CommandResult { exit_code: 1, stdout: stdout + tried_one }
-    expect run_command("rerun grants totals found") == CommandResult { exit_code: 1, stdout }
-  })
-}
-
-test "others_under names up to 100 labels and counts the rest, even if its cell is withheld"
-    with scenarios {
-  count = each(0, 1, 11, 100, 101, 250)
-  names = List.filled_by(count, at => "P{at.zero_pad(3)}")
-  records =
-    "program,amount\nArts,1\nother,1\n" + names.reversed().map(name => "{name},1\n").join("")
-  summary = "Program,Amount\nArts,1\nOther,{each("x", "0")}\n"
-  rule = `{"others_under": {"heading": "program", "label": "OTHER"}}`
-  more = if count > 100 { ", and {count - 100} more" } else { "" }
-  line = `Counted as "OTHER", under Program: ` + names.first_items(100).join(", ") + more
-  with_tool(() => {
-    printed = search_on(records, summary, by_program, [rule]).stdout.lines().map(one => copy one)
-    expect printed.filter(one => one.contains(", under ")) == List.filled(Int(count > 0), line)
-  })
-}
-
 const without_youth = "Program,Amount\nArts,100\nSport,200\nYouth,x\nTotal,300\n"
 
 fn summing(column: Str) -> Text {
@@ -1262,46 +905,5 @@ test "a figure that may have lost a zero is judged as it's written, with a warni
     expect not run_command(suggest_command).stdout.contains("decimals")
     expect run_command("rerun grants totals found --cell Arts")
       == listed(["program,amount", "Arts,12400000"])
-  })
-}
-
-type Decimals = Int where 0 <= it <= 8
-
-// What a table has in a cell. The two markers are written like numbers.
-type Entry = figure(Decimals, Form) | withheld | zero
-type Form = plain | nought | bracketed | with_commas | with_point
-
-fn Entry.written(self) -> Text {
-  :figure(decimals, form) = self else return if self is :zero { "0.0000000000" } else { "9.999" }
-  fraction = if decimals == 0 and form is not :with_point { "" } else { ".{"0".repeat(decimals)}" }
-  match form {
-    :plain | :with_point => "12{fraction}"
-    :nought => "0{fraction}"
-    :bracketed => "($12{fraction})"
-    :with_commas => "\"1,200{fraction}\""
-  }
-}
-
-test "a report warns just if figures differ in decimals, and nothing says how they were rounded" (
-  decimals: Decimals,
-  others: List<Entry>,
-  is_in_millions: Bool,
-  has_rounded_to: Bool,
-) with scenarios {
-  entries = [Entry.figure(decimals, :plain)] + others.first_items(4)
-  rows = List.filled_by(entries.size, at => "P{at},{entries[at].written()}\n")
-  settings = by_program
-    + `, "withheld": ["9.999"], "zero": ["0.0000000000"]`
-    + (if is_in_millions { `, "unit": "millions"` } else { "" })
-    + if has_rounded_to { `, "rounded_to": 1` } else { "" }
-  differ = entries.any(entry => entry is :figure(other, _) and other != decimals)
-  var expected: List<Text> = ["Published"]
-  if entries.has(:withheld) { expected.push("Withheld") }
-  if differ and not has_rounded_to { expected.push(mixed_decimals) }
-  with_tool(() => {
-    text = search_on("program,amount\n", "Program,Amount\n{rows.join("")}", settings).stdout
-    verdict = text.split_text("\n\n")[2].lines()
-    expect verdict.map(line => if line.contains(": ") { copy line.cut(' ').0 } else { copy line })
-      == expected
   })
 }

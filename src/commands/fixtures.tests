@@ -87,3 +87,17 @@ pub const lacking_a_choice = Files {
      "choices": {"Which date?": {"award": [{"date": "awarded"}], "payment": [{"date": "paid"}]}}}
     `,
 }
+
+// Choices with no questions, for a table that has a row for each program.
+pub const amount_by_program =
+  `{"table": {"rows": ["Program"]}, "always": [{"sum": "amount"}], "choices": {}}`
+
+pub const nested_grants = """
+  region,program,amount
+  south,arts,40
+  North,Arts,100
+  North,Sport,30
+  North,Music,5
+  South,Sport,200
+
+  """

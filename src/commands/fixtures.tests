@@ -5,6 +5,7 @@ import server/scenarios { CommandResult }
 pub data Files { grants: Text, totals: Text, choices: Text? = none, recipe: Text? = none }
 
 pub const search_command = "search grants totals choices --out found"
+pub const suggest_command = "suggest grants totals choices"
 pub const rerun_command = "rerun grants totals recipe"
 
 pub fn refused(message: Str) -> CommandResult {

@@ -2,7 +2,8 @@
 import random
 import server/scenarios { CommandResult, check_all_or_nothing, read_file, run_command, write_file }
 import ./commands/fixtures {
-  Files, mixed_decimals, nested_grants, refused, search_command, suggest_command, tried_one,
+  Files, as_revealing, list_cell, listed, mixed_decimals, not_listed, refused, search_command,
+  suggest_command, tried_one,
 }
 
 // Runs the scene on a simulated machine that has main installed, and just these files.
@@ -87,10 +88,6 @@ fn search_on(
   run_command(search_command)
 }
 
-const by_region = `"rows": ["Region", "Program"]`
-
-const other_programs = `{"others_under": {"heading": "Program", "label": "Other"}}`
-
 const demo_grants: [u8] = embed "../demo/grants.csv"
 const demo_table: [u8] = embed "../demo/table.csv"
 const demo_choices: [u8] = embed "../demo/choices.json"
@@ -138,166 +135,6 @@ test "the demo's missing question is suggested, as README.md shows" with scenari
   })
 }
 
-fn write_rerun(records: Str, summary: Str, recipe: Str) {
-  write_file("grants", records)
-  write_file("totals", summary)
-  write_file("recipe", recipe)
-}
-
-fn list_cell(name: Str) -> CommandResult {
-  run_command("rerun grants totals recipe --cell '{name}'")
-}
-
-fn listed(lines: [Text]) -> CommandResult {
-  CommandResult { exit_code: 0, stdout: lines.join("\n") + "\n" }
-}
-
-fn not_listed(name: Str, reason: Str) -> CommandResult {
-  refused("can't list \"{name}\": {reason}")
-}
-
-test "--cell prints the records that the recipe counts in a cell" with scenarios {
-  lines: List<Text> = [
-    `id,program,recipient,paid,amount,status`,
-    `G1,Arts,Town Hall,2021-03-31,900,Paid`,
-    `G2,Arts,"Lee, Ray & Co",2021-04-01,"1,250.50",Paid`,
-    `G3,Sport,Rovers,2022-04-01,"2,000",Paid`,
-    `G4,Arts,Town Hall,2021-09-09,700,Canceled`,
-    `G5,ARTS,"The ""Old"" Mill",2022-03-31,(50),Paid`,
-    `G6,Music,Choir,2022-06-01,300,Paid`,
-    `G7,Arts,Gallery,2022-12-01,$480,Paid`,
-    `G8,Arts,Gallery,2021-06-01,,Open`,
-    `G9,Sport,Rovers,2023-03-31,620,Paid`,
-    `G10,Sport,Rovers,,75,Open`,
-  ]
-
-  summary = "Program,2021-22,2022-23\nArts,1.2,0.5\nSport,0.0,2.0\nTotal,1.2,2.5\n"
-  recipe = "\{{layout}, "
-    + `"always": [{"sum": "amount"}, {"date": "paid"}, `
-    + `{"fiscal_year": {"starts": 4, "named_by": "start"}}], `
-    + `"answers": [{"question": "Do canceled grants count?", "answer": "no", `
-    + `"rules": [{"leave_out": {"column": "status", "is": ["canceled"]}}]}]}`
-  with_tool(() => {
-    write_rerun(lines.join("\n") + "\n", summary, recipe)
-    expect list_cell("Arts / 2021-22") == listed([lines[0], lines[2], lines[5], lines[8]])
-    expect list_cell(" total / 2022-23 ") == listed([lines[0], lines[3], lines[7], lines[9]])
-    expect list_cell("Sport / 2021-22") == listed([lines[0]])
-    for name in ["Music / 2022-23", "Arts", ""] {
-      expect list_cell(name)
-        == not_listed(name, `no cell has that name. The first is "Arts / 2021-22"`)
-    }
-  })
-}
-
-test "a cell's list follows once_per, relabel and others_under" with scenarios {
-  records = "grant,region,program,note\r\nA,South,Arts,first\r\nB,North,Music,first\r\n"
-    + "C,North,Arts,first\r\nA,North,Sport,amended\r\n,North,Sport,no id\r\n\r\n"
-    + "D,North,Dance,first\r\n,North,Sport,no id\r\nB,North,Music,amended\r\nE,South,Sport,first\r\n"
-  summary =
-    "Region,Program,Grants\nNorth,Arts,2\nNorth,Other,3\nSouth,Sport,1\nSouth,Other,1\nTotal,,7\n"
-  recipe = `{"table": {`
-    + by_region
-    + `}, "always": ["count_records", {"once_per": "grant"}, `
-    + `{"relabel": {"heading": "Program", "from": ["Dance"], "to": "Arts"}}, `
-    + "{other_programs}]}"
-  with_tool(() => {
-    write_rerun(records, summary, recipe)
-    expect list_cell("North / Other") == listed([
-      "grant,region,program,note",
-      "B,North,Music,first",
-      ",North,Sport,no id",
-      ",North,Sport,no id",
-    ])
-    expect list_cell("Total / Total").stdout.lines().size == 1 + 7
-  })
-}
-
-test "the notice that a file has changed stays out of a cell's list" with scenarios {
-  records = "program,amount\nArts,100\nSport,50\nMusic,5\n"
-  recipe = `{"table": {"rows": ["Program"]}, `
-    + `"always": [{"sum": "amount"}, {"totals_include_unlisted": "Program"}], `
-    + `"found_with": {"records_sha256": "`
-    + "0".repeat(64)
-    + `", `
-    + `"table_sha256": "886b071567d53bea4eb8c13ff40d00cbaa23c83924a5525148749692a43d4d61"}}`
-  stderr = "These aren't the records that the recipe was found with, so the figures may differ.\n"
-  with_tool(() => {
-    write_rerun(records, "Program,Amount\nArts,100\nSport,45\nTotal,150\n", recipe)
-    expect list_cell("Total") == CommandResult { exit_code: 0, stdout: records, stderr }
-    write_file("totals", "Program,Amount\nTotal,150\n")
-    expect list_cell("Total").stderr
-      == "{stderr}This isn't the table that the recipe was found with.\n"
-  })
-}
-
-test "a name that fits several cells is refused" with scenarios {
-  recipe = `{"table": {` + by_region + `}, "always": ["count_records"]}`
-  with_tool(() => {
-    write_rerun(nested_grants, "Region,Program,Grants\nA / B,C,1\nA,b / c,1\nA,B,0\n", recipe)
-    expect list_cell("A / B / C") == not_listed("A / B / C", "2 cells have that name")
-    expect list_cell("A / B") == listed(["region,program,amount"])
-  })
-}
-
-test "a label with a line break is found as it's typed, or as the report writes it" with scenarios {
-  records = "program\n\"Arts and\nculture\"\n"
-  recipe = `{"table": {"rows": ["Program"]}, "always": ["count_records"]}`
-  with_tool(() => {
-    write_rerun(records, "Program,Grants\n\"Arts and\nculture\",2\n", recipe)
-    written = "Arts and\u{fffd}culture"
-    expect run_command("rerun grants totals recipe").stdout.contains("Difference\n  {written}  ")
-    expect list_cell(each(written, "\tarts and\nculture\n"))
-      == CommandResult { exit_code: 0, stdout: records }
-  })
-}
-
-const is_withheld = "it's withheld, and its records would give its figure away"
-const is_revealing = "it's a total whose records could give away a withheld cell"
-
-test "a withheld cell isn't listed, and nor is a total over it, even one that agrees"
-    with scenarios {
-  with_tool(() => {
-    expect list_cell("Sport / 2021") == not_listed("Sport / 2021", is_withheld)
-    expect list_cell("Sport / Total") == not_listed("Sport / Total", is_revealing)
-    expect list_cell("Arts / Total").stdout.lines().size == 1 + 3
-  })
-}
-
-test "a total that leaves out a withheld cell is listed without its records" with scenarios {
-  fiscal = `{"fiscal_year": {"starts": 4, "named_by": "start"}}`
-  with_tool(() => {
-    write_file(
-      "recipe",
-      recipe_of(`{"sum": "amount"}, {"date": "paid"}, "totals_leave_out_withheld", ` + fiscal),
-    )
-    expect list_cell("Sport / Total") == listed([
-      "id,program,awarded,paid,amount,status", "E,Sport,2022-01-01,2022-12-01,52500,open",
-    ])
-    expect list_cell("Sport / 2021") == not_listed("Sport / 2021", is_withheld)
-  })
-}
-
-test "whatever stops a rerun stops --cell, even in another cell's records" with scenarios {
-  (name, text): (Str, Text) = each(
-    ("recipe", recipe_of(`{"date": "paid"}`)),
-    ("recipe", "\{"),
-    ("totals", totals.replace("53", "many")),
-    ("grants", grants.replace("7000", "7k")),
-    ("grants", grants + "\nF,Arts"),
-    ("grants", ""),
-  )
-
-  with_tool(() => {
-    write_file(name, text)
-    stopped = run_command("rerun grants totals recipe")
-    expect stopped.exit_code == 2
-    expect list_cell("Arts / 2021")
-      == not_listed("Arts / 2021", stopped.stderr.trim_prefix("reconcile: ").trim_end())
-    expect run_command("rerun gone totals recipe --cell Total")
-      == not_listed("Total", "gone: no such file or folder")
-  })
-}
-
 test "the demo's cell is listed, and its total refused, as README.md shows" with scenarios {
   with_tool(() => {
     write_file("grants", demo_grants)
@@ -310,7 +147,7 @@ test "the demo's cell is listed, and its total refused, as README.md shows" with
       "G141,Sport,2023-09-25,2023-11-29,233867.21,Active",
       "G142,Sport,2023-11-09,2024-01-16,48945.26,Active",
     ])
-    expect list_cell("Total / 2021") == not_listed("Total / 2021", is_revealing)
+    expect list_cell("Total / 2021") == not_listed("Total / 2021", as_revealing)
   })
 }
 

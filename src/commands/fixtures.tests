@@ -1,5 +1,5 @@
 // The files and the answers that the tests of several commands share.
-import server/scenarios { CommandResult }
+import server/scenarios { CommandResult, run_command }
 
 // The files that a test starts with, each under its field's name. `totals` is the published table.
 pub data Files { grants: Text, totals: Text, choices: Text? = none, recipe: Text? = none }
@@ -12,6 +12,17 @@ pub fn refused(message: Str) -> CommandResult {
   CommandResult { exit_code: 2, stderr: "reconcile: {message}\n" }
 }
 
+pub fn list_cell(name: Str) -> CommandResult { run_command("{rerun_command} --cell '{name}'") }
+
+pub fn listed(lines: [Text]) -> CommandResult {
+  CommandResult { exit_code: 0, stdout: lines.join("\n") + "\n" }
+}
+
+pub fn not_listed(name: Str, reason: Str) -> CommandResult {
+  refused("can't list \"{name}\": {reason}")
+}
+
+pub const as_revealing = "it's a total whose records could give away a withheld cell"
 pub const tried_one = "\nCombinations tried: all 1\n"
 pub const doubt = "Most cells disagree, so this recipe may be wrong. Try reconcile suggest.\n"
 

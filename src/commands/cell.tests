@@ -141,6 +141,19 @@ test "a withheld cell isn't listed, and nor is a total over it, even one that ag
   })
 }
 
+test "a withheld row isn't listed, and nor is the grand total" with scenarios {
+  files = Files {
+    grants: "program,amount\nArts,100\nYouth,558\n",
+    totals: "Program,Amount\nArts,100\nYouth,x\nTotal,658\n",
+    recipe: `{"table": {"rows": ["Program"]}, "always": [{"sum": "amount"}]}`,
+  }
+
+  with_files(files, () => {
+    expect list_cell("Youth") == not_listed("Youth", as_withheld)
+    expect list_cell("Total") == not_listed("Total", as_revealing)
+  })
+}
+
 test "a total that leaves out a withheld cell is listed without its records" with scenarios {
   recipe = `
     {"table": {"rows": ["Program"], "columns": "Year", "years": "Year", "unit": "thousands"},

@@ -43,6 +43,95 @@ test "a rerun exits with 0 when every published cell agrees" with scenarios {
   })
 }
 
+test "a rerun rounds halves to even, but a sign for zero has to be exact" with scenarios {
+  files = Files {
+    grants: """
+      program,amount
+      Arts,20
+      Arts,5
+      Sport,35
+      Youth,0.40
+      """,
+    totals: "Program,Amount\nArts,20\nSport,30\nYouth,-\nMusic,-\nTotal,60\n",
+    recipe: `
+      {"table": {"rows": ["Program"], "rounded_to": 10, "rounding": "half_even", "zero": ["-"]},
+       "always": [{"sum": "amount"}]}
+      `,
+  }
+
+  stdout = """
+    Recipe
+      Always
+        Add up amount.
+
+    Figures from the records
+      Program  Amount
+      Arts         20
+      Sport        40 !
+      Youth       0.4 !
+      Music         0
+      Total        60
+
+    Published cells that agree: 3 of 5
+
+    Cells that still disagree (marked ! above)
+      Cell   Published  From the records  Difference
+      Sport         30                40         +10
+      Youth          0               0.4        +0.4
+
+    """
+
+  with_files(files, () => {
+    expect run_command(rerun_command) == CommandResult { exit_code: 1, stdout }
+  })
+}
+
+test "a rerun rounds net amounts down toward zero" with scenarios {
+  files = Files {
+    grants: """
+      program,status,amount,refund
+      Arts,Paid,"$2,099.99",100
+      Arts,Open,500,
+      Sport,paid,100,"1,999"
+      Youth,PAID,3000,
+      """,
+    totals: "Program,Amount\nArts,1\nSport,-1\nYouth,2\nTotal,3\n",
+    recipe: `
+      {"table": {"rows": ["Program"], "unit": "thousands", "rounding": "down"},
+       "always": [
+         {"sum": "amount"},
+         {"subtract": "refund"},
+         {"keep_only": {"column": "status", "is": ["paid"]}}]}
+      `,
+  }
+
+  stdout = """
+    Recipe
+      Always
+        Add up amount.
+        Subtract refund.
+        Keep only records whose status is "paid".
+
+    Figures from the records, in thousands
+      Program  Amount
+      Arts          1
+      Sport        -1
+      Youth         3 !
+      Total         3
+
+    Published cells that agree: 3 of 4
+
+    Cells that still disagree (marked ! above)
+      Cell   Published  From the records  Difference
+      Youth          2                 3          +1
+
+    """
+
+  with_files(files, () => {
+    expect run_command(rerun_command) == CommandResult { exit_code: 1, stdout }
+  })
+}
+
 test "a rerun says when a file has changed since the search" with scenarios {
   with_files(sample, () => {
     expect run_command(search_command).stdout.starts_with("Recipe\n")

@@ -59,6 +59,148 @@ test "a search that reaches its limit says so" with scenarios {
   })
 }
 
+test "a higher limit finds the recipe that a short one left untried" with scenarios {
+  files = Files {
+    grants: """
+      program,paid,status,amount
+      Arts,2023-06-30,Paid,5000
+      Arts,2023-07-01,Paid,7000
+      Arts,2023-01-01,Paid,4999.99
+      Sport,,Paid,6000
+      """,
+    totals: "Program,Amount\nArts,5000\nSport,6000\n",
+    choices: `
+      {"table": {"rows": ["Program"]},
+       "always": [{"sum": "amount"}],
+       "choices": {
+         "Late?": {"in": [], "out": [{"leave_out": {"column": "paid", "after": "2023-06-30"}}]},
+         "Small?": {"in": [], "out": [{"leave_out": {"column": "amount", "below": 5000}}]},
+         "Canceled?": {
+           "in": [], "out": [{"leave_out": {"column": "status", "is": ["cancelled"]}}]}}}
+      `,
+  }
+
+  of_three = """
+    Recipe
+      Always
+        Add up amount.
+      Late? in
+      Small? out
+        Leave out records whose amount is below 5,000.00.
+      Canceled? in
+
+    Figures from the records
+      Program  Amount
+      Arts     12,000 !
+      Sport     6,000
+
+    Published cells that agree: 1 of 2
+
+    Cells that still disagree (marked ! above)
+      Cell  Published  From the records  Difference
+      Arts      5,000            12,000      +7,000
+
+    Combinations tried: only the simplest 3 of 8. Another may fit better, so raise --limit.
+    Check the spelling in the choices: no record's status is "cancelled".
+
+    The other answers, each at its best
+      Late?      out  wasn't tried
+      Small?     in   as many cells disagree, and by more
+      Canceled?  out  as many cells disagree, and by more
+
+    """
+
+  of_all = """
+    Recipe
+      Always
+        Add up amount.
+      Late? out
+        Leave out records whose paid is after 2023-06-30.
+      Small? out
+        Leave out records whose amount is below 5,000.00.
+      Canceled? in
+
+    Figures from the records
+      Program  Amount
+      Arts      5,000
+      Sport     6,000
+
+    Published cells that agree: 2 of 2
+
+    Combinations tried: all 8
+    Check the spelling in the choices: no record's status is "cancelled".
+
+    The other answers, each at its best
+      Late?      in   1 more cell disagrees
+      Small?     in   1 more cell disagrees
+      Canceled?  out  fits just as well
+
+    """
+
+  with_files(files, () => {
+    expect run_command("{search_command} --limit 3")
+      == CommandResult { exit_code: 1, stdout: of_three }
+    expect run_command(search_command) == CommandResult { exit_code: 0, stdout: of_all }
+  })
+}
+
+test "a search counts different recipients in the fiscal year of the whole table" with scenarios {
+  files = Files {
+    grants: """
+      recipient,fund,program,paid
+      R1,Arts,Culture,30/09/2022
+      R1,Arts,Culture,01/10/2022
+      R1,Arts,Culture,03/04/2023
+      r1,Arts,Culture,30/09/2023 23:59
+      R1,Sport,Culture,05/05/2023
+      R2,Sport,Culture,01/10/2023
+      ,Sport,Culture,06/05/2023
+      """,
+    totals: "Program,Recipients\nArts,2\nSport,1\nTotal,2\n",
+    choices: `
+      {"table": {"rows": ["Program"], "whole_table": {"Year": "FY2023"}, "years": "Year"},
+       "dates": "day_first",
+       "always": [
+         {"count_distinct": "recipient"},
+         {"date": "paid"},
+         {"group": {"heading": "Program", "by": "fund"}}],
+       "choices": {
+         "Which year?": {
+           "calendar": [], "fiscal": [{"fiscal_year": {"starts": 10, "named_by": "end"}}]}}}
+      `,
+  }
+
+  stdout = """
+    Recipe
+      Always
+        Count the different values of recipient.
+        Take the year from paid.
+        Take Program from fund.
+      Which year? fiscal
+        Start each year in October, and name it by its end.
+
+    Figures from the records
+      Program  Recipients
+      Arts              2
+      Sport             1
+      Total             2
+
+    Published cells that agree: 3 of 3
+
+    In the records but not the table, under Year: 2022, 2024
+
+    Combinations tried: all 2
+
+    The other answers, each at its best
+      Which year?  calendar  2 more cells disagree
+
+    """
+
+  with_files(files, () => {
+    expect run_command(search_command) == CommandResult { exit_code: 0, stdout }
+  })
+}
+
 // The warnings that only a search gives.
 
 test "a value that no record has gets a spelling warning" with scenarios {
@@ -161,6 +303,25 @@ test "two answers can't take the same column off twice" with scenarios {
   with_files(files, () => {
     expect run_command(search_command)
       == refused(`choices: with "award", "yes", "cash": "Refund" is subtracted twice`)
+  })
+}
+
+test "a clash stops the search, even if a simpler combination fits" with scenarios {
+  files = Files {
+    grants: "program,amount,refund\nArts,100,10\n",
+    totals: "Program,Amount\nArts,{each(80, 100)}\n",
+    choices: `
+      {"table": {"rows": ["Program"]},
+       "always": [{"sum": "amount"}],
+       "choices": {
+         "Net?": {"no": [], "yes": [{"subtract": "refund"}]},
+         "Basis?": {"accrual": [], "cash": [{"subtract": "Refund"}]}}}
+      `,
+  }
+
+  with_files(files, () => {
+    expect run_command(search_command)
+      == refused(`choices: with "yes", "cash": "Refund" is subtracted twice`)
   })
 }
 

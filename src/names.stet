@@ -28,7 +28,7 @@ test "the forms of i are one letter, whatever accent follows" {
   expect is_same_name("K{each("I", "İ", "ı", "I\u{307}")}{accent}r", "ki{accent}R")
 }
 
-test "other accents still count, and so does the dot on another letter" {
+test "names differ by any accent but the dot on an i" {
   expect not is_same_name("kır", each("kîr", "kír", "kïr", "kıṙ"))
   expect not is_same_name("İq\u{307}", "iq")
 }

@@ -224,7 +224,7 @@ fn World.listing(self, table_text: Str, spot: Spot) -> Text {
   listed.csv
 }
 
-test "nor does any cell's list, or its refusal" (seed: u64) {
+test "no cell's list or refusal depends on the grants in withheld cells" (seed: u64) {
   set_time_limit(120s)
   var rng = random.new(seed)
   world = any_world(edit rng)

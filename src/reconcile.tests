@@ -109,7 +109,7 @@ fn Question.answers(self, shape: Shape) -> List<(Text, List<Text>)> {
       [
         ("listed", []),
         ("wide", [`{"totals_include_unlisted": "Program"}`]),
-        ("shown", [`"totals_leave_out_withheld"`]),
+        ("without_withheld", [`"totals_leave_out_withheld"`]),
         ("all_{wider}", ["\{\"totals_include_unlisted\": \"{wider}\"}"]),
       ]
     }
@@ -211,7 +211,8 @@ fn World.is_withheld(self, spot: Spot, spots: [Spot]) -> Bool {
 // No shape here lacks a cell where two totals cross, so nesting.tests has that case.
 fn World.is_over_secret(self, total: Spot, way: [Text]) -> Bool {
   spots = @shape.spots()
-  not way.has("shown") and spots.any(spot => total.covers(spot) and @is_withheld(spot, spots))
+  not way.has("without_withheld")
+    and spots.any(spot => total.covers(spot) and @is_withheld(spot, spots))
 }
 
 // Every cell's grants, where `way` has the name of an answer to each question.
@@ -219,7 +220,7 @@ fn grants_by_cell(world: World, way: [Text]) -> List<List<Grant>> {
   spots = world.shape.spots()
   placed = used_grants(world, way).filter_map(grant => {
     own = try spot_of(grant, world, spots, way)
-    if not way.has("shown") { return (grant, own, List<Spot>()) }
+    if not way.has("without_withheld") { return (grant, own, List<Spot>()) }
     (grant, own, nearest_cells(own, spots).filter(spot => world.is_withheld(spot, spots)))
   })
 
@@ -273,6 +274,14 @@ fn pairs(world: World, printed: [Printed], way: [Text]) -> List<Pair?> {
 fn World.true_answer(self, question: Question) -> (Text, List<Text>) {
   answers = question.answers(@shape)
   answers[Int(@truth[Int(question)]) % answers.size]
+}
+
+// Has the publisher use the answer with this name, and has the choices offer no other.
+fn World.settle(edit self, question: Question, answer: Str) {
+  at = question.answers(@shape).find_where(((name, _)) => name == answer)
+    else panic("the question has that answer")
+  @truth[Int(question)] = u8(at)
+  @is_open[Int(question)] = false
 }
 
 fn World.offered(self, question: Question) -> List<(Text, List<Text>)> {
@@ -616,12 +625,15 @@ fn check_cells_are_hidden(drawn: World, id: Id, amount: Dollars) {
   }
 }
 
-test "what's in a withheld cell changes nothing that's printed" (world: World, amount: Dollars) {
+test "a grant in a withheld cell changes nothing that's printed" (world: World, amount: Dollars) {
   set_time_limit(120s)
   check_cells_are_hidden(world, 0, amount)
 }
 
-test "nor does it when the table is busy" (seed: u64, amount: Dollars) {
+test "a grant in a withheld cell of a busy table changes nothing that's printed" (
+  seed: u64,
+  amount: Dollars,
+) {
   set_time_limit(120s)
   check_cells_are_hidden(busy_world(seed), 5, amount)
 }
@@ -645,9 +657,7 @@ test "a published total doesn't tell which withheld cell a grant is in" (
 test "totals that leave out a withheld cell tell nothing of it" (seed: u64, amount: Dollars) {
   set_time_limit(120s)
   var world = busy_world(seed)
-  world.is_open[Int(Question.totals)] = false
-  world.truth[Int(Question.totals)] = 2
-  expect world.true_answer(:totals).0 == "shown"
+  world.settle(:totals, "without_withheld")
   for hidden in world.shape.inner_spots() {
     world.withhold(spot => spot == hidden)
     expect world.findings_with([world.grant_in(hidden, amount)]) == world.findings_with([])
@@ -666,13 +676,11 @@ fn without_missing_row(findings: Findings) -> (List<Text>, Fit) {
 
 // Sport has no row for the south, so a grant there has no cell but its subtotals. The report names
 // that row as missing, and says nothing else of the grant.
-test "nor do they tell of a withheld subtotal" (seed: u64, amount: Dollars) {
+test "totals that leave out a withheld subtotal tell nothing of it" (seed: u64, amount: Dollars) {
   set_time_limit(120s)
   var world = busy_world(seed)
   world.shape = sim.one_of([Shape.subtotals, Shape.no_years])
-  world.is_open[Int(Question.totals)] = false
-  world.truth[Int(Question.totals)] = 2
-  expect world.true_answer(:totals).0 == "shown"
+  world.settle(:totals, "without_withheld")
   hidden = sim.one_of(world.shape.spots().filter(spot => spot.program is not none))
   world.withhold(spot => hidden.covers(spot))
 
@@ -692,7 +700,7 @@ test "withholding any one cell changes the totals as in the model" (seed: u64) {
   var world = busy_world(seed)
   world.shape = :subtotals
   world.is_open = [false; 7]
-  world.truth[Int(Question.totals)] = 2
+  world.settle(:totals, "without_withheld")
   for hidden in world.shape.spots() {
     world.withhold(spot => spot == hidden)
     check_against_model(world)
@@ -891,11 +899,10 @@ test "suggest says what rerunning every pairing would" (seed: u64) {
 
 // The publisher left the withheld cells out of the totals, and the choices lack that. So it helps
 // to leave out their grants by any value that they have.
-test "and skips just the pairings that name a secret value" (seed: u64) {
+test "suggest skips just the pairings that name a secret value" (seed: u64) {
   set_time_limit(120s)
   var world = busy_world(seed), rng = random.new(seed)
-  world.truth[Int(Question.totals)] = 2
-  expect world.true_answer(:totals).0 == "shown"
+  world.settle(:totals, "without_withheld")
   hidden = pick(edit rng, world.shape.inner_spots())
   world.grants[0] = world.grant_in(hidden, 45)
   world.edits = [Edit.kept; 21]
@@ -903,6 +910,6 @@ test "and skips just the pairings that name a secret value" (seed: u64) {
   summary = table_file(world, world.printed())
   world.is_open = [false; 7]
   world.is_open[Int(pick(edit rng, [Question.date, :selection, :repeats, :labels]))] = true
-  world.truth[Int(Question.totals)] = 0
+  world.settle(:totals, "listed")
   check_suggestions(world, summary)
 }

@@ -5,13 +5,13 @@ fn agreeing(value: Amount, rounding: Rounding) -> (Int?, Int?) {
   (totals.first(), totals.last())
 }
 
-test "halves go away from zero" {
+test "half_up rounds halves away from zero" {
   expect agreeing(20, :half_up) == (15, 24)
   expect agreeing(0, :half_up) == (-4, 4)
   expect agreeing(-20, :half_up) == (-24, -15)
 }
 
-test "halves go to the even figure" {
+test "half_even rounds halves to the even figure" {
   expect agreeing(20, :half_even) == (15, 25)
   expect agreeing(30, :half_even) == (26, 34)
   expect agreeing(-10, :half_even) == (-14, -6)

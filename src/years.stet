@@ -40,7 +40,7 @@ pub fn read_label(text: Str) -> Label? {
   Label { number, is_span: true }
 }
 
-test "a year's label" {
+test "a label is read as a single year or a span of two, or else refused" {
   expect read_label(each("2022", "FY2022", "fy 2022")) == Label { number: 2022, is_span: false }
   expect read_label(each("1999-00", "1999/00", "FY 1999–2000"))
     == Label { number: 1999, is_span: true }

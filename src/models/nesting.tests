@@ -1,7 +1,7 @@
 // Reruns recipes on tables with nested rows, of which any may be missing, and with any cells
 // withheld. The slow model here shares no code with the program.
 import random { Rng }
-import ./reconcile { Input }
+import ../reconcile { Input }
 
 // No table lists `stray`, and no grant has `total`.
 type Name = red | blue | other | stray | total

@@ -33,6 +33,6 @@ test "an amount is written in full" {
   expect text(0, :ones, 5 * one) == "0"
 }
 
-test "what's written reads back" (millionths: Int, unit: Unit) {
+test "an amount that's written out reads back the same" (millionths: Int, unit: Unit) {
   expect read(text(millionths, unit, unit.size), unit)?.value == i128(millionths)
 }

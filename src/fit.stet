@@ -111,6 +111,13 @@ pub fn differences(told: [Verdict]) -> List<(Size, Difference?)> {
 // `gap` adds up how far off the disagreeing cells are, in either direction.
 pub data Fit { disagreeing: Size, gap: Amount }
 
+// Recipes and suggestions are both ranked by this. These compare field by field, and the lowest is
+// the best: the fewest cells that disagree, then the smallest gap, and then the fewest rules.
+pub data Rank { fit: Fit, rule_count: Size }
+
+pub Fit is Ordered
+pub Rank is Ordered
+
 spec fn distance(outcome: Outcome) -> Int {
   :differs(off) = outcome else return 0
   max(off.recomputed - off.published, off.published - off.recomputed)

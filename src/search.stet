@@ -1,7 +1,7 @@
 // Tries combinations of the choices, and picks the simplest of those that fit best.
 import cores
 import ./choices { Choices, Combination, Limit }
-import ./fit { Fit }
+import ./fit { Fit, Rank }
 import ./plans { Plan }
 import ./published { Table }
 import ./recipes
@@ -11,7 +11,6 @@ pub data Candidate { combination: Combination, plan: Plan }
 
 // Fails if any combination makes no sense, since skipping it would hide a mistake in the choices.
 pub fn candidates(offered: Choices, summary: Table, limit: Limit) -> List<Candidate> {
-  claim if succeeds { result.size <= limit }
   claim if succeeds {
     choices.are_simplest(result.map(one => one.combination), offered.questions.values(), limit)
   }
@@ -80,7 +79,7 @@ pub fn best(trials: [Trial]) -> Trial? {
   claim if result is some(chosen) { trials.has(chosen) }
   claim if result is some(chosen) { is_unbeaten(chosen, trials) }
 
-  trials.min_by(trial => (trial.fit.disagreeing, trial.fit.gap, trial.combination.rule_count))
+  trials.min_by(trial => Rank { fit: trial.fit, rule_count: trial.combination.rule_count })
 }
 
 // An answer that wasn't chosen, and the best fit of any recipe with it, if one was tried.

@@ -1,8 +1,7 @@
 // Pairs each change with each combination of the choices, and ranks the changes that help most.
 import cores
-import ./amounts { Amount }
 import ./changes
-import ./fit { Fit }
+import ./fit { Fit, Rank }
 import ./plans { Plan, Rule }
 import ./published { Table }
 import ./recipes
@@ -15,8 +14,7 @@ pub data Start { rules: List<Rule>, plan: read Plan }
 // A combination's rules with one change, which comes last.
 pub data Pairing { rules: List<Rule>, fit: Fit }
 
-// The lowest is the best.
-fn Pairing.rank(self) -> (Size, Amount, Size) { (@fit.disagreeing, @fit.gap, @rules.size) }
+fn Pairing.rank(self) -> Rank { Rank { fit: @fit, rule_count: @rules.size } }
 
 // Returns none if the rules clash.
 fn fit_of(rules: [Rule], all: Records, summary: Table) -> Fit? {
@@ -68,9 +66,9 @@ fn best_pairing(change: Rule, starts: [Start], own: Fit, all: Records, summary: 
   var best: Pairing? = none
   for start in starts {
     rules = changes.applied(change, start.rules)
-    fit = fit_of(rules, all, summary) else continue
-    if 2 * fit.disagreeing > own.disagreeing { continue }
-    pairing = Pairing { rules, fit }
+    score = fit_of(rules, all, summary) else continue
+    if 2 * score.disagreeing > own.disagreeing { continue }
+    pairing = Pairing { rules, fit: score }
     if best is some(leader) and leader.rank() <= pairing.rank() { continue }
 
     // This comes last, since it takes another pass over the records.

@@ -72,14 +72,16 @@ fn replaces(change: Rule, rule: Rule) -> Bool {
 }
 
 // Returns the rules in their own order, less any that the change replaces, and then the change.
-pub fn applied(change: Rule, rules: [Rule]) -> List<Rule> {
+pub fn applied(change: Rule, take rules: List<Rule>) -> List<Rule> {
   claim result.last() == change
 
   // No rule is made up, and only a date, a fiscal year, a sum or a `once_per` can be lost.
-  claim every rule in result { rule == change or rules.has(rule) }
-  claim every rule in rules {
+  claim every rule in result { rule == change or (old rules).has(rule) }
+  claim every rule in old rules {
     result.has(rule) or rule is :date(_) | :fiscal_year(_) | :sum(_) | :once_per(_)
   }
 
-  rules.filter(rule => not replaces(change, rule)) + [change]
+  rules.retain(rule => not replaces(change, rule))
+  rules.push(change)
+  rules
 }

@@ -188,3 +188,21 @@ pub fn Choices.recipe(self, combination: Combination) -> Recipe {
 
   Recipe { layout: @layout, dates: @dates, always: @always, answers }
 }
+
+// Returns the rules of the combination's recipe, without the cost of making the rest of it.
+pub fn Choices.rules(self, combination: Combination) -> List<Rule> {
+  claim if @recipe(combination) returns whole {
+    result == whole.always + whole.answers.flat_map(answer => answer.rules)
+  }
+
+  var rules = copy @always
+  for at in 0..@questions.size {
+    invariant if @recipe(combination) returns whole {
+      rules == @always + whole.answers[..at].flat_map(answer => answer.rules)
+    }
+
+    rules.extend(@questions.value_at(at).value_at(combination.picks[at]))
+  }
+
+  rules
+}

@@ -11,8 +11,8 @@ import ./published { Layout, Table }
 import ./recipes { Fingerprints, Recipe }
 import ./records { Records }
 import ./report
-import ./search { Candidate, Trial }
-import ./suggesting { Start }
+import ./search { Trial }
+import ./suggesting
 import ./tally
 
 // A file's text, with its name for messages.
@@ -172,14 +172,7 @@ pub fn list_cell(record_file: Input, table_file: Input, recipe_file: Input, name
 }
 
 // A finished search, with all that it read.
-data Search {
-  offered: Choices,
-  summary: Table,
-  all: Records,
-  tried: List<Candidate>,
-  trials: List<Trial>,
-  chosen: Trial,
-}
+data Search { offered: Choices, summary: Table, all: Records, trials: List<Trial>, chosen: Trial }
 
 fn run_search(record_file: Input, table_file: Input, choice_file: Input, limit: Limit) -> Search {
   // The simplest combinations are tried, as many as the limit allows, and each of them once.
@@ -204,14 +197,9 @@ fn run_search(record_file: Input, table_file: Input, choice_file: Input, limit: 
     }
   }
 
-  // Each trial's plan is kept, at the same position.
   claim if succeeds {
-    result.tried.size == result.trials.size and every at, trial in result.trials {
-      result.tried[at].combination == trial.combination
-        and identical(
-          result.tried[at].plan,
-          result.offered.recipe(trial.combination).plan(result.summary),
-        )
+    every trial in result.trials {
+      identical(trial.plan, result.offered.recipe(trial.combination).plan(result.summary))
     }
   }
 
@@ -221,11 +209,11 @@ fn run_search(record_file: Input, table_file: Input, choice_file: Input, limit: 
 
   offered = choice_file.parse(text => decode<Choices>(text))
   summary = read_table(table_file, offered.layout, choice_file)
-  tried = search.candidates(offered, summary, limit) catch e { fail e.within(choice_file.name) }
-  all = record_file.parse(text => records.read(text, search.needs(tried), offered.dates))
-  trials = search.try_all(tried, all, summary)
+  untried = search.candidates(offered, summary, limit) catch e { fail e.within(choice_file.name) }
+  all = record_file.parse(text => records.read(text, search.needs(untried), offered.dates))
+  trials = search.try_all(untried, all, summary)
   chosen = search.best(trials) else panic("there's always at least one combination")
-  Search { offered, summary, all, tried, trials, chosen }
+  Search { offered, summary, all, trials, chosen }
 }
 
 data Found { recipe: Recipe, fit: Fit, account: Text }
@@ -256,7 +244,7 @@ fn best_recipe(record_file: Input, table_file: Input, choice_file: Input, limit:
   }
 
   done = run_search(record_file, table_file, choice_file, limit)
-  warnings = search.absent_values(done.tried, done.all)
+  warnings = search.absent_values(done.trials, done.all)
     .map(((column, value)) => report.absent_text(column, value))
   account = report.tried_text(done.trials.size, done.offered.combination_count())
     + report.doubt_text(done.chosen.fit, done.summary)
@@ -320,23 +308,20 @@ pub fn suggest(
   limit: Limit,
 ) -> Suggested {
   // Every change is paired with each combination that the search tried, and set against its best.
-  claim before suggesting.suggestions(listed, starts, own, _, summary) {
+  claim before suggesting.suggestions(listed, offered, trials, own, _, summary) {
     last changes.list returned every_change
       and listed == every_change
       and last run_search(_, _, _, given) returned done
       and given == limit
       and own == done.chosen.fit
       and identical(summary, done.summary)
-      and starts.size == done.trials.size
-      and every at, trial in done.trials {
-        starts[at].rules == done.offered.recipe(trial.combination).rules()
-          and identical(starts[at].plan, done.tried[at].plan)
-      }
+      and identical(offered, done.offered)
+      and identical(trials, done.trials)
   }
 
   // The report is given those suggestions, in their order.
   claim before report.suggestions_text(shown_own, shown, count, _) {
-    last suggesting.suggestions(listed, _, own, _, _) returned ranked
+    last suggesting.suggestions(listed, _, _, own, _, _) returned ranked
       and shown == ranked
       and (shown_own, count) == (own, listed.size)
   }
@@ -359,16 +344,12 @@ pub fn suggest(
 
   done = run_search(record_file, table_file, choice_file, limit)
   columns = record_file.parse(text => records.survey(text, done.offered.dates))
-  listed = changes.list(columns, done.summary.headings, search.summed_columns(done.tried))
-  var needs = search.needs(done.tried)
+  listed = changes.list(columns, done.summary.headings, search.summed_columns(done.trials))
+  var needs = done.all.needs()
   needs.extend(listed.filter_map(changes.need_of))
   all = record_file.parse(text => records.read(text, needs, done.offered.dates))
-  starts = done.tried.map(candidate => Start {
-    rules: done.offered.recipe(candidate.combination).rules(),
-    plan: candidate.plan,
-  })
-
-  ranked = suggesting.suggestions(listed, starts, done.chosen.fit, all, done.summary)
+  ranked =
+    suggesting.suggestions(listed, done.offered, done.trials, done.chosen.fit, all, done.summary)
 
   text = report.suggestions_text(done.chosen.fit, ranked, listed.size, done.summary)
     + report.tried_text(done.trials.size, done.offered.combination_count())

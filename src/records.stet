@@ -192,6 +192,9 @@ pub fn Records.dates(self, column: Str) -> [Date?] {
   values
 }
 
+// What was read, in the order that it was asked for.
+pub fn Records.needs(self) -> Set<Need> { Set.of(@columns.keys()) }
+
 fn Records.column(self, need: Need) -> read Column {
   from self
 

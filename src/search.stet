@@ -7,6 +7,7 @@ import ./published { Table }
 import ./recipes
 import ./records { Need, Records }
 
+// A combination that is to be tried, and the plan that its rules add up to.
 pub data Candidate { combination: Combination, plan: Plan }
 
 // Fails if any combination makes no sense, since skipping it would hide a mistake in the choices.
@@ -32,36 +33,43 @@ pub fn candidates(offered: Choices, summary: Table, limit: Limit) -> List<Candid
   })
 }
 
-pub fn needs(tried: [Candidate]) -> Set<Need> {
+pub fn needs(untried: [Candidate]) -> Set<Need> {
   var all = Set<Need>()
-  for candidate in tried { all.extend(candidate.plan.needs()) }
+  for candidate in untried { all.extend(candidate.plan.needs()) }
   all
 }
 
+// A candidate that has been scored.
+pub data Trial { combination: Combination, plan: Plan, fit: Fit }
+
+// The plans are moved into the trials, since copies of them could take gigabytes.
+pub fn try_all(take untried: List<Candidate>, all: Records, summary: Table) -> List<Trial> {
+  // Each is scored, by its own plan.
+  claim result.size == (old untried).size
+  claim every at, trial in result {
+    trial.combination == (old untried)[at].combination
+      and identical(trial.plan, (old untried)[at].plan)
+      and trial.fit == Fit.of(recipes.outcomes(trial.plan, all, summary))
+  }
+
+  fits = cores.map(untried, candidate => Fit.of(recipes.outcomes(candidate.plan, all, summary)))
+  var trials = List<Trial>()
+  for at, candidate in take untried {
+    Candidate { combination, plan } = take candidate
+    trials.push(Trial { combination, plan, fit: fits[at] })
+  }
+
+  trials
+}
+
 // Returns each column that any of them adds up or subtracts.
-pub fn summed_columns(tried: [Candidate]) -> List<Text> {
+pub fn summed_columns(trials: [Trial]) -> List<Text> {
   var columns = Set<Text>()
-  for candidate in tried {
-    if candidate.plan.measure is :sum(sum) { columns.extend([sum.column] + sum.less) }
+  for trial in trials {
+    if trial.plan.measure is :sum(sum) { columns.extend([sum.column] + sum.less) }
   }
 
   columns.keys()
-}
-
-pub data Trial { combination: Combination, fit: Fit }
-
-pub fn try_all(tried: [Candidate], all: Records, summary: Table) -> List<Trial> {
-  // Each is scored, by its own plan.
-  claim result.size == tried.size
-  claim every at, trial in result {
-    trial.combination == tried[at].combination
-      and trial.fit == Fit.of(recipes.outcomes(tried[at].plan, all, summary))
-  }
-
-  cores.map(tried, candidate => Trial {
-    combination: candidate.combination,
-    fit: Fit.of(recipes.outcomes(candidate.plan, all, summary)),
-  })
 }
 
 // None fits better, and none that fits as well has fewer rules.
@@ -90,8 +98,13 @@ pub fn rivals(offered: Choices, trials: [Trial], chosen: Trial) -> List<Rival> {
   for question, answers in offered.questions {
     for pick, answer in answers.keys() {
       if pick == chosen.combination.picks[at] { continue }
-      closest = best(trials.filter(trial => trial.combination.picks[at] == pick))
-      found.push(Rival { question, answer, fit: closest?.fit })
+      fits = trials.filter_map(trial => if trial.combination.picks[at] == pick {
+        trial.fit
+      } else {
+        none
+      })
+
+      found.push(Rival { question, answer, fit: fits.min() })
     }
 
     at += 1
@@ -101,10 +114,10 @@ pub fn rivals(offered: Choices, trials: [Trial], chosen: Trial) -> List<Rival> {
 }
 
 // Returns each column and value that a condition names but no record has.
-pub fn absent_values(tried: [Candidate], all: Records) -> Set<(Text, Text)> {
+pub fn absent_values(trials: [Trial], all: Records) -> Set<(Text, Text)> {
   var absent = Set<(Text, Text)>()
-  for candidate in tried {
-    for filter in candidate.plan.filters {
+  for trial in trials {
+    for filter in trial.plan.filters {
       for value in filter.condition.absent_values(all) {
         absent.add((filter.condition.column, value))
       }

@@ -1,5 +1,9 @@
 fn trial(id: Size, disagreeing: Size, gap: Int, rule_count: Size) -> Trial {
-  Trial { combination: Combination { picks: [id], rule_count }, fit: Fit { disagreeing, gap } }
+  Trial {
+    combination: Combination { picks: [id], rule_count },
+    plan: Plan([:count_records], []),
+    fit: Fit { disagreeing, gap },
+  }
 }
 
 fn winner(trials: [Trial]) -> Int? { best(trials).map(chosen => chosen.combination.picks[0]) }

@@ -1,15 +1,14 @@
 // Pairs each change with each combination of the choices, and ranks the changes that help most.
 import cores
 import ./changes
+import ./choices { Choices }
 import ./fit { Fit, Rank }
 import ./plans { Plan, Rule }
 import ./published { Table }
 import ./recipes
 import ./records { Records }
+import ./search { Trial }
 import ./secrets
-
-// A combination's own rules, and the plan that the search made of them.
-pub data Start { rules: List<Rule>, plan: read Plan }
 
 // A combination's rules with one change, which comes last.
 pub data Pairing { rules: List<Rule>, fit: Fit }
@@ -44,45 +43,55 @@ spec fn is_much_better(new: Fit, own: Fit) -> Bool {
 
 // Returns none unless a pairing fits much better than `own`, and names no secret value. Of several
 // that are equally good, it returns the first.
-fn best_pairing(change: Rule, starts: [Start], own: Fit, all: Records, summary: Table) -> Pairing? {
+fn best_pairing(
+  change: Rule,
+  offered: Choices,
+  trials: [Trial],
+  own: Fit,
+  all: Records,
+  summary: Table,
+) -> Pairing? {
   proved require own.disagreeing > 0
   claim if result is some(best) {
     fit_of(best.rules, all, summary) == best.fit
       and is_much_better(best.fit, own)
-      and any start in starts {
-        best.rules == changes.applied(change, start.rules)
-          and not secrets.names_secret(change, start.plan, all, summary)
+      and any trial in trials {
+        best.rules == changes.applied(change, offered.rules(trial.combination))
+          and not secrets.names_secret(change, trial.plan, all, summary)
       }
   }
 
-  claim every start in starts {
-    if fit_of(changes.applied(change, start.rules), all, summary) is some(other)
+  claim every trial in trials {
+    if fit_of(changes.applied(change, offered.rules(trial.combination)), all, summary)
+          is some(other)
         and is_much_better(other, own)
-        and not secrets.names_secret(change, start.plan, all, summary) {
-      result is some(best) and best.is_as_good(other, changes.applied(change, start.rules).size)
+        and not secrets.names_secret(change, trial.plan, all, summary) {
+      result is some(best)
+        and best.is_as_good(other, changes.applied(change, offered.rules(trial.combination)).size)
     }
   }
 
   var best: Pairing? = none
-  for start in starts {
-    rules = changes.applied(change, start.rules)
+  for trial in trials {
+    rules = changes.applied(change, offered.rules(trial.combination))
     score = fit_of(rules, all, summary) else continue
     if 2 * score.disagreeing > own.disagreeing { continue }
     pairing = Pairing { rules, fit: score }
     if best is some(leader) and leader.rank() <= pairing.rank() { continue }
 
     // This comes last, since it takes another pass over the records.
-    if not secrets.would_tell(change, start.plan, all, summary) { best = pairing }
+    if not secrets.would_tell(change, trial.plan, all, summary) { best = pairing }
   }
 
   best
 }
 
 // Returns the best pairing of each change that fits much better than `own`, from best to worst.
-// `starts` has each combination, in the order that the search prefers them.
+// `trials` has each combination, in the order that the search prefers them.
 pub fn suggestions(
   listed: [Rule],
-  starts: [Start],
+  offered: Choices,
+  trials: [Trial],
   own: Fit,
   all: Records,
   summary: Table,
@@ -91,9 +100,9 @@ pub fn suggestions(
   // names no value that's secret under that combination.
   claim every pairing in result {
     fit_of(pairing.rules, all, summary) == pairing.fit and any change in listed {
-      any start in starts {
-        pairing.rules == changes.applied(change, start.rules)
-          and not secrets.names_secret(change, start.plan, all, summary)
+      any trial in trials {
+        pairing.rules == changes.applied(change, offered.rules(trial.combination))
+          and not secrets.names_secret(change, trial.plan, all, summary)
       }
     }
   }
@@ -106,11 +115,13 @@ pub fn suggestions(
   // Of the pairings that name no secret value, none beats the first suggestion. If there's no
   // suggestion, none is much better than `own`.
   claim every change in listed {
-    every start in starts {
-      if fit_of(changes.applied(change, start.rules), all, summary) is some(other)
-          and not secrets.names_secret(change, start.plan, all, summary) {
+    every trial in trials {
+      if fit_of(changes.applied(change, offered.rules(trial.combination)), all, summary)
+            is some(other)
+          and not secrets.names_secret(change, trial.plan, all, summary) {
         match result.first() {
-          some(first) => first.is_as_good(other, changes.applied(change, start.rules).size)
+          some(first) =>
+            first.is_as_good(other, changes.applied(change, offered.rules(trial.combination)).size)
           none => not is_much_better(other, own)
         }
       }
@@ -119,7 +130,7 @@ pub fn suggestions(
 
   if own.disagreeing == 0 { return [] }
   cores
-    .map(listed, change => best_pairing(change, starts, own, all, summary))
+    .map(listed, change => best_pairing(change, offered, trials, own, all, summary))
     .filter_map(best => copy best)
     .sorted_by(best => best.rank())
 }

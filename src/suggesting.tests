@@ -1,3 +1,4 @@
+import ./choices { Combination }
 import ./conditions { Condition }
 import ./published { Layout }
 import ./records { Need }
@@ -9,19 +10,27 @@ const grants = """
   Sport,20,20,20,20,21,0
   """
 
-// Returns the rules of each suggestion, if the choices left this many cells disagreeing.
-fn suggested(listed: [Rule], starts: [List<Rule>], disagreeing: Size = 2) -> List<List<Rule>> {
+// Returns the rules of each suggestion, if the choices are one question with these answers, and
+// left this many cells disagreeing.
+fn suggested(listed: [Rule], answers: [List<Rule>], disagreeing: Size = 2) -> List<List<Rule>> {
   needs = records.survey(grants, :year_first).flat_map(column => [
     Need { column: column.name, kind: if column.has_amounts() { :amount } else { :id } },
     Need { column: column.name, kind: :label },
   ])
 
   all = records.read(grants, Set.of(needs), :year_first)
-  summary = published.read("program,Amount\nArts,10\nSport,20", Layout { rows: ["program"] })
-  planned = starts.map(rules => Plan(rules, summary.headings))
-  paired = List.filled_by(starts.size, at => Start { rules: starts[at], plan: planned[at] })
-  suggestions(listed, paired, Fit { disagreeing, gap: 0 }, all, summary)
-    .map(pairing => copy pairing.rules)
+  layout = Layout { rows: ["program"] }
+  summary = published.read("program,Amount\nArts,10\nSport,20", layout)
+  pairs = List.filled_by(answers.size, at => ("answer {at}", copy answers[at]))
+  offered = Choices { layout, questions: Map.of_pairs([("Which?", Map.of_pairs(pairs))]) }
+  own = Fit { disagreeing, gap: 0 }
+  trials = List.filled_by(answers.size, at => Trial {
+    combination: Combination { picks: [at], rule_count: answers[at].size },
+    plan: Plan(answers[at], summary.headings),
+    fit: own,
+  })
+
+  suggestions(listed, offered, trials, own, all, summary).map(pairing => copy pairing.rules)
 }
 
 fn sums(columns: [Text]) -> List<List<Rule>> { columns.map(column => [Rule.sum(column)]) }

@@ -4,7 +4,7 @@ import io
 import system
 import ./choices { Limit }
 import ./problem { Problem }
-import ./reconcile { Findings, Input }
+import ./reconcile { Input, Output }
 
 // Reconciles a published summary table with the records behind it. Exits with 0 if every published
 // cell agrees, 1 if some disagree, and 2 if it couldn't compare them.
@@ -63,7 +63,9 @@ RerunOptions is cli.Cli {
 claim never uses files except [files.read, io.save]
 
 claim before io.save(_, text, _) {
-  (last reconcile.find_recipe returned searched and text == searched.recipe_text)
+  (last reconcile.find_recipe returned searched
+      and searched.recipe_text is some(found)
+      and text == found)
     or (last reconcile.suggest returned suggested
       and suggested.recipe_text is some(recipe_text)
       and text == recipe_text)
@@ -86,7 +88,7 @@ fn check_apart(out: cli.File, inputs: [cli.File]) {
   }
 }
 
-fn search_and_save(options: SearchOptions) -> Findings {
+fn search_and_save(options: SearchOptions) -> Output {
   check_apart(options.out, [options.record_file, options.table_file, options.choice_file])
   searched = reconcile.find_recipe(
     read_input(options.record_file),
@@ -94,11 +96,11 @@ fn search_and_save(options: SearchOptions) -> Findings {
     read_input(options.choice_file),
     options.limit,
   )
-  io.save(options.out.path(), searched.recipe_text)
-  searched.findings
+  io.save(options.out.path(), searched.recipe_text else panic("a search always has a recipe"))
+  searched
 }
 
-fn suggest_and_save(options: SuggestOptions) -> Findings {
+fn suggest_and_save(options: SuggestOptions) -> Output {
   if options.out is some(out) {
     check_apart(out, [options.record_file, options.table_file, options.choice_file])
   }
@@ -110,7 +112,7 @@ fn suggest_and_save(options: SuggestOptions) -> Findings {
     options.limit,
   )
   if options.out is some(out) and suggested.recipe_text is some(text) { io.save(out.path(), text) }
-  suggested.findings
+  suggested
 }
 
 fn print_cell(options: RerunOptions, name: Str) {
@@ -140,7 +142,7 @@ fn print_cell(options: RerunOptions, name: Str) {
 }
 
 fn run(command: Command) -> u8 {
-  findings = match command {
+  output = match command {
     :search(options) => search_and_save(options)
     :suggest(options) => suggest_and_save(options)
     :rerun(options) if options.cell is some(name) => {
@@ -154,8 +156,8 @@ fn run(command: Command) -> u8 {
     )
   }
 
-  io.with_stdout(add => add(findings.text))
-  if findings.fit.disagreeing == 0 { 0 } else { 1 }
+  io.with_stdout(add => add(output.text))
+  if output.fit.disagreeing == 0 { 0 } else { 1 }
 }
 
 fn main() -> u8 {

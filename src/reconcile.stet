@@ -52,7 +52,8 @@ fn changed_notice(recipe: Recipe, record_file: Input, table_file: Input) -> Text
   report.changed_text(before, Fingerprints.of(record_file.text, table_file.text))
 }
 
-pub data Findings { text: Text, fit: Fit }
+// What a command has to print, the fit that its exit code goes by, and any recipe to save.
+pub data Output { text: Text, fit: Fit, recipe_text: Text? = none }
 
 // Each cell is shown with its own outcome, except that a revealing total loses its difference.
 spec fn shows(shown: [Verdict], judged: [Outcome], plan: Plan, summary: Table) -> Bool {
@@ -69,7 +70,7 @@ spec fn keeps_secrets(shown: [Verdict], plan: Plan, all: Records, summary: Table
   }
 }
 
-pub fn rerun(record_file: Input, table_file: Input, recipe_file: Input) -> Findings {
+pub fn rerun(record_file: Input, table_file: Input, recipe_file: Input) -> Output {
   // The figures, the differences and the score all come from one count of the whole table.
   claim recipes.outcomes.calls.size <= 1
   claim before report.figures_text(shown, _) {
@@ -122,7 +123,7 @@ pub fn rerun(record_file: Input, table_file: Input, recipe_file: Input) -> Findi
     unlisted.join("") + report.missing_rows_text(tally.missing_rows(plan, all, summary), summary),
   ]
 
-  Findings {
+  Output {
     text: sections.filter(section => not section.is_empty()).join("\n"),
     fit: Fit.of(judged),
   }
@@ -216,18 +217,17 @@ fn run_search(record_file: Input, table_file: Input, choice_file: Input, limit: 
   Search { offered, summary, all, trials, chosen }
 }
 
-data Found { recipe: Recipe, fit: Fit, account: Text }
+// The recipe that a search picked. `account` is what the report says of the search itself.
+data Winner { recipe: Recipe, fit: Fit, account: Text }
 
-fn best_recipe(record_file: Input, table_file: Input, choice_file: Input, limit: Limit) -> Found {
+// This returns before the recipe is rerun, so that the records aren't held twice.
+fn find_winner(record_file: Input, table_file: Input, choice_file: Input, limit: Limit) -> Winner {
   // The recipe is the one that was picked.
   claim if succeeds {
     last run_search(_, _, _, given) returned done
       and given == limit
       and result.fit == done.chosen.fit
-      and identical(result.recipe, Recipe {
-        ..done.offered.recipe(done.chosen.combination),
-        found_with: result.recipe.found_with,
-      })
+      and identical(result.recipe, done.offered.recipe(done.chosen.combination))
   }
 
   // The report only says that all were tried if every possible combination was scored.
@@ -251,9 +251,7 @@ fn best_recipe(record_file: Input, table_file: Input, choice_file: Input, limit:
     + warnings.join("")
     + report.rivals_text(search.rivals(done.offered, done.trials, done.chosen), done.chosen.fit)
 
-  found_with = Fingerprints.of(record_file.text, table_file.text)
-  recipe = Recipe { ..done.offered.recipe(done.chosen.combination), found_with }
-  Found { recipe, fit: done.chosen.fit, account }
+  Winner { recipe: done.offered.recipe(done.chosen.combination), fit: done.chosen.fit, account }
 }
 
 fn saved_text(recipe: Recipe) -> Text {
@@ -262,51 +260,69 @@ fn saved_text(recipe: Recipe) -> Text {
   "{json.pretty(json.encode(recipe))}\n"
 }
 
-pub data Searched { recipe_text: Text, findings: Findings }
+// Writes out a recipe that was picked for its fit, and reruns that very text on the same files.
+fn rerun_as_saved(
+  recipe: Recipe,
+  picked_for: Fit,
+  record_file: Input,
+  table_file: Input,
+) -> Output {
+  // The text to save is the recipe, with nothing added but the files' fingerprints.
+  claim if succeeds {
+    last saved_text(written) returned text
+      and result.recipe_text == text
+      and json.means(text, written)
+      and identical(written, Recipe { ..recipe, found_with: written.found_with })
+  }
+
+  claim if succeeds {
+    last rerun(same_records, same_table, saved) returned again
+      and (same_records, same_table) == (record_file, table_file)
+      and result.recipe_text == saved.text
+      and result.text == again.text
+      and result.fit == again.fit == picked_for
+  }
+
+  found_with = Fingerprints.of(record_file.text, table_file.text)
+  recipe_text = saved_text(Recipe { ..recipe, found_with })
+  again = rerun(record_file, table_file, Input { name: "the new recipe", text: recipe_text })
+  if again.fit != picked_for { panic("the recipe doesn't fit as it did when it was picked") }
+  Output { ..again, recipe_text }
+}
 
 pub fn find_recipe(
   record_file: Input,
   table_file: Input,
   choice_file: Input,
   limit: Limit,
-) -> Searched {
-  // The text to save is the recipe that was picked.
+) -> Output {
+  // There's always text to save, and it's the recipe that was picked.
   claim if succeeds {
-    last best_recipe(_, _, _, given) returned found
+    last find_winner(_, _, _, given) returned winner
       and given == limit
-      and json.means(result.recipe_text, found.recipe)
+      and last saved_text(written) returned text
+      and result.recipe_text == text
+      and json.means(text, written)
+      and identical(written, Recipe { ..winner.recipe, found_with: written.found_with })
   }
 
   // The report begins with what a rerun of that text on the same files prints.
   claim if succeeds {
     last rerun(same_records, same_table, saved) returned again
-      and (same_records, same_table, saved.text) == (record_file, table_file, result.recipe_text)
-      and result.findings.text.starts_with(again.text)
-      and result.findings.fit == again.fit
+      and (same_records, same_table) == (record_file, table_file)
+      and result.recipe_text == saved.text
+      and result.text.starts_with(again.text)
+      and result.fit == again.fit
   }
 
-  found = best_recipe(record_file, table_file, choice_file, limit)
-
-  // The figures that are shown come from rerunning the very text that's saved.
-  recipe_text = saved_text(found.recipe)
-  findings = rerun(record_file, table_file, Input { name: "the new recipe", text: recipe_text })
-  if findings.fit != found.fit { panic("the recipe doesn't fit as it did in the search") }
-  Searched {
-    recipe_text,
-    findings: Findings { ..findings, text: "{findings.text}\n{found.account}" },
-  }
+  winner = find_winner(record_file, table_file, choice_file, limit)
+  again = rerun_as_saved(winner.recipe, winner.fit, record_file, table_file)
+  Output { ..again, text: "{again.text}\n{winner.account}" }
 }
 
-// The recipe is the first suggestion's, if there is one. The findings have its fit, or else that of
-// the choices.
-pub data Suggested { recipe_text: Text?, findings: Findings }
-
-pub fn suggest(
-  record_file: Input,
-  table_file: Input,
-  choice_file: Input,
-  limit: Limit,
-) -> Suggested {
+// The recipe and the fit are the first suggestion's. If there's none, the fit is that of the
+// choices.
+pub fn suggest(record_file: Input, table_file: Input, choice_file: Input, limit: Limit) -> Output {
   // Every change is paired with each combination that the search tried, and set against its best.
   claim before suggesting.suggestions(listed, offered, trials, own, _, summary) {
     last changes.list returned every_change
@@ -338,7 +354,7 @@ pub fn suggest(
           and recipe.answers.is_empty()
           and last rerun(same_records, same_table, saved) returned again
           and (same_records, same_table, saved.text) == (record_file, table_file, text)
-          and again.fit == ranked[0].fit == result.findings.fit
+          and again.fit == ranked[0].fit == result.fit
       }
   }
 
@@ -353,16 +369,7 @@ pub fn suggest(
 
   text = report.suggestions_text(done.chosen.fit, ranked, listed.size, done.summary)
     + report.tried_text(done.trials.size, done.offered.combination_count())
-  first = ranked.first()
-    else return Suggested { recipe_text: none, findings: Findings { text, fit: done.chosen.fit } }
-  recipe_text = saved_text(Recipe {
-    layout: done.offered.layout,
-    dates: done.offered.dates,
-    always: first.rules,
-    found_with: Fingerprints.of(record_file.text, table_file.text),
-  })
-
-  again = rerun(record_file, table_file, Input { name: "the new recipe", text: recipe_text })
-  if again.fit != first.fit { panic("the recipe doesn't fit as its suggestion did") }
-  Suggested { recipe_text, findings: Findings { text, fit: first.fit } }
+  first = ranked.first() else return Output { text, fit: done.chosen.fit }
+  recipe = Recipe { layout: done.offered.layout, dates: done.offered.dates, always: first.rules }
+  Output { ..rerun_as_saved(recipe, first.fit, record_file, table_file), text }
 }

@@ -179,13 +179,13 @@ fn World.records_text(self) -> Text {
 
 // The lines that a rerun prints, without their padding.
 fn World.report(self, table_text: Str) -> List<Text> {
-  findings = reconcile.rerun(
+  output = reconcile.rerun(
     Input { name: "records", text: @records_text() },
     Input { name: "table", text: table_text },
     Input { name: "recipe", text: @recipe_text() },
   )
 
-  findings.text.lines().map(line => line.words().list().join(" "))
+  output.text.lines().map(line => line.words().list().join(" "))
 }
 
 const no_place = "In the records but not the table"

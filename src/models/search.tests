@@ -92,12 +92,12 @@ pub fn check_against_model(world: World) {
   }
 
   searched = reconcile.find_recipe(grants, summary, choices_file(world), world.limit())
-  text = searched.findings.text
+  text = searched.text
   expect section(text, "Recipe").filter_map(line => line.cut_text("? ").1.map(name => copy name))
     == way
   expect section(text, "Figures") == world.grid_lines(cells, " ")
   expect section(text, "Cells that still").filter(line => line.has('/')) == differences
-  expect searched.findings.fit.disagreeing == differences.size
+  expect searched.fit.disagreeing == differences.size
   expect text.lines().filter(line => line.starts_with("Combinations")) == [tried_line(world)]
   expect section(text, "The other answers") == rival_lines(world, ranked)
 
@@ -106,7 +106,7 @@ pub fn check_against_model(world: World) {
   expect text.contains("{tried_line(world)}\nMost cells disagree")
     == (differences.size > compared - differences.size)
 
-  saved = Input { name: "recipe", text: searched.recipe_text }
+  saved = Input { name: "recipe", text: searched.recipe_text else panic("a search has one") }
   expect text.starts_with(reconcile.rerun(grants, summary, saved).text + "\nCombinations")
 }
 

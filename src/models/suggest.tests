@@ -3,7 +3,7 @@
 // other tests here to check reruns.
 import random
 import ../fit { Fit }
-import ../reconcile { Findings, Input }
+import ../reconcile { Input, Output }
 import ./figures
 import ./search { tried_line }
 import ./worlds {
@@ -98,10 +98,10 @@ fn World.secret_changes(self, way: [Text]) -> List<Text> {
 // What a rerun says of some rules. `agreeing` is such as "3 of 5".
 data Rerun { words: List<Text>, agreeing: Text, fit: Fit }
 
-fn Rerun.of(findings: Findings) -> Rerun {
-  agreeing = findings.text.cut_text("cells that agree: ").1 else panic("every report has it")
-  words = findings.text.cut_text("\n\n").0.lines()[2..].map(line => copy line.trim())
-  Rerun { words, agreeing: agreeing.cut('\n').0, fit: findings.fit }
+fn Rerun.of(output: Output) -> Rerun {
+  agreeing = output.text.cut_text("cells that agree: ").1 else panic("every report has it")
+  words = output.text.cut_text("\n\n").0.lines()[2..].map(line => copy line.trim())
+  Rerun { words, agreeing: agreeing.cut('\n').0, fit: output.fit }
 }
 
 // Returns none if the rules are refused.
@@ -142,7 +142,8 @@ fn check_suggestions(world: World, summary: Input) {
   expected.add("Changes tried: {listed.size}\n{tried_line(world)}\n")
 
   suggested = reconcile.suggest(grants, summary, choices_file(world), world.limit())
-  expect suggested.findings == Findings { text: expected, fit: helpful.first()?.fit else own.fit }
+  expect suggested.text == expected
+  expect suggested.fit == (helpful.first()?.fit else own.fit)
   expect suggested.recipe_text.map(text => Rerun.of(reconcile.rerun(grants, summary, Input {
     name: "saved",
     text,

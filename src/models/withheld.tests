@@ -2,7 +2,7 @@
 // program is compared with itself.
 import sim
 import ../fit { Fit }
-import ../reconcile { Findings }
+import ../reconcile
 import ./figures
 import ./search { check_against_model }
 import ./worlds {
@@ -10,15 +10,13 @@ import ./worlds {
   table_file,
 }
 
-// What a search prints, if the records have these grants too and the table stays as it is.
-fn World.findings_with(self, added: [Grant]) -> Findings {
+// What a search prints, and its fit, if the records have these grants too and the table stays as it
+// is.
+fn World.report_with(self, added: [Grant]) -> (Text, Fit) {
   summary = table_file(self, figures.printed(self))
-  reconcile.find_recipe(
-    records_file(@grants + added),
-    summary,
-    choices_file(self),
-    @limit(),
-  ).findings
+  searched =
+    reconcile.find_recipe(records_file(@grants + added), summary, choices_file(self), @limit())
+  (searched.text, searched.fit)
 }
 
 // Checks each inner cell in turn, with every total over it withheld too.
@@ -31,7 +29,7 @@ fn check_each_cell_withheld(drawn: World, id: Id, amount: Dollars) {
 
     if figures.printed(world).all(cell => cell is :withheld) { continue }
     grant = Grant { ..world.grant_in(withheld, amount), id }
-    expect world.findings_with([grant]) == world.findings_with([])
+    expect world.report_with([grant]) == world.report_with([])
   }
 }
 
@@ -59,8 +57,8 @@ test "a published total doesn't tell which withheld cell a grant is in" (
   here = sim.one_of(inner)
   for there in inner.filter(spot => spot != here) {
     world.withhold(spot => spot.covers(here) != spot.covers(there))
-    expect world.findings_with([world.grant_in(here, amount)])
-      == world.findings_with([world.grant_in(there, amount)])
+    expect world.report_with([world.grant_in(here, amount)])
+      == world.report_with([world.grant_in(there, amount)])
   }
 }
 
@@ -70,18 +68,19 @@ test "totals that leave out a withheld cell tell nothing of it" (seed: u64, amou
   world.settle(:totals, "without_withheld")
   for withheld in world.shape.inner_spots() {
     world.withhold(spot => spot == withheld)
-    expect world.findings_with([world.grant_in(withheld, amount)]) == world.findings_with([])
+    expect world.report_with([world.grant_in(withheld, amount)]) == world.report_with([])
   }
 }
 
-fn without_missing_row(findings: Findings) -> (List<Text>, Fit) {
-  lines = findings.text.lines().filter(line => {
+fn without_missing_row(report: (Text, Fit)) -> (List<Text>, Fit) {
+  (text, score) = report
+  lines = text.lines().filter(line => {
     not line.is_empty()
       and not line.ends_with(": SPORT / SOUTH")
       and not line.ends_with(": SOUTH / SPORT")
   })
 
-  (lines.map(line => copy line), findings.fit)
+  (lines.map(line => copy line), score)
 }
 
 // Sport has no row for the south, so a grant there has no cell but its subtotals. The report names
@@ -100,7 +99,7 @@ test "totals that leave out a withheld subtotal tell nothing of it" (seed: u64, 
     and world.offered(:labels).any(((name, _)) => name == "others")
   region = withheld.region else if may_move { Region.north } else { Region.south }
   grant = world.grant_in(Spot { ..withheld, region }, amount)
-  expect without_missing_row(world.findings_with([grant]))
-    == without_missing_row(world.findings_with([]))
+  expect without_missing_row(world.report_with([grant]))
+    == without_missing_row(world.report_with([]))
   check_against_model(world)
 }

@@ -11,7 +11,7 @@ import ./published { Layout, Table }
 import ./recipes { Fingerprints, Recipe }
 import ./records { Records }
 import ./report
-import ./search { Trial }
+import ./searching { Trial }
 import ./suggesting
 import ./tally
 
@@ -205,15 +205,18 @@ fn run_search(record_file: Input, table_file: Input, choice_file: Input, limit: 
   }
 
   claim if succeeds {
-    result.trials.has(result.chosen) and search.is_unbeaten(result.chosen, result.trials)
+    result.trials.has(result.chosen) and searching.is_unbeaten(result.chosen, result.trials)
   }
 
   offered = choice_file.parse(text => decode<Choices>(text))
   summary = read_table(table_file, offered.layout, choice_file)
-  untried = search.candidates(offered, summary, limit) catch e { fail e.within(choice_file.name) }
-  all = record_file.parse(text => records.read(text, search.needs(untried), offered.dates))
-  trials = search.try_all(untried, all, summary)
-  chosen = search.best(trials) else panic("there's always at least one combination")
+  untried = searching.candidates(offered, summary, limit) catch e {
+    fail e.within(choice_file.name)
+  }
+
+  all = record_file.parse(text => records.read(text, searching.needs(untried), offered.dates))
+  trials = searching.try_all(untried, all, summary)
+  chosen = searching.best(trials) else panic("there's always at least one combination")
   Search { offered, summary, all, trials, chosen }
 }
 
@@ -244,12 +247,12 @@ fn find_winner(record_file: Input, table_file: Input, choice_file: Input, limit:
   }
 
   done = run_search(record_file, table_file, choice_file, limit)
-  warnings = search.absent_values(done.trials, done.all)
+  warnings = searching.absent_values(done.trials, done.all)
     .map(((column, value)) => report.absent_text(column, value))
   account = report.tried_text(done.trials.size, done.offered.combination_count())
     + report.doubt_text(done.chosen.fit, done.summary)
     + warnings.join("")
-    + report.rivals_text(search.rivals(done.offered, done.trials, done.chosen), done.chosen.fit)
+    + report.rivals_text(searching.rivals(done.offered, done.trials, done.chosen), done.chosen.fit)
 
   Winner { recipe: done.offered.recipe(done.chosen.combination), fit: done.chosen.fit, account }
 }
@@ -360,7 +363,7 @@ pub fn suggest(record_file: Input, table_file: Input, choice_file: Input, limit:
 
   done = run_search(record_file, table_file, choice_file, limit)
   columns = record_file.parse(text => records.survey(text, done.offered.dates))
-  listed = changes.list(columns, done.summary.headings, search.summed_columns(done.trials))
+  listed = changes.list(columns, done.summary.headings, searching.summed_columns(done.trials))
   var needs = done.all.needs()
   needs.extend(listed.filter_map(changes.need_of))
   all = record_file.parse(text => records.read(text, needs, done.offered.dates))

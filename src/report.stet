@@ -7,7 +7,7 @@ import ./fit { Difference, Fit, Verdict }
 import ./plans { Grouping, Rule }
 import ./published { Cell, Label, Table }
 import ./recipes { Fingerprints, Recipe }
-import ./search { Rival }
+import ./searching { Rival }
 import ./suggesting { Pairing }
 
 const month_names: List<Text> = [

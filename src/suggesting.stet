@@ -7,7 +7,7 @@ import ./plans { Plan, Rule }
 import ./published { Table }
 import ./recipes
 import ./records { Records }
-import ./search { Trial }
+import ./searching { Trial }
 import ./secrets
 
 // A combination's rules with one change, which comes last.

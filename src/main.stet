@@ -3,8 +3,13 @@ import cli
 import io
 import system
 import ./choices { Limit }
+import ./commands/inputs { Input }
+import ./commands/list_cell
+import ./commands/outputs { Output }
+import ./commands/rerun
+import ./commands/search
+import ./commands/suggest
 import ./problem { Problem }
-import ./reconcile { Input, Output }
 
 // Reconciles a published summary table with the records behind it. Exits with 0 if every published
 // cell agrees, 1 if some disagree, and 2 if it couldn't compare them.
@@ -63,10 +68,8 @@ RerunOptions is cli.Cli {
 claim never uses files except [files.read, io.save]
 
 claim before io.save(_, text, _) {
-  (last reconcile.find_recipe returned searched
-      and searched.recipe_text is some(found)
-      and text == found)
-    or (last reconcile.suggest returned suggested
+  (last search.run returned searched and searched.recipe_text is some(found) and text == found)
+    or (last suggest.run returned suggested
       and suggested.recipe_text is some(recipe_text)
       and text == recipe_text)
 }
@@ -90,7 +93,7 @@ fn check_apart(out: cli.File, inputs: [cli.File]) {
 
 fn search_and_save(options: SearchOptions) -> Output {
   check_apart(options.out, [options.record_file, options.table_file, options.choice_file])
-  searched = reconcile.find_recipe(
+  searched = search.run(
     read_input(options.record_file),
     read_input(options.table_file),
     read_input(options.choice_file),
@@ -105,7 +108,7 @@ fn suggest_and_save(options: SuggestOptions) -> Output {
     check_apart(out, [options.record_file, options.table_file, options.choice_file])
   }
 
-  suggested = reconcile.suggest(
+  suggested = suggest.run(
     read_input(options.record_file),
     read_input(options.table_file),
     read_input(options.choice_file),
@@ -118,12 +121,12 @@ fn suggest_and_save(options: SuggestOptions) -> Output {
 fn print_cell(options: RerunOptions, name: Str) {
   // Nothing but the list is printed, so the CSV stays clean.
   claim if succeeds {
-    last reconcile.list_cell(_, _, _, given) returned found
+    last list_cell.run(_, _, _, given) returned found
       and given == name
       and io.printed() == found.csv.bytes
   }
 
-  listed = reconcile.list_cell(
+  listed = list_cell.run(
     read_input(options.record_file),
     read_input(options.table_file),
     read_input(options.recipe_file),
@@ -149,7 +152,7 @@ fn run(command: Command) -> u8 {
       print_cell(options, name)
       return 0
     }
-    :rerun(options) => reconcile.rerun(
+    :rerun(options) => rerun.run(
       read_input(options.record_file),
       read_input(options.table_file),
       read_input(options.recipe_file),

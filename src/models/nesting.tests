@@ -1,7 +1,9 @@
 // Reruns recipes on tables with nested rows, of which any may be missing, and with any cells
 // withheld. The slow model here shares no code with the program.
 import random { Rng }
-import ../reconcile { Input }
+import ../commands/inputs { Input }
+import ../commands/list_cell
+import ../commands/rerun
 
 // No table lists `stray`, and no grant has `total`.
 type Name = red | blue | other | stray | total
@@ -179,7 +181,7 @@ fn World.records_text(self) -> Text {
 
 // The lines that a rerun prints, without their padding.
 fn World.report(self, table_text: Str) -> List<Text> {
-  output = reconcile.rerun(
+  output = rerun.run(
     Input { name: "records", text: @records_text() },
     Input { name: "table", text: table_text },
     Input { name: "recipe", text: @recipe_text() },
@@ -212,7 +214,7 @@ test "no figure or difference depends on the grants in withheld cells" (seed: u6
 
 // A cell's list, or else why it's refused.
 fn World.listing(self, table_text: Str, spot: Spot) -> Text {
-  listed = reconcile.list_cell(
+  listed = list_cell.run(
     Input { name: "records", text: @records_text() },
     Input { name: "table", text: table_text },
     Input { name: "recipe", text: @recipe_text() },

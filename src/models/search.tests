@@ -1,6 +1,8 @@
 // Compares whole searches with a slow model that shares no code with the program.
+import ../commands/inputs { Input }
+import ../commands/rerun
+import ../commands/search
 import ../problem { Problem }
-import ../reconcile { Input }
 import ./figures
 import ./worlds { Printed, Question, World, busy_world, choices_file, records_file, table_file }
 
@@ -51,12 +53,9 @@ pub fn check_against_model(world: World) {
   printed = figures.printed(world)
   (grants, summary) = (records_file(world.grants), table_file(world, printed))
   if printed.all(cell => cell is :withheld) {
-    expect reconcile.find_recipe(
-      grants,
-      summary,
-      choices_file(world),
-      world.limit(),
-    ) fails Problem { message: "table: there's no published figure to compare with" }
+    expect search.run(grants, summary, choices_file(world), world.limit()) fails Problem {
+      message: "table: there's no published figure to compare with",
+    }
 
     return
   }
@@ -91,7 +90,7 @@ pub fn check_against_model(world: World) {
     differences.push("{name} {official} {counted} {sign}{difference}")
   }
 
-  searched = reconcile.find_recipe(grants, summary, choices_file(world), world.limit())
+  searched = search.run(grants, summary, choices_file(world), world.limit())
   text = searched.text
   expect section(text, "Recipe").filter_map(line => line.cut_text("? ").1.map(name => copy name))
     == way
@@ -107,7 +106,7 @@ pub fn check_against_model(world: World) {
     == (differences.size > compared - differences.size)
 
   saved = Input { name: "recipe", text: searched.recipe_text else panic("a search has one") }
-  expect text.starts_with(reconcile.rerun(grants, summary, saved).text + "\nCombinations")
+  expect text.starts_with(rerun.run(grants, summary, saved).text + "\nCombinations")
 }
 
 test "a search finds the model's recipe, figures and differences" (world: World) {

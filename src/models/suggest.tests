@@ -2,8 +2,11 @@
 // score a pairing, it writes it out as a recipe and has the program rerun it, so it relies on the
 // other tests here to check reruns.
 import random
+import ../commands/inputs { Input }
+import ../commands/outputs { Output }
+import ../commands/rerun
+import ../commands/suggest
 import ../fit { Fit }
-import ../reconcile { Input, Output }
 import ./figures
 import ./search { tried_line }
 import ./worlds {
@@ -106,7 +109,7 @@ fn Rerun.of(output: Output) -> Rerun {
 
 // Returns none if the rules are refused.
 fn World.rerun_of(self, rules: [Text], grants: Input, summary: Input) -> Rerun? {
-  Rerun.of(reconcile.rerun(grants, summary, @recipe_file(rules)) catch _ { return none })
+  Rerun.of(rerun.run(grants, summary, @recipe_file(rules)) catch _ { return none })
 }
 
 fn best_first(reruns: [Rerun]) -> List<Rerun> {
@@ -141,10 +144,10 @@ fn check_suggestions(world: World, summary: Input) {
   if helpful.size > 5 { expected.add("And {helpful.size - 5} more.\n\n") }
   expected.add("Changes tried: {listed.size}\n{tried_line(world)}\n")
 
-  suggested = reconcile.suggest(grants, summary, choices_file(world), world.limit())
+  suggested = suggest.run(grants, summary, choices_file(world), world.limit())
   expect suggested.text == expected
   expect suggested.fit == (helpful.first()?.fit else own.fit)
-  expect suggested.recipe_text.map(text => Rerun.of(reconcile.rerun(grants, summary, Input {
+  expect suggested.recipe_text.map(text => Rerun.of(rerun.run(grants, summary, Input {
     name: "saved",
     text,
   }))) == helpful.first()

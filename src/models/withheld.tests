@@ -1,10 +1,10 @@
 // Searches with and without a grant in a withheld cell, and expects the same report. Here the
 // program is compared with itself.
 import sim
+import ../commands/search
 import ../fit { Fit }
-import ../reconcile
 import ./figures
-import ./search { check_against_model }
+import ./search as search_model { check_against_model }
 import ./worlds {
   Dollars, Grant, Id, Region, Shape, Spot, World, busy_world, choices_file, records_file,
   table_file,
@@ -14,8 +14,7 @@ import ./worlds {
 // is.
 fn World.report_with(self, added: [Grant]) -> (Text, Fit) {
   summary = table_file(self, figures.printed(self))
-  searched =
-    reconcile.find_recipe(records_file(@grants + added), summary, choices_file(self), @limit())
+  searched = search.run(records_file(@grants + added), summary, choices_file(self), @limit())
   (searched.text, searched.fit)
 }
 

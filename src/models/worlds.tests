@@ -2,7 +2,7 @@
 // and a publisher's way of counting, and can be written out as the program's files.
 import random { Rng }
 import ../choices { Limit }
-import ../reconcile { Input }
+import ../commands/inputs { Input }
 
 pub type Program = arts | sport | parks   // No table lists parks.
 pub type Region = north | south | abroad  // Nor abroad.

@@ -1,6 +1,6 @@
 // Compares each cell's list with the grants that the slow model counts in it.
+import ../commands/list_cell { Listing }
 import ../problem { Problem }
-import ../reconcile { Listing }
 import ./figures
 import ./worlds { Grant, Question, World, busy_world, records_file, table_file }
 
@@ -28,11 +28,11 @@ test "each cell's list has the model's grants, in file order" (seed: u64) {
   for cell, inside in figures.grants_by_cell(world, way) {
     name = world.labels(spots[cell]).join(" / ").lower_ascii()
     if printed[cell] is :withheld or figures.is_over_withheld(world, spots[cell], way) {
-      expect reconcile.list_cell(grants, summary, recipe, name) fails Problem { .. }
+      expect list_cell.run(grants, summary, recipe, name) fails Problem { .. }
       continue
     }
 
-    expect reconcile.list_cell(grants, summary, recipe, name)
+    expect list_cell.run(grants, summary, recipe, name)
       == Listing { csv: records_file(world.in_file_order(inside)).text, notice: "" }
   }
 }

@@ -105,7 +105,7 @@ pub spec fn is_left_out(plan: Plan, place: [Label]) -> Bool {
 
 // Whether the cell covers the place, and no published cell within it does. So it's the place's own
 // cell and is withheld, or it's a withheld total that the table doesn't break down that far.
-pub spec fn hides(summary: Table, cell: Cell, place: [Label]) -> Bool {
+pub spec fn withholds(summary: Table, cell: Cell, place: [Label]) -> Bool {
   covers(cell, place) and every part in summary.cells {
     if covers(cell, part.place) and covers(part, place) { part.figure is none }
   }
@@ -113,8 +113,8 @@ pub spec fn hides(summary: Table, cell: Cell, place: [Label]) -> Bool {
 
 // Whether the records with this place are in a withheld cell that this total leaves out.
 pub spec fn is_kept_from(plan: Plan, summary: Table, total: Cell, place: [Label]) -> Bool {
-  plan.totals_leave_out_withheld and any secret in summary.cells {
-    covers(total, secret.place) and hides(summary, secret, place)
+  plan.totals_leave_out_withheld and any withheld in summary.cells {
+    covers(total, withheld.place) and withholds(summary, withheld, place)
   }
 }
 
@@ -133,17 +133,23 @@ pub spec fn is_in(plan: Plan, all: Records, summary: Table, cell: Cell, record: 
 }
 
 // Whether the cell holds the records with this place, though a withheld one doesn't count them.
-pub spec fn is_home_to(plan: Plan, summary: Table, cell: Cell, place: [Label]) -> Bool {
+pub spec fn holds_place(plan: Plan, summary: Table, cell: Cell, place: [Label]) -> Bool {
   if cell.figure is not none { return takes(plan, summary, cell, place) }
   covers(cell, place) and not is_left_out(plan, place)
 }
 
 // It's the same as `is_in`, except that a withheld cell has its records too.
-pub spec fn falls_in(plan: Plan, all: Records, summary: Table, cell: Cell, record: Int) -> Bool {
+pub spec fn holds_record(
+  plan: Plan,
+  all: Records,
+  summary: Table,
+  cell: Cell,
+  record: Int,
+) -> Bool {
   opaque
 
   is_counted(plan, all, record)
-    and is_home_to(plan, summary, cell, place_of(plan, all, summary, record))
+    and holds_place(plan, summary, cell, place_of(plan, all, summary, record))
 }
 
 // A blank amount adds nothing.
@@ -187,18 +193,19 @@ pub spec fn crossing(first: Cell, second: Cell) -> [Label] {
     .map(at => if first.place[at] is :total { second.place[at] } else { first.place[at] })
 }
 
-// Whether `secret` is withheld, and either the total is over it and doesn't leave it out, or the
-// two cross where the table has no cell.
-pub spec fn reveals(plan: Plan, summary: Table, total: Cell, secret: Cell) -> Bool {
-  secret.figure is none
-    and ((covers(total, secret.place) and not plan.totals_leave_out_withheld)
-      or (overlaps(total, secret)
-        and every cell in summary.cells { cell.place != crossing(total, secret) }))
+// Whether the second cell is withheld, and either the total is over it and doesn't leave it out, or
+// the two cross where the table has no cell.
+pub spec fn reveals(plan: Plan, summary: Table, total: Cell, withheld: Cell) -> Bool {
+  withheld.figure is none
+    and ((covers(total, withheld.place) and not plan.totals_leave_out_withheld)
+      or (overlaps(total, withheld)
+        and every cell in summary.cells { cell.place != crossing(total, withheld) }))
 }
 
 // Whether the cell is a total that gets no figure if it disagrees. The records have no say in this.
-pub spec fn could_give_away(plan: Plan, summary: Table, cell: Cell) -> Bool {
-  cell.place.has(:total) and any secret in summary.cells { reveals(plan, summary, cell, secret) }
+pub spec fn is_revealing(plan: Plan, summary: Table, cell: Cell) -> Bool {
+  cell.place.has(:total)
+    and any withheld in summary.cells { reveals(plan, summary, cell, withheld) }
 }
 
 pub spec fn has_parts(summary: Table, cell: Cell) -> Bool {
@@ -217,48 +224,59 @@ pub spec fn lacks_row(summary: Table, place: [Label]) -> Bool {
 
 // No record in the cell is also in a withheld cell, unless it's in a published part of that one. So
 // the cell's total is the same with such records as without them.
-pub spec fn holds_no_secret(plan: Plan, all: Records, summary: Table, cell: Cell) -> Bool {
+pub spec fn counts_no_withheld_record(
+  plan: Plan,
+  all: Records,
+  summary: Table,
+  cell: Cell,
+) -> Bool {
   every record in 0..all.size {
-    every secret in summary.cells {
-      if hides(summary, secret, place_of(plan, all, summary, record)) {
+    every withheld in summary.cells {
+      if withholds(summary, withheld, place_of(plan, all, summary, record)) {
         not is_in(plan, all, summary, cell, record)
       }
     }
   }
 }
 
-// `could_give_away` misses no cell that a withheld one has a share in.
-pub proof fn other_cells_hold_no_secret(plan: Plan, all: Records, summary: Table, cell: Cell) {
-  require summary.cells.has(cell), not could_give_away(plan, summary, cell)
+// `is_revealing` misses no cell that a withheld one has a share in.
+pub proof fn other_cells_count_none_withheld(plan: Plan, all: Records, summary: Table, cell: Cell) {
+  require summary.cells.has(cell), not is_revealing(plan, summary, cell)
 
-  claim holds_no_secret(plan, all, summary, cell)
+  claim counts_no_withheld_record(plan, all, summary, cell)
 
   prove every record in 0..all.size {
-    every secret in summary.cells {
-      if hides(summary, secret, place_of(plan, all, summary, record)) {
+    every withheld in summary.cells {
+      if withholds(summary, withheld, place_of(plan, all, summary, record)) {
         not is_in(plan, all, summary, cell, record)
       }
     }
   } by {
-    takes_no_secret(plan, summary, cell, secret, place_of(plan, all, summary, record))
+    takes_no_withheld_place(plan, summary, cell, withheld, place_of(plan, all, summary, record))
   }
 }
 
 // If both cells cover the place, they cross at a cell of the table, which is withheld too.
-proof fn takes_no_secret(plan: Plan, summary: Table, cell: Cell, secret: Cell, place: [Label]) {
-  require summary.cells.has(cell), summary.cells.has(secret)
-  require not could_give_away(plan, summary, cell)
+proof fn takes_no_withheld_place(
+  plan: Plan,
+  summary: Table,
+  cell: Cell,
+  withheld: Cell,
+  place: [Label],
+) {
+  require summary.cells.has(cell), summary.cells.has(withheld)
+  require not is_revealing(plan, summary, cell)
 
-  claim not (hides(summary, secret, place) and takes(plan, summary, cell, place))
+  claim not (withholds(summary, withheld, place) and takes(plan, summary, cell, place))
 
-  if hides(summary, secret, place) and cell.figure is not none and covers(cell, place) {
-    prove secret.figure is none and overlaps(cell, secret)
-    prove not reveals(plan, summary, cell, secret)
-    if summary.cells.first_where(part => part.place == crossing(cell, secret)) is some(both) {
-      prove covers(cell, both.place) and covers(secret, both.place) and covers(both, place)
+  if withholds(summary, withheld, place) and cell.figure is not none and covers(cell, place) {
+    prove withheld.figure is none and overlaps(cell, withheld)
+    prove not reveals(plan, summary, cell, withheld)
+    if summary.cells.first_where(part => part.place == crossing(cell, withheld)) is some(both) {
+      prove covers(cell, both.place) and covers(withheld, both.place) and covers(both, place)
 
       // So the cell is over a withheld one, which it has to leave out if it doesn't reveal it.
-      prove hides(summary, both, place)
+      prove withholds(summary, both, place)
     }
   }
 }
@@ -351,21 +369,21 @@ pub proof fn withheld_cells_stay_empty(plan: Plan, all: Records, summary: Table,
 
 // Under `totals_leave_out_withheld`, a cell that's withheld with all its parts adds nothing to any
 // total over it, so no difference there can give it away. That goes for a subtotal too.
-pub proof fn totals_keep_secrets(
+pub proof fn totals_leave_out_withheld_cells(
   plan: Plan,
   all: Records,
   summary: Table,
   record: Int,
-  secret: Size,
+  withheld: Size,
   total: Cell,
 ) {
-  require plan.totals_leave_out_withheld, secret < summary.cells.size
+  require plan.totals_leave_out_withheld, withheld < summary.cells.size
   require every part in summary.cells {
-    if covers(summary.cells[secret], part.place) { part.figure is none }
+    if covers(summary.cells[withheld], part.place) { part.figure is none }
   }
 
-  require covers(summary.cells[secret], place_of(plan, all, summary, record))
-  require covers(total, summary.cells[secret].place)
+  require covers(summary.cells[withheld], place_of(plan, all, summary, record))
+  require covers(total, summary.cells[withheld].place)
 
   claim not is_in(plan, all, summary, total, record)
 }

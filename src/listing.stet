@@ -21,7 +21,7 @@ pub spec fn is_named(name: Str, at: Int, summary: Table) -> Bool {
 pub spec fn is_listable(at: Int, plan: Plan, summary: Table) -> Bool {
   summary.cells.get(at) is some(cell)
     and cell.figure is not none
-    and not counting.could_give_away(plan, summary, cell)
+    and not counting.is_revealing(plan, summary, cell)
     and is_named(cell.name, at, summary)
 }
 
@@ -42,13 +42,13 @@ pub fn cell_to_list(name: Str, plan: Plan, summary: Table) -> Size {
   claim if succeeds {
     is_named(name, result, summary)
       and summary.cells[result].figure is not none
-      and not counting.could_give_away(plan, summary, summary.cells[result])
+      and not counting.is_revealing(plan, summary, summary.cells[result])
   }
 
   // A cell that's found is refused for no other reason.
   claim if fails {
     every find_cell returned at {
-      summary.cells[at].figure is none or counting.could_give_away(plan, summary, summary.cells[at])
+      summary.cells[at].figure is none or counting.is_revealing(plan, summary, summary.cells[at])
     }
   }
 

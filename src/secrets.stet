@@ -9,7 +9,7 @@ import ./records { Records }
 import ./tally
 
 // Whether the cell at this position holds a record that has the value in that column.
-spec fn holds(
+spec fn holds_value(
   at: Int,
   column: Text,
   value: Text,
@@ -19,7 +19,7 @@ spec fn holds(
 ) -> Bool {
   summary.cells.get(at) is some(cell) and any record in 0..all.size {
     all.label_at(column, record) == names.key(value)
-      and counting.falls_in(plan, all, summary, cell, record)
+      and counting.holds_record(plan, all, summary, cell, record)
   }
 }
 
@@ -29,10 +29,10 @@ spec fn is_secret(column: Text, value: Text, plan: Plan, all: Records, summary: 
 
   not summary.label_keys.has(names.key(value))
     and (any at, cell in summary.cells {
-      cell.figure is none and holds(at, column, value, plan, all, summary)
+      cell.figure is none and holds_value(at, column, value, plan, all, summary)
     })
     and not any at in 0..summary.cells.size {
-      listing.is_listable(at, plan, summary) and holds(at, column, value, plan, all, summary)
+      listing.is_listable(at, plan, summary) and holds_value(at, column, value, plan, all, summary)
     }
 }
 
@@ -65,7 +65,7 @@ fn is_only_withheld(column: Text, value: Text, plan: Plan, all: Records, summary
   has_value = Condition { column, values: [value] }.met_by(all)
   holding = tally.cells_holding(has_value, plan, all, summary)
   prove every at in 0..summary.cells.size {
-    holding[at] == holds(at, column, value, plan, all, summary)
+    holding[at] == holds_value(at, column, value, plan, all, summary)
   }
 
   any_is_withheld(holding, summary) and not listing.lists_any(holding, plan, summary)

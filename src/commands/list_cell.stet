@@ -30,10 +30,10 @@ pub fn run(record_file: Input, table_file: Input, recipe_file: Input, name: Str)
   // Nor is one that's in a withheld cell, and in no published part of it.
   claim before records.excerpt(_, positions) {
     last load returned loaded and every record in positions {
-      every secret in loaded.summary.cells {
-        not counting.hides(
+      every withheld in loaded.summary.cells {
+        not counting.withholds(
           loaded.summary,
-          secret,
+          withheld,
           counting.place_of(loaded.plan, loaded.all, loaded.summary, record),
         )
       }
@@ -42,7 +42,7 @@ pub fn run(record_file: Input, table_file: Input, recipe_file: Input, name: Str)
 
   Loaded { recipe, summary, plan, all } = load(record_file, table_file, recipe_file)
   cell = listing.cell_to_list(name, plan, summary)
-  proof counting.other_cells_hold_no_secret(plan, all, summary, summary.cells[cell])
+  proof counting.other_cells_count_none_withheld(plan, all, summary, summary.cells[cell])
   Listing {
     csv: records.excerpt(record_file.text, tally.records_in(plan, all, summary, cell)),
     notice: changed_notice(recipe, record_file, table_file),

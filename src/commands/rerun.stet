@@ -30,14 +30,19 @@ pub fn changed_notice(recipe: Recipe, record_file: Input, table_file: Input) -> 
 // Each cell is shown with its own outcome, except that a revealing total loses its difference.
 spec fn shows(shown: [Verdict], judged: [Outcome], plan: Plan, summary: Table) -> Bool {
   shown.size == judged.size == summary.cells.size and every at, cell in summary.cells {
-    fit.tells(shown[at], judged[at], counting.could_give_away(plan, summary, cell))
+    fit.tells(shown[at], judged[at], counting.is_revealing(plan, summary, cell))
   }
 }
 
-spec fn keeps_secrets(shown: [Verdict], plan: Plan, all: Records, summary: Table) -> Bool {
+spec fn shows_no_withheld_record(
+  shown: [Verdict],
+  plan: Plan,
+  all: Records,
+  summary: Table,
+) -> Bool {
   every at, cell in summary.cells {
     if shown.get(at) is some(:differs(some(_))) {
-      counting.holds_no_secret(plan, all, summary, cell)
+      counting.counts_no_withheld_record(plan, all, summary, cell)
     }
   }
 }
@@ -58,12 +63,12 @@ pub fn run(record_file: Input, table_file: Input, recipe_file: Input) -> Output 
   // A cell that disagrees only gets a figure if no withheld cell has a share in it.
   claim before report.figures_text(shown, _) {
     last recipes.outcomes(plan, all, summary) returned _
-      and keeps_secrets(shown, plan, all, summary)
+      and shows_no_withheld_record(shown, plan, all, summary)
   }
 
   claim before report.verdict_text(shown, _) {
     last recipes.outcomes(plan, all, summary) returned _
-      and keeps_secrets(shown, plan, all, summary)
+      and shows_no_withheld_record(shown, plan, all, summary)
   }
 
   claim if succeeds {
@@ -74,11 +79,11 @@ pub fn run(record_file: Input, table_file: Input, recipe_file: Input) -> Output 
   judged = recipes.outcomes(plan, all, summary)
   verdicts = fit.verdicts(judged, tally.revealing_totals(plan, summary))
   prove every cell in summary.cells {
-    counting.could_give_away(plan, summary, cell)
-      or counting.holds_no_secret(plan, all, summary, cell)
+    counting.is_revealing(plan, summary, cell)
+      or counting.counts_no_withheld_record(plan, all, summary, cell)
   } by {
-    if not counting.could_give_away(plan, summary, cell) {
-      counting.other_cells_hold_no_secret(plan, all, summary, cell)
+    if not counting.is_revealing(plan, summary, cell) {
+      counting.other_cells_count_none_withheld(plan, all, summary, cell)
     }
   }
 

@@ -54,8 +54,8 @@ pub fn spot_of(grant: Grant, world: World, spots: [Spot], way: [Text]) -> Spot? 
 
 // The cells that hold a grant most closely: its own, or else the nearest subtotals.
 fn nearest_cells(own: Spot, spots: [Spot]) -> List<Spot> {
-  holding = spots.filter(spot => spot.covers(own))
-  holding.filter(spot => holding.count(other => spot.covers(other)) == 1)
+  covering = spots.filter(spot => spot.covers(own))
+  covering.filter(spot => covering.count(other => spot.covers(other)) == 1)
 }
 
 // No shape here lacks a cell where two totals cross, so nesting.tests has that case.

@@ -61,9 +61,9 @@ fn any_world(edit rng: Rng) -> World {
   }
 
   // The first cell is always published, since a table needs one that is.
-  secrecy = 0.3 * rng.float()
+  share_withheld = 0.3 * rng.float()
   for spot in world.spots()[1..] {
-    if rng.chance(secrecy) { world.withheld.push(spot) }
+    if rng.chance(share_withheld) { world.withheld.push(spot) }
   }
 
   for spot in sequences([:red, :blue, :other, :stray], headings.size) {
@@ -79,9 +79,11 @@ fn covers(whole: [Name], part: [Name]) -> Bool {
 }
 
 // The withheld cells that have a grant at this spot, and no published part that has it too.
-fn World.hiding(self, own: Spot) -> List<Spot> {
-  holding = @spots().filter(spot => covers(spot, own))
-  holding.filter(secret => holding.all(part => @withheld.has(part) or not covers(secret, part)))
+fn World.withholding(self, own: Spot) -> List<Spot> {
+  covering = @spots().filter(spot => covers(spot, own))
+  covering.filter(
+    withheld => covering.all(part => @withheld.has(part) or not covers(withheld, part))
+  )
 }
 
 fn World.lists(self, name: Name, heading: Int) -> Bool {
@@ -118,23 +120,23 @@ fn World.placed(self) -> List<(Grant, List<Spot>)> {
     spot = @spot_of(grant)
     is_listed = every at, name in spot { @lists(name, at) }
     if not is_listed and not @includes_unlisted { return none }
-    (Grant { ..grant, spot }, if @leaves_out_withheld { @hiding(spot) } else { List<Spot>() })
+    (Grant { ..grant, spot }, if @leaves_out_withheld { @withholding(spot) } else { List<Spot>() })
   })
 }
 
 fn total_at(spot: Spot, placed: [(Grant, List<Spot>)]) -> Int {
-  placed.sum(((grant, secrets)) => {
-    is_in = covers(spot, grant.spot) and not secrets.any(secret => covers(spot, secret))
+  placed.sum(((grant, withholding)) => {
+    is_in = covers(spot, grant.spot) and not withholding.any(withheld => covers(spot, withheld))
     if is_in { grant.amount } else { 0 }
   })
 }
 
-fn World.is_never_shown(self, total: Spot) -> Bool {
-  @withheld.any(secret => {
-    if covers(total, secret) { return not @leaves_out_withheld }
+fn World.is_revealing(self, total: Spot) -> Bool {
+  @withheld.any(withheld => {
+    if covers(total, withheld) { return not @leaves_out_withheld }
     crossing =
-      List.filled_by(total.size, at => if total[at] is :total { secret[at] } else { total[at] })
-    covers(secret, crossing) and not @spots().has(crossing)
+      List.filled_by(total.size, at => if total[at] is :total { withheld[at] } else { total[at] })
+    covers(withheld, crossing) and not @spots().has(crossing)
   })
 }
 
@@ -200,8 +202,8 @@ fn World.figures(self, table_text: Str) -> List<Text> {
   @report(table_text).filter(line => not line.is_empty() and not gives_names(line))
 }
 
-fn World.without_secrets(self) -> World {
-  World { ..self, grants: @grants.filter(grant => @hiding(@spot_of(grant)).is_empty()) }
+fn World.without_withheld_grants(self) -> World {
+  World { ..self, grants: @grants.filter(grant => @withholding(@spot_of(grant)).is_empty()) }
 }
 
 // No figure can be -1, so every published cell disagrees, and shows all that it ever would.
@@ -209,7 +211,7 @@ test "no figure or difference depends on the grants in withheld cells" (seed: u6
   var rng = random.new(seed)
   world = any_world(edit rng)
   summary = world.table_text(_ => -1)
-  expect world.figures(summary) == world.without_secrets().figures(summary)
+  expect world.figures(summary) == world.without_withheld_grants().figures(summary)
 }
 
 // A cell's list, or else why it's refused.
@@ -230,13 +232,15 @@ test "no cell's list or refusal depends on the grants in withheld cells" (seed: 
   set_time_limit(120s)
   var rng = random.new(seed)
   world = any_world(edit rng)
-  (open, summary) = (world.without_secrets(), world.table_text(_ => 0))
+  (open, summary) = (world.without_withheld_grants(), world.table_text(_ => 0))
   for spot in world.spots() {
     expect world.listing(summary, spot) == open.listing(summary, spot)
   }
 }
 
-test "a cell's list adds up to the model's figure, unless that's never shown" (seed: u64) {
+test "a cell's list adds up to the model's figure, unless the cell is withheld or revealing" (
+  seed: u64,
+) {
   set_time_limit(120s)
   var rng = random.new(seed)
   world = any_world(edit rng)
@@ -245,7 +249,7 @@ test "a cell's list adds up to the model's figure, unless that's never shown" (s
     text = world.listing(summary, spot)
     if world.withheld.has(spot) {
       expect text.starts_with("it's withheld")
-    } else if world.is_never_shown(spot) {
+    } else if world.is_revealing(spot) {
       expect text.starts_with("it's a total")
     } else {
       expect text.starts_with("Area,")
@@ -271,7 +275,7 @@ fn World.expected(self, official: Map<Spot, Int>) -> List<Text> {
 
       if counted == figure {
         line.add(" {counted}")
-      } else if @is_never_shown(spot) {
+      } else if @is_revealing(spot) {
         line.add(" not shown !")
         differences.push("{name} {figure} not shown not shown")
       } else {
@@ -315,7 +319,7 @@ test "a rerun shows the model's figures, and holds back just the totals that it 
 
 // Whether the grant is in a row, or under a total that the table doesn't break down.
 fn World.has_room_for(self, row: [Name]) -> Bool {
-  @rows.any(holder => covers(holder, row) and @rows.count(part => covers(holder, part)) == 1)
+  @rows.any(total => covers(total, row) and @rows.count(part => covers(total, part)) == 1)
 }
 
 fn naming_line(start: Str, heading: Str, names: Set<Text>) -> List<Text> {

@@ -8,7 +8,7 @@ pub fn cells_holding(picked: [Bool], plan: Plan, all: Records, summary: Table) -
   claim result.size == summary.cells.size
   claim every at, cell in summary.cells {
     result[at] == any record in 0..all.size {
-      picked[record] and counting.falls_in(plan, all, summary, cell, record)
+      picked[record] and counting.holds_record(plan, all, summary, cell, record)
     }
   }
 
@@ -16,9 +16,9 @@ pub fn cells_holding(picked: [Bool], plan: Plan, all: Records, summary: Table) -
   both = List.filled_by(all.size, record => picked[record] and counted[record])
   prove every cell in summary.cells {
     every record in 0..all.size {
-      counting.falls_in(plan, all, summary, cell, record)
+      counting.holds_record(plan, all, summary, cell, record)
         == (counted[record]
-          and counting.is_home_to(
+          and counting.holds_place(
             plan,
             summary,
             cell,
@@ -26,41 +26,41 @@ pub fn cells_holding(picked: [Bool], plan: Plan, all: Records, summary: Table) -
           ))
     }
   } by {
-    unfold counting.falls_in(plan, all, summary, cell, record)
+    unfold counting.holds_record(plan, all, summary, cell, record)
   }
 
-  homes_of(places_of(both, plan, all, summary).keys(), plan, summary)
+  cells_holding_places(places_of(both, plan, all, summary).keys(), plan, summary)
 }
 
-fn homes_of(places: [Place], plan: Plan, summary: Table) -> List<Bool> {
+fn cells_holding_places(places: [Place], plan: Plan, summary: Table) -> List<Bool> {
   claim result.size == summary.cells.size
   claim every at, cell in summary.cells {
-    result[at] == any place in places { counting.is_home_to(plan, summary, cell, place) }
+    result[at] == any place in places { counting.holds_place(plan, summary, cell, place) }
   }
 
   shapes = shapes_of(summary)
-  var is_home = List.filled(summary.cells.size, false)
+  var holding = List.filled(summary.cells.size, false)
   for done, place in places {
     invariant every at, cell in summary.cells {
-      is_home[at]
-        == any earlier in places[..done] { counting.is_home_to(plan, summary, cell, earlier) }
+      holding[at]
+        == any earlier in places[..done] { counting.holds_place(plan, summary, cell, earlier) }
     }
 
     if is_left_out(place, plan) { continue }
     covering = covering_cells(place, shapes, summary)
-    spec before = is_home
+    spec before = holding
     for seen, at in covering {
       invariant every other, cell in summary.cells {
-        is_home[other]
+        holding[other]
           == (before[other]
-            or (covering[..seen].has(other) and counting.is_home_to(plan, summary, cell, place)))
+            or (covering[..seen].has(other) and counting.holds_place(plan, summary, cell, place)))
       }
 
       if summary.cells[at].figure is none or not is_kept_from(at, place, covering, plan, summary) {
-        is_home[at] = true
+        holding[at] = true
       }
     }
   }
 
-  is_home
+  holding
 }

@@ -40,11 +40,11 @@ fn place_records(plan: Plan, all: Records, summary: Table) -> Placement {
 
     // This is the claim, for the records so far.
     invariant every done, list in list_for {
-      list < cell_lists.size and are_holding(cell_lists[list], done, plan, all, summary)
+      list < cell_lists.size and are_counting(cell_lists[list], done, plan, all, summary)
     }
 
     if not counts {
-      proof holding_is_taking(cell_lists[0], record, plan, all, summary)
+      proof counting_is_taking(cell_lists[0], record, plan, all, summary)
       list_for.push(0)
       continue
     }
@@ -57,7 +57,7 @@ fn place_records(plan: Plan, all: Records, summary: Table) -> Placement {
       cell_lists.push(taking_cells(regrouped(own, plan, summary), shapes, plan, summary))
     }
 
-    proof holding_is_taking(cell_lists[list], record, plan, all, summary)
+    proof counting_is_taking(cell_lists[list], record, plan, all, summary)
     list_for.push(list)
   }
 
@@ -65,20 +65,20 @@ fn place_records(plan: Plan, all: Records, summary: Table) -> Placement {
 }
 
 // Whether `cells` has the position of just those cells that the record is in.
-spec fn are_holding(cells: [Size], record: Int, plan: Plan, all: Records, summary: Table) -> Bool {
+spec fn are_counting(cells: [Size], record: Int, plan: Plan, all: Records, summary: Table) -> Bool {
   every at, cell in summary.cells {
     cells.has(at) == counting.is_in(plan, all, summary, cell, record)
   }
 }
 
-proof fn holding_is_taking(cells: [Size], record: Int, plan: Plan, all: Records, summary: Table) {
+proof fn counting_is_taking(cells: [Size], record: Int, plan: Plan, all: Records, summary: Table) {
   require if counting.is_counted(plan, all, record) {
     are_taking(cells, counting.place_of(plan, all, summary, record), plan, summary)
   } else {
     cells.is_empty()
   }
 
-  claim are_holding(cells, record, plan, all, summary)
+  claim are_counting(cells, record, plan, all, summary)
 }
 
 // Returns where records with these labels are counted, once `others_under` has gone by the group.
@@ -192,16 +192,16 @@ fn is_kept_from(total: Size, place: Place, covering: [Size], plan: Plan, summary
   proved require total < summary.cells.size and are_covering(covering, place, summary)
   claim result == counting.is_kept_from(plan, summary, summary.cells[total], place)
 
-  plan.totals_leave_out_withheld and covering.any(secret => {
-    is_within(secret, total, summary) and hides(secret, place, covering, summary)
+  plan.totals_leave_out_withheld and covering.any(withheld => {
+    is_within(withheld, total, summary) and withholds(withheld, place, covering, summary)
   })
 }
 
-fn hides(secret: Size, place: Place, covering: [Size], summary: Table) -> Bool {
-  proved require are_covering(covering, place, summary) and covering.has(secret)
-  claim result == counting.hides(summary, summary.cells[secret], place)
+fn withholds(withheld: Size, place: Place, covering: [Size], summary: Table) -> Bool {
+  proved require are_covering(covering, place, summary) and covering.has(withheld)
+  claim result == counting.withholds(summary, summary.cells[withheld], place)
 
-  covering.all(part => summary.cells[part].figure is none or not is_within(part, secret, summary))
+  covering.all(part => summary.cells[part].figure is none or not is_within(part, withheld, summary))
 }
 
 fn is_within(part: Size, whole: Size, summary: Table) -> Bool {

@@ -132,26 +132,6 @@ pub spec fn is_in(plan: Plan, all: Records, summary: Table, cell: Cell, record: 
   is_counted(plan, all, record) and takes(plan, summary, cell, place_of(plan, all, summary, record))
 }
 
-// Whether the cell holds the records with this place, though a withheld one doesn't count them.
-pub spec fn holds_place(plan: Plan, summary: Table, cell: Cell, place: [Label]) -> Bool {
-  if cell.figure is not none { return takes(plan, summary, cell, place) }
-  covers(cell, place) and not is_left_out(plan, place)
-}
-
-// It's the same as `is_in`, except that a withheld cell has its records too.
-pub spec fn holds_record(
-  plan: Plan,
-  all: Records,
-  summary: Table,
-  cell: Cell,
-  record: Int,
-) -> Bool {
-  opaque
-
-  is_counted(plan, all, record)
-    and holds_place(plan, summary, cell, place_of(plan, all, summary, record))
-}
-
 // A blank amount adds nothing.
 pub spec fn net_amount(sum: Sum, all: Records, record: Int) -> Int {
   (all.amount_at(sum.column, record) else 0)
@@ -180,34 +160,6 @@ pub spec fn total_of(plan: Plan, all: Records, summary: Table, cell: Cell) -> In
   }
 }
 
-// Whether a record could be in both cells.
-pub spec fn overlaps(first: Cell, second: Cell) -> Bool {
-  first.place.size == second.place.size and every at, label in first.place {
-    label is :total or second.place[at] is :total or label == second.place[at]
-  }
-}
-
-// Where two cells that overlap cross. Total / North crosses Sport / Total at Sport / North.
-pub spec fn crossing(first: Cell, second: Cell) -> [Label] {
-  range_list(0, min(first.place.size, second.place.size))
-    .map(at => if first.place[at] is :total { second.place[at] } else { first.place[at] })
-}
-
-// Whether the second cell is withheld, and either the total is over it and doesn't leave it out, or
-// the two cross where the table has no cell.
-pub spec fn reveals(plan: Plan, summary: Table, total: Cell, withheld: Cell) -> Bool {
-  withheld.figure is none
-    and ((covers(total, withheld.place) and not plan.totals_leave_out_withheld)
-      or (overlaps(total, withheld)
-        and every cell in summary.cells { cell.place != crossing(total, withheld) }))
-}
-
-// Whether the cell is a total that gets no figure if it disagrees. The records have no say in this.
-pub spec fn is_revealing(plan: Plan, summary: Table, cell: Cell) -> Bool {
-  cell.place.has(:total)
-    and any withheld in summary.cells { reveals(plan, summary, cell, withheld) }
-}
-
 pub spec fn has_parts(summary: Table, cell: Cell) -> Bool {
   any part in summary.cells { part.place != cell.place and covers(cell, part.place) }
 }
@@ -221,65 +173,6 @@ pub spec fn lacks_row(summary: Table, place: [Label]) -> Bool {
 }
 
 // The rest is about the harm that a slip in those definitions would do.
-
-// No record in the cell is also in a withheld cell, unless it's in a published part of that one. So
-// the cell's total is the same with such records as without them.
-pub spec fn counts_no_withheld_record(
-  plan: Plan,
-  all: Records,
-  summary: Table,
-  cell: Cell,
-) -> Bool {
-  every record in 0..all.size {
-    every withheld in summary.cells {
-      if withholds(summary, withheld, place_of(plan, all, summary, record)) {
-        not is_in(plan, all, summary, cell, record)
-      }
-    }
-  }
-}
-
-// `is_revealing` misses no cell that a withheld one has a share in.
-pub proof fn other_cells_count_none_withheld(plan: Plan, all: Records, summary: Table, cell: Cell) {
-  require summary.cells.has(cell), not is_revealing(plan, summary, cell)
-
-  claim counts_no_withheld_record(plan, all, summary, cell)
-
-  prove every record in 0..all.size {
-    every withheld in summary.cells {
-      if withholds(summary, withheld, place_of(plan, all, summary, record)) {
-        not is_in(plan, all, summary, cell, record)
-      }
-    }
-  } by {
-    takes_no_withheld_place(plan, summary, cell, withheld, place_of(plan, all, summary, record))
-  }
-}
-
-// If both cells cover the place, they cross at a cell of the table, which is withheld too.
-proof fn takes_no_withheld_place(
-  plan: Plan,
-  summary: Table,
-  cell: Cell,
-  withheld: Cell,
-  place: [Label],
-) {
-  require summary.cells.has(cell), summary.cells.has(withheld)
-  require not is_revealing(plan, summary, cell)
-
-  claim not (withholds(summary, withheld, place) and takes(plan, summary, cell, place))
-
-  if withholds(summary, withheld, place) and cell.figure is not none and covers(cell, place) {
-    prove withheld.figure is none and overlaps(cell, withheld)
-    prove not reveals(plan, summary, cell, withheld)
-    if summary.cells.first_where(part => part.place == crossing(cell, withheld)) is some(both) {
-      prove covers(cell, both.place) and covers(withheld, both.place) and covers(both, place)
-
-      // So the cell is over a withheld one, which it has to leave out if it doesn't reveal it.
-      prove withholds(summary, both, place)
-    }
-  }
-}
 
 // No record is counted in two cells, unless one of them is a total.
 pub proof fn no_record_counts_twice(
@@ -358,32 +251,4 @@ pub proof fn no_id_counts_twice(plan: Plan, all: Records, first: Size, second: S
   claim if plan.once_per is some(column) and all.id_at(column, first) is some(id) {
     all.id_at(column, second) != id
   }
-}
-
-// A withheld cell's total is never even worked out.
-pub proof fn withheld_cells_stay_empty(plan: Plan, all: Records, summary: Table, cell: Cell) {
-  require cell.figure is none
-
-  claim records_in(plan, all, summary, cell).is_empty()
-}
-
-// Under `totals_leave_out_withheld`, a cell that's withheld with all its parts adds nothing to any
-// total over it, so no difference there can give it away. That goes for a subtotal too.
-pub proof fn totals_leave_out_withheld_cells(
-  plan: Plan,
-  all: Records,
-  summary: Table,
-  record: Int,
-  withheld: Size,
-  total: Cell,
-) {
-  require plan.totals_leave_out_withheld, withheld < summary.cells.size
-  require every part in summary.cells {
-    if covers(summary.cells[withheld], part.place) { part.figure is none }
-  }
-
-  require covers(summary.cells[withheld], place_of(plan, all, summary, record))
-  require covers(total, summary.cells[withheld].place)
-
-  claim not is_in(plan, all, summary, total, record)
 }

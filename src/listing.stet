@@ -1,12 +1,12 @@
 // Which cell a name stands for, and whether its records may be listed.
 import unicode
-import ./counting
 import ./names
 import ./plans { Plan }
 import ./problem { Problem }
 import ./published { Table }
 import ./report
 import ./tally
+import ./withholding
 
 // A name may be typed as the table has it, or copied from the list of differences.
 fn key_of(name: Str) -> Text { names.key(report.as_in_table(unicode.trim(name))) }
@@ -15,14 +15,6 @@ fn key_of(name: Str) -> Text { names.key(report.as_in_table(unicode.trim(name)))
 pub spec fn is_named(name: Str, at: Int, summary: Table) -> Bool {
   0 <= at < summary.cells.size
     and every other, cell in summary.cells { (key_of(cell.name) == key_of(name)) == (other == at) }
-}
-
-// Whether `--cell` would list the cell at this position.
-pub spec fn is_listable(at: Int, plan: Plan, summary: Table) -> Bool {
-  summary.cells.get(at) is some(cell)
-    and cell.figure is not none
-    and not counting.is_revealing(plan, summary, cell)
-    and is_named(cell.name, at, summary)
 }
 
 fn find_cell(name: Str, summary: Table) -> Size {
@@ -42,13 +34,13 @@ pub fn cell_to_list(name: Str, plan: Plan, summary: Table) -> Size {
   claim if succeeds {
     is_named(name, result, summary)
       and summary.cells[result].figure is not none
-      and not counting.is_revealing(plan, summary, summary.cells[result])
+      and not withholding.is_revealing(plan, summary, summary.cells[result])
   }
 
   // A cell that's found is refused for no other reason.
   claim if fails {
     every find_cell returned at {
-      summary.cells[at].figure is none or counting.is_revealing(plan, summary, summary.cells[at])
+      summary.cells[at].figure is none or withholding.is_revealing(plan, summary, summary.cells[at])
     }
   }
 
@@ -68,7 +60,8 @@ pub fn cell_to_list(name: Str, plan: Plan, summary: Table) -> Size {
 pub fn lists_any(picked: [Bool], plan: Plan, summary: Table) -> Bool {
   require picked.size == summary.cells.size
 
-  claim result == any at in 0..picked.size { picked[at] and is_listable(at, plan, summary) }
+  claim result
+    == any at in 0..picked.size { picked[at] and withholding.is_listable(at, plan, summary) }
 
   is_revealing = tally.revealing_totals(plan, summary)
   for at, cell in summary.cells {

@@ -9,7 +9,7 @@ fn names_jo(labels: [Text], rows: Str, rules: [Rule] = [], name: Str = "Jo") -> 
   summary = published.read("area,fund,Grants\n{rows}", Layout { rows: ["area", "fund"] })
   condition = Condition { column: "name", values: [name.upper_ascii()] }
   change = each(Rule.leave_out(condition), Rule.keep_only(condition))
-  not would_tell(change, Plan([Rule.count_records] + rules, summary.headings), all, summary)
+  not names_secret(change, Plan([Rule.count_records] + rules, summary.headings), all, summary)
 }
 
 test "a value is secret unless a cell that --cell would list has it" {

@@ -9,6 +9,7 @@ import ./recipes
 import ./records { Records }
 import ./searching { Trial }
 import ./secrets
+import ./withholding
 
 // A combination's rules with one change, which comes last.
 pub data Pairing { rules: List<Rule>, fit: Fit }
@@ -57,7 +58,7 @@ fn best_pairing(
       and is_much_better(best.fit, own)
       and any trial in trials {
         best.rules == changes.applied(change, offered.rules(trial.combination))
-          and not secrets.names_secret(change, trial.plan, all, summary)
+          and not withholding.names_secret(change, trial.plan, all, summary)
       }
   }
 
@@ -65,7 +66,7 @@ fn best_pairing(
     if fit_of(changes.applied(change, offered.rules(trial.combination)), all, summary)
           is some(other)
         and is_much_better(other, own)
-        and not secrets.names_secret(change, trial.plan, all, summary) {
+        and not withholding.names_secret(change, trial.plan, all, summary) {
       result is some(best)
         and best.is_as_good(other, changes.applied(change, offered.rules(trial.combination)).size)
     }
@@ -80,7 +81,7 @@ fn best_pairing(
     if best is some(leader) and leader.rank() <= pairing.rank() { continue }
 
     // This comes last, since it takes another pass over the records.
-    if not secrets.would_tell(change, trial.plan, all, summary) { best = pairing }
+    if not secrets.names_secret(change, trial.plan, all, summary) { best = pairing }
   }
 
   best
@@ -102,7 +103,7 @@ pub fn suggestions(
     fit_of(pairing.rules, all, summary) == pairing.fit and any change in listed {
       any trial in trials {
         pairing.rules == changes.applied(change, offered.rules(trial.combination))
-          and not secrets.names_secret(change, trial.plan, all, summary)
+          and not withholding.names_secret(change, trial.plan, all, summary)
       }
     }
   }
@@ -118,7 +119,7 @@ pub fn suggestions(
     every trial in trials {
       if fit_of(changes.applied(change, offered.rules(trial.combination)), all, summary)
             is some(other)
-          and not secrets.names_secret(change, trial.plan, all, summary) {
+          and not withholding.names_secret(change, trial.plan, all, summary) {
         match result.first() {
           some(first) =>
             first.is_as_good(other, changes.applied(change, offered.rules(trial.combination)).size)

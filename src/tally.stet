@@ -1,4 +1,5 @@
-// Counts the records into the table's cells, as a plan says. counting.stet defines the answers.
+// Counts the records into the table's cells, as a plan says. counting.stet and withholding.stet
+// define the answers.
 part tally/selecting, tally/placing, tally/adding, tally/revealing, tally/missing, tally/holding
 
 import time { Date }
@@ -7,6 +8,7 @@ import ./counting
 import ./published { Cell, Heading, Label, Place, Table }
 import ./records { Coded, Need, Records }
 import ./plans { ByColumn, ByYear, Grouping, Plan, Sum }
+import ./withholding
 
 // Returns the exact total for each of the table's cells. Nothing is counted into a withheld cell.
 pub fn totals(plan: Plan, all: Records, summary: Table) -> List<Amount> {

@@ -3,6 +3,7 @@ import ../counting
 import ../listing
 import ../records
 import ../tally
+import ../withholding
 import ./inputs { Input }
 import ./rerun { Loaded, changed_notice, load }
 
@@ -42,7 +43,7 @@ pub fn run(record_file: Input, table_file: Input, recipe_file: Input, name: Str)
 
   Loaded { recipe, summary, plan, all } = load(record_file, table_file, recipe_file)
   cell = listing.cell_to_list(name, plan, summary)
-  proof counting.other_cells_count_none_withheld(plan, all, summary, summary.cells[cell])
+  proof withholding.other_cells_count_none_withheld(plan, all, summary, summary.cells[cell])
   Listing {
     csv: records.excerpt(record_file.text, tally.records_in(plan, all, summary, cell)),
     notice: changed_notice(recipe, record_file, table_file),

@@ -1,5 +1,4 @@
 // `reconcile rerun`: counts the table by a recipe, and reports on it.
-import ../counting
 import ../fit { Fit, Outcome, Verdict }
 import ../plans { Plan }
 import ../published { Table }
@@ -7,6 +6,7 @@ import ../recipes { Fingerprints, Recipe }
 import ../records { Records }
 import ../report
 import ../tally
+import ../withholding
 import ./inputs { Input, decode, read_table }
 import ./outputs { Output }
 
@@ -30,7 +30,7 @@ pub fn changed_notice(recipe: Recipe, record_file: Input, table_file: Input) -> 
 // Each cell is shown with its own outcome, except that a revealing total loses its difference.
 spec fn shows(shown: [Verdict], judged: [Outcome], plan: Plan, summary: Table) -> Bool {
   shown.size == judged.size == summary.cells.size and every at, cell in summary.cells {
-    fit.tells(shown[at], judged[at], counting.is_revealing(plan, summary, cell))
+    fit.tells(shown[at], judged[at], withholding.is_revealing(plan, summary, cell))
   }
 }
 
@@ -42,7 +42,7 @@ spec fn shows_no_withheld_record(
 ) -> Bool {
   every at, cell in summary.cells {
     if shown.get(at) is some(:differs(some(_))) {
-      counting.counts_no_withheld_record(plan, all, summary, cell)
+      withholding.counts_no_withheld_record(plan, all, summary, cell)
     }
   }
 }
@@ -79,11 +79,11 @@ pub fn run(record_file: Input, table_file: Input, recipe_file: Input) -> Output 
   judged = recipes.outcomes(plan, all, summary)
   verdicts = fit.verdicts(judged, tally.revealing_totals(plan, summary))
   prove every cell in summary.cells {
-    counting.is_revealing(plan, summary, cell)
-      or counting.counts_no_withheld_record(plan, all, summary, cell)
+    withholding.is_revealing(plan, summary, cell)
+      or withholding.counts_no_withheld_record(plan, all, summary, cell)
   } by {
-    if not counting.is_revealing(plan, summary, cell) {
-      counting.other_cells_count_none_withheld(plan, all, summary, cell)
+    if not withholding.is_revealing(plan, summary, cell) {
+      withholding.other_cells_count_none_withheld(plan, all, summary, cell)
     }
   }
 

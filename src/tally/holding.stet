@@ -8,7 +8,7 @@ pub fn cells_holding(picked: [Bool], plan: Plan, all: Records, summary: Table) -
   claim result.size == summary.cells.size
   claim every at, cell in summary.cells {
     result[at] == any record in 0..all.size {
-      picked[record] and counting.holds_record(plan, all, summary, cell, record)
+      picked[record] and withholding.holds_record(plan, all, summary, cell, record)
     }
   }
 
@@ -16,9 +16,9 @@ pub fn cells_holding(picked: [Bool], plan: Plan, all: Records, summary: Table) -
   both = List.filled_by(all.size, record => picked[record] and counted[record])
   prove every cell in summary.cells {
     every record in 0..all.size {
-      counting.holds_record(plan, all, summary, cell, record)
+      withholding.holds_record(plan, all, summary, cell, record)
         == (counted[record]
-          and counting.holds_place(
+          and withholding.holds_place(
             plan,
             summary,
             cell,
@@ -26,7 +26,7 @@ pub fn cells_holding(picked: [Bool], plan: Plan, all: Records, summary: Table) -
           ))
     }
   } by {
-    unfold counting.holds_record(plan, all, summary, cell, record)
+    unfold withholding.holds_record(plan, all, summary, cell, record)
   }
 
   cells_holding_places(places_of(both, plan, all, summary).keys(), plan, summary)
@@ -35,7 +35,7 @@ pub fn cells_holding(picked: [Bool], plan: Plan, all: Records, summary: Table) -
 fn cells_holding_places(places: [Place], plan: Plan, summary: Table) -> List<Bool> {
   claim result.size == summary.cells.size
   claim every at, cell in summary.cells {
-    result[at] == any place in places { counting.holds_place(plan, summary, cell, place) }
+    result[at] == any place in places { withholding.holds_place(plan, summary, cell, place) }
   }
 
   shapes = shapes_of(summary)
@@ -43,7 +43,7 @@ fn cells_holding_places(places: [Place], plan: Plan, summary: Table) -> List<Boo
   for done, place in places {
     invariant every at, cell in summary.cells {
       holding[at]
-        == any earlier in places[..done] { counting.holds_place(plan, summary, cell, earlier) }
+        == any earlier in places[..done] { withholding.holds_place(plan, summary, cell, earlier) }
     }
 
     if is_left_out(place, plan) { continue }
@@ -53,7 +53,8 @@ fn cells_holding_places(places: [Place], plan: Plan, summary: Table) -> List<Boo
       invariant every other, cell in summary.cells {
         holding[other]
           == (before[other]
-            or (covering[..seen].has(other) and counting.holds_place(plan, summary, cell, place)))
+            or (covering[..seen].has(other)
+              and withholding.holds_place(plan, summary, cell, place)))
       }
 
       if summary.cells[at].figure is none or not is_kept_from(at, place, covering, plan, summary) {

@@ -4,7 +4,9 @@ part of tally
 // Returns whether each of the table's cells is such a total.
 pub fn revealing_totals(plan: Plan, summary: Table) -> List<Bool> {
   claim result.size == summary.cells.size
-  claim every at, cell in summary.cells { result[at] == counting.is_revealing(plan, summary, cell) }
+  claim every at, cell in summary.cells {
+    result[at] == withholding.is_revealing(plan, summary, cell)
+  }
 
   index = index_withheld(shapes_of(summary), summary)
   summary.cells.map(cell => is_revealing(cell, index, plan, summary))
@@ -67,10 +69,10 @@ fn is_revealing(total: Cell, index: WithheldIndex, plan: Plan, summary: Table) -
         and is_filed(by_place, at, cell, totals_in(total)))
   }
 
-  claim result == counting.is_revealing(plan, summary, total)
+  claim result == withholding.is_revealing(plan, summary, total)
 
   prove every withheld in summary.cells {
-    if counting.reveals(plan, summary, total, withheld) {
+    if withholding.reveals(plan, summary, total, withheld) {
       widening(withheld.place, totals_in(total)) == widening(total.place, totals_in(withheld))
     }
   }
@@ -83,7 +85,7 @@ fn is_revealing(total: Cell, index: WithheldIndex, plan: Plan, summary: Table) -
 
 fn reveals(total: Cell, withheld: Cell, plan: Plan, summary: Table) -> Bool {
   proved require total.place.size == withheld.place.size
-  claim result == counting.reveals(plan, summary, total, withheld)
+  claim result == withholding.reveals(plan, summary, total, withheld)
 
   if withheld.figure is not none { return false }
   var crossing = copy withheld.place

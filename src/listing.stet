@@ -3,7 +3,7 @@ import unicode
 import ./names
 import ./plans { Plan }
 import ./problem { Problem }
-import ./published { Table }
+import ./published { Cell, Table }
 import ./report
 import ./tally
 import ./withholding
@@ -19,6 +19,9 @@ pub spec fn is_named(name: Str, at: Int, summary: Table) -> Bool {
 
 fn find_cell(name: Str, summary: Table) -> Size {
   claim if succeeds { is_named(name, result, summary) }
+  claim if fails {
+    every at in 0..summary.cells.size { not is_named(name, at, summary) }
+  }
 
   key = key_of(name)
   fits = summary.cells.map(cell => key_of(cell.name) == key)
@@ -28,13 +31,22 @@ fn find_cell(name: Str, summary: Table) -> Size {
     else fail Problem("no cell has that name. The first is \"{summary.cells[0].name}\"")
 }
 
-// Returns the position of the cell. Fails if a withheld figure could be added up from its records.
-// That goes by the table and the plan alone, so a refusal tells nothing of the records either.
+table Refusal | reason: Str {
+  withheld    | "it's withheld, and its records would give its figure away"
+  revealing   | "it's a total whose records could give away a withheld cell"
+}
+
+// Returns none unless a withheld figure could be added up from the cell's records. That goes by the
+// table and the plan alone, so a refusal tells nothing of the records either. `is_revealing` is
+// only called for a published cell, since it can be slow on a large table.
+fn refusal(cell: Cell, is_revealing: fn() -> Bool) -> Refusal? {
+  if cell.figure is none { :withheld } else if is_revealing() { :revealing } else { none }
+}
+
+// Returns the position of the cell with this name, and fails unless it's listable.
 pub fn cell_to_list(name: Str, plan: Plan, summary: Table) -> Size {
   claim if succeeds {
-    is_named(name, result, summary)
-      and summary.cells[result].figure is not none
-      and not withholding.is_revealing(plan, summary, summary.cells[result])
+    is_named(name, result, summary) and withholding.is_listable(result, plan, summary)
   }
 
   // A cell that's found is refused for no other reason.
@@ -45,19 +57,15 @@ pub fn cell_to_list(name: Str, plan: Plan, summary: Table) -> Size {
   }
 
   at = find_cell(name, summary)
-  if summary.cells[at].figure is none {
-    fail Problem("it's withheld, and its records would give its figure away")
-  }
-
-  if tally.revealing_totals(plan, summary)[at] {
-    fail Problem("it's a total whose records could give away a withheld cell")
+  if refusal(summary.cells[at], () => tally.revealing_totals(plan, summary)[at]) is some(refused) {
+    fail Problem(refused.reason)
   }
 
   at
 }
 
 // Whether `--cell` would list one of the cells that are picked.
-pub fn lists_any(picked: [Bool], plan: Plan, summary: Table) -> Bool {
+pub fn any_is_listable(picked: [Bool], plan: Plan, summary: Table) -> Bool {
   require picked.size == summary.cells.size
 
   claim result
@@ -65,24 +73,12 @@ pub fn lists_any(picked: [Bool], plan: Plan, summary: Table) -> Bool {
 
   is_revealing = tally.revealing_totals(plan, summary)
   for at, cell in summary.cells {
-    if picked[at]
-        and cell.figure is not none
-        and not is_revealing[at]
-        and has_own_name(at, summary) {
-      return true
-    }
+    if not picked[at] or refusal(cell, () => is_revealing[at]) is not none { continue }
+
+    // A cell can't be asked for if it shares its name with another.
+    _ = find_cell(cell.name, summary) catch _ { continue }
+    return true
   }
 
   false
-}
-
-fn has_own_name(at: Size, summary: Table) -> Bool {
-  claim result == is_named(summary.cells[at].name, at, summary)
-
-  key = key_of(summary.cells[at].name)
-  for other, cell in summary.cells {
-    if (key_of(cell.name) == key) != (other == at) { return false }
-  }
-
-  true
 }

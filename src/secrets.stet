@@ -28,7 +28,7 @@ fn is_secret(column: Text, value: Text, plan: Plan, all: Records, summary: Table
     holding[at] == withholding.holds_value(at, column, value, plan, all, summary)
   }
 
-  any_is_withheld(holding, summary) and not listing.lists_any(holding, plan, summary)
+  any_is_withheld(holding, summary) and not listing.any_is_listable(holding, plan, summary)
 }
 
 fn any_is_withheld(picked: [Bool], summary: Table) -> Bool {

@@ -3,8 +3,9 @@ import csv
 import json { Json }
 import unicode
 import ./amounts { Unit }
+import ./csv_rows { check_width, next_row, read_header }
 import ./names { is_same_name }
-import ./problem { Problem, check_width, next_row }
+import ./problem { Problem }
 import ./rounding { Figure, Rounding }
 import ./years
 
@@ -247,8 +248,7 @@ fn trimmed(row: [Text]) -> List<Text> { row.map(cell => copy unicode.trim(cell))
 
 pub fn read(text: Str, layout: Layout) -> Table {
   var reader = csv.reader(text, ',')
-  if not next_row(edit reader) { fail Problem("the file is empty") }
-  header = trimmed(reader.row)
+  header = trimmed(read_header(edit reader))
   check_header(header, layout)
   var summary = Table {
     unit: layout.unit,

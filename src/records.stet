@@ -4,8 +4,9 @@ import csv
 import time { Date }
 import unicode
 import ./amounts { Amount }
+import ./csv_rows { check_width, next_row, read_header }
 import ./names { is_same_name }
-import ./problem { Problem, check_width, next_row }
+import ./problem { Problem }
 
 // How to read a date such as 03/04/2022. One such as 2022-04-03 is always accepted.
 pub type DateOrder = year_first | day_first | month_first
@@ -211,11 +212,6 @@ fn find_column(header: [Text], name: Str) -> Size {
 }
 
 data Source { need: Need, position: Size, column: Column }
-
-fn read_header(edit reader: csv.Reader) -> List<Text> {
-  if not next_row(edit reader) { fail Problem("the file is empty") }
-  copy reader.row
-}
 
 pub fn read(text: Str, needs: Set<Need>, order: DateOrder) -> Records {
   var reader = csv.reader(text, ',')

@@ -1,4 +1,5 @@
 // Exact amounts, read and written as people write them.
+import ./problem { Problem }
 
 // An amount in millionths. It's an i128 so that a national budget in a small currency fits.
 pub type Amount = i128
@@ -50,6 +51,14 @@ pub fn read(text: Str, unit: Unit) -> Written? {
   }
 
   Written { value: if is_negative { -value } else { value }, decimals: fraction.size, last_digit }
+}
+
+// Reads an amount in the records, and returns none for a blank.
+pub fn read_cell(cell: Str) -> Amount? {
+  if cell.is_empty() { return none }
+  written = read(cell, :ones)
+    else fail Problem("\"{cell}\" isn't an amount such as 1,234.50, with 6 decimals at most")
+  written.value
 }
 
 fn split_sign(text: Str) -> (Bool, Str) {

@@ -2,11 +2,11 @@
 part proofs/choices
 
 import json { Json }
+import ./dates { DateOrder }
 import ./plans { Rule }
 import ./problem { Problem }
 import ./published { Layout }
 import ./recipes { Answer, Recipe }
-import ./records { DateOrder }
 
 // A question's answers, and the rules that each adds.
 pub type Answers = Map<Text, List<Rule>>

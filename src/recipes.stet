@@ -3,10 +3,11 @@ import codec
 import json { Json }
 import sha256
 import ./counting
+import ./dates { DateOrder }
 import ./fit { Outcome }
 import ./plans { Plan, Rule }
 import ./published { Layout, Table }
-import ./records { DateOrder, Records }
+import ./records { Records }
 import ./tally
 
 pub data Recipe {

@@ -3,7 +3,8 @@ import ./conditions { Condition }
 import ./names { is_same_name }
 import ./plans { Rule }
 import ./published { Heading }
-import ./records { Need, Profile }
+import ./records { Need }
+import ./surveys { Profile }
 import ./years { YearStyle }
 
 // Lists every change, in the order that breaks ties. No condition names a value of a `summed`

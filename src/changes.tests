@@ -3,7 +3,7 @@ import ./published { Layout }
 fn changes_for(record_text: Str, year: Text? = none, summed: [Text] = []) -> List<Rule> {
   layout = Layout { columns: "Year", years: if year is none { none } else { "Year" } }
   summary = published.read("{year else "All"}\n1", layout)
-  list(records.survey(record_text, :year_first), summary.headings, summed)
+  list(surveys.profiles(record_text, :year_first), summary.headings, summed)
 }
 
 fn having(column: Str, value: Str) -> Condition { Condition { column, values: [value] } }

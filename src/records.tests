@@ -36,47 +36,3 @@ test "records that can't be read are refused, with the place" {
   expect refusal("a\n03/04/2022\n", :date)
     == `line 2, column a: "03/04/2022" isn't a date such as 2022-03-31, and "dates" gives no order`
 }
-
-test "a survey skips a column with a blank or repeated name" {
-  columns = survey(" Fund ,note,, NOTE,\u{a0},id\n1,2,3,4,5,6", :year_first)
-  expect columns.map(column => copy column.name) == ["Fund", "id"]
-}
-
-fn profile_of(cells: [Text], order: DateOrder = :year_first) -> Profile {
-  survey("a,b\n" + cells.map(cell => "\"{cell}\",1\n").join(""), order)[0]
-}
-
-test "a survey lists up to 20 values, as they were first written" {
-  expect profile_of([" Paid ", "", "PAID", "open", " "]).values() == ["Paid", "", "open"]
-  twenty = List.filled_by(20, at => "v{at}")
-  expect profile_of(twenty + ["V0"]).values() == twenty
-  expect profile_of(twenty + ["", "V0"]).values() is none
-}
-
-test "a column has amounts or dates if every value can be read, and one isn't blank" {
-  expect profile_of(["", "$1,000", "(2.50)"]).has_amounts()
-  expect profile_of(["2022-04-03 09:00", ""]).has_dates()
-  expect profile_of(["31/3/2022"], :day_first).has_dates()
-  expect not profile_of(["31/3/2022"], each(DateOrder.year_first, :month_first)).has_dates()
-  for neither in [profile_of([]), profile_of(["", " "]), profile_of(["1", "2022-04-03", "1"])] {
-    expect not neither.has_amounts() and not neither.has_dates()
-  }
-}
-
-test "an excerpt has each value as it was, quoted only where that's needed" {
-  text = "\u{feff} a ,\"b\"\r\n\"one\", =1 \r\n\r\n , \r\nskipped,\r\n\"x\r\ny\",\"\"\"q\"\", r\"\r\n,last"
-  expect excerpt(text, [0, 2, 3]) == " a ,b\none, =1 \n\"x\r\ny\",\"\"\"q\"\", r\"\n,last\n"
-  expect excerpt(text, []) == " a ,b\n"
-}
-
-test "an excerpt counts records as reading does, whatever they hold" (rows: List<(Text, Text)>) {
-  quoted = rows.map(((a, b)) => "\"{a.replace("\"", "\"\"")}\",\"{b.replace("\"", "\"\"")}\"\r\n")
-  text = "a,b\r\n" + quoted.join("")
-  ids = read_column(text, :id).coded(Need { column: "a", kind: :id })
-  filled = rows.filter(((a, b)) => not a.is_blank() or not b.is_blank())
-  expect ids.codes.size == filled.size
-  for at, (a, b) in filled {
-    expect csv.rows(excerpt(text, [at]), ',') == [["a", "b"], [a, b]]
-    expect ids.spelling(at) == unicode.trim(a)
-  }
-}

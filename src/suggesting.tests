@@ -2,6 +2,7 @@ import ./choices { Combination }
 import ./conditions { Condition }
 import ./published { Layout }
 import ./records { Need }
+import ./surveys
 
 // Each column is named for what it adds up to: all right, one cell out by 1 or by 5, or two out.
 const grants = """
@@ -13,7 +14,7 @@ const grants = """
 // Returns the rules of each suggestion, if the choices are one question with these answers, and
 // left this many cells disagreeing.
 fn suggested(listed: [Rule], answers: [List<Rule>], disagreeing: Size = 2) -> List<List<Rule>> {
-  needs = records.survey(grants, :year_first).flat_map(column => [
+  needs = surveys.profiles(grants, :year_first).flat_map(column => [
     Need { column: column.name, kind: if column.has_amounts() { :amount } else { :id } },
     Need { column: column.name, kind: :label },
   ])

@@ -1,7 +1,7 @@
 // `reconcile rerun --cell`: lists the records that the recipe counts in one cell.
 import ../counting
+import ../excerpts
 import ../listing
-import ../records
 import ../tally
 import ../withholding
 import ./inputs { Input }
@@ -17,19 +17,19 @@ pub fn run(record_file: Input, table_file: Input, recipe_file: Input, name: Str)
       and (same_records, same_table, same_recipe) == (record_file, table_file, recipe_file)
       and last listing.cell_to_list returned at
       and listing.is_named(name, at, loaded.summary)
-      and last records.excerpt(text, positions) returned written
+      and last excerpts.as_csv(text, positions) returned written
       and (text, written) == (record_file.text, result.csv)
       and positions
         == counting.records_in(loaded.plan, loaded.all, loaded.summary, loaded.summary.cells[at])
   }
 
   // No record is listed twice, or out of order.
-  claim before records.excerpt(_, positions) {
+  claim before excerpts.as_csv(_, positions) {
     every later in 1..positions.size { positions[later - 1] < positions[later] }
   }
 
   // Nor is one that's in a withheld cell, and in no published part of it.
-  claim before records.excerpt(_, positions) {
+  claim before excerpts.as_csv(_, positions) {
     last load returned loaded and every record in positions {
       every withheld in loaded.summary.cells {
         not counting.withholds(
@@ -45,7 +45,7 @@ pub fn run(record_file: Input, table_file: Input, recipe_file: Input, name: Str)
   cell = listing.cell_to_list(name, plan, summary)
   proof withholding.other_cells_count_none_withheld(plan, all, summary, summary.cells[cell])
   Listing {
-    csv: records.excerpt(record_file.text, tally.records_in(plan, all, summary, cell)),
+    csv: excerpts.as_csv(record_file.text, tally.records_in(plan, all, summary, cell)),
     notice: changed_notice(recipe, record_file, table_file),
   }
 }

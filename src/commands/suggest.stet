@@ -6,6 +6,7 @@ import ../records
 import ../report
 import ../searching
 import ../suggesting
+import ../surveys
 import ./inputs { Input }
 import ./outputs { Output }
 import ./rerun
@@ -51,7 +52,7 @@ pub fn run(record_file: Input, table_file: Input, choice_file: Input, limit: Lim
   }
 
   done = search.try_choices(record_file, table_file, choice_file, limit)
-  columns = record_file.parse(text => records.survey(text, done.offered.dates))
+  columns = record_file.parse(text => surveys.profiles(text, done.offered.dates))
   listed = changes.list(columns, done.summary.headings, searching.summed_columns(done.trials))
   var needs = done.all.needs()
   needs.extend(listed.filter_map(changes.need_of))

@@ -51,7 +51,7 @@ pub spec fn year_label(heading: Heading, by: ByYear, date: Date?) -> Label {
 pub spec fn column_label(heading: Heading, by: ByColumn, value: Text?) -> Label {
   key = value else return :unlisted
   if by.relabeled.get(key) is some(label) { return label }
-  if heading.labels.has(key) { listed_as(heading, key) } else { by.others }
+  if heading.labels.has(key) { listed_as(heading, key) } else { by.others?.label else :unlisted }
 }
 
 pub spec fn label_of(heading: Heading, grouping: Grouping, all: Records, record: Int) -> Label {
@@ -63,7 +63,8 @@ pub spec fn label_of(heading: Heading, grouping: Grouping, all: Records, record:
 
 // The label that `others_under` gives under a heading. Without that rule, it's unlisted.
 pub spec fn others_label(plan: Plan, heading: Int) -> Label {
-  if plan.groupings.get(heading) is some(:by_column(by)) { by.others } else { :unlisted }
+  some(:by_column(by)) = plan.groupings.get(heading) else return :unlisted
+  by.others?.label else :unlisted
 }
 
 // Under each row heading from left to right, a label gives way to the one for others if no row

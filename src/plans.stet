@@ -44,9 +44,11 @@ pub data ByYear { date: Text, style: YearStyle }
 pub data ByColumn {
   column: Text,
   relabeled: Map<Text, Label>,  // by the name key of the column's value
-  others: Label,                // for any other value that the table, or its group, doesn't list
-  others_spelling: Text?,       // that label as `others_under` spells it, if there's such a rule
+  others: CatchAll?,            // for any other value that the table, or its group, doesn't list
 }
+
+// The table's label that an `others_under` rule names, and how the rule spells it.
+pub data CatchAll { label: Label, spelling: Text }
 
 // A record counts only if its meeting the condition equals `keeps`.
 pub data Filter { condition: Condition, keeps: Bool }
@@ -218,8 +220,7 @@ fn by_column(heading: Heading, rules: [Rule]) -> ByColumn {
   ByColumn {
     column: column else heading.name,
     relabeled: relabeled(heading, rules),
-    others: if others is some(name) { listed_label(heading, name) } else { :unlisted },
-    others_spelling: others,
+    others: others.map(spelling => CatchAll { label: listed_label(heading, spelling), spelling }),
   }
 }
 

@@ -176,8 +176,8 @@ fn naming_line(start: Str, heading: Str, values: [Text], most: Size) -> Text {
 // Names the records' values that have no row or column, since a misspelled label is a common
 // reason for a difference.
 pub fn unlisted_text(heading: Str, grouping: Grouping, values: [Text]) -> Text {
-  if grouping is :by_column(by) and by.others_spelling is some(label) {
-    return naming_line("Counted as \"{label}\"", heading, values, max_others_shown)
+  if grouping is :by_column(by) and by.others is some(others) {
+    return naming_line("Counted as \"{others.spelling}\"", heading, values, max_others_shown)
   }
 
   naming_line(no_place, heading, values, max_values_shown)

@@ -84,23 +84,33 @@ pub fn unlisted(plan: Plan, all: Records, summary: Table, heading: Size) -> List
     }
   }
 
-  var grouping = copy plan.groupings[heading]
-  if edit grouping is :by_column(by) { by.others = :unlisted }
-  labels = labels_under(summary.headings[heading], grouping, all)
+  is_unlisted = unlisted_records(summary.headings[heading], plan.groupings[heading], all)
   var values = Set<Text>()
   for record, counts in counted_records(plan, all) {
     invariant every done in 0..record {
-      if counting.is_counted(plan, all, done) and labels[done] is :unlisted {
+      if counting.is_counted(plan, all, done) and is_unlisted[done] {
         values.has(value_under(plan.groupings[heading], all, done))
       }
     }
 
-    if counts and labels[record] is :unlisted {
+    if counts and is_unlisted[record] {
       values.add(value_under(plan.groupings[heading], all, record))
     }
   }
 
   values.keys().sorted()
+}
+
+// Returns whether each record lacks a label of its own under the heading.
+fn unlisted_records(heading: Heading, grouping: Grouping, all: Records) -> List<Bool> {
+  match grouping {
+    :by_year(by) => year_labels(heading, by, all.dates(by.date)).map(label => label is :unlisted)
+    :by_column(by) => {
+      coded = all.coded(Need { column: by.column, kind: :label })
+      is_unlisted = coded.code_of.map((key, _) => own_label(heading, by, key) is none)
+      coded.codes.map(code => is_unlisted[code])
+    }
+  }
 }
 
 fn value_under(grouping: Grouping, all: Records, record: Size) -> Text {

@@ -90,8 +90,9 @@ fn regrouped(own: Place, plan: Plan, summary: Table) -> Place {
     invariant place == counting.regrouped(plan, summary, own[..at]) + own[at..]
 
     :by_column(by) = plan.groupings[at] else continue
-    if by.others is :unlisted or summary.row_starts.has(place[..at + 1]) { continue }
-    place[at] = by.others
+    others = by.others else continue
+    if summary.row_starts.has(place[..at + 1]) { continue }
+    place[at] = others.label
     if not summary.row_starts.has(place[..at + 1]) { place[at] = own[at] }
   }
 
@@ -301,11 +302,13 @@ fn column_labels(heading: Heading, by: ByColumn, coded: Coded) -> List<Label> {
     label == counting.column_label(heading, by, coded.key(record))
   }
 
-  label_of = coded.code_of.map((key, _) => {
-    if by.relabeled.get(key) is some(label) { return label }
-    label = heading.label(key)
-    if label is :unlisted { by.others } else { label }
-  })
-
+  others = by.others?.label else :unlisted
+  label_of = coded.code_of.map((key, _) => own_label(heading, by, key) else others)
   coded.codes.map(code => label_of[code])
+}
+
+// Returns none if the value is neither relabeled nor listed, which leaves it to `others_under`.
+fn own_label(heading: Heading, by: ByColumn, key: Str) -> Label? {
+  if by.relabeled.get(key) is some(label) { return label }
+  Label.listed(try heading.labels.get(key))
 }

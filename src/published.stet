@@ -61,6 +61,7 @@ pub type Table {
   pub readonly cell_at: Map<Place, Size> = Map(),
   // each row's first label, first two, and so on
   pub readonly row_starts: Set<List<Label>> = Set(),
+  decimals_seen: Set<Size> = Set(),  // among the figures that are judged by their last digit
 }
   claim every cell in @cells {
     cell.place.size == @headings.size and not cell.place.has(:unlisted)
@@ -83,9 +84,7 @@ pub spec fn Table.has_row_starting(self, labels: [Label]) -> Bool {
 pub fn Table.published_count(self) -> Size { @cells.count(cell => cell.figure is not none) }
 
 // Whether some figures are judged by fewer decimals than others, as when zeros were dropped.
-pub fn Table.has_mixed_decimals(self) -> Bool {
-  Set.of(@cells.filter_map(cell => cell.figure?.decimals)).size > 1
-}
+pub fn Table.has_mixed_decimals(self) -> Bool { @decimals_seen.size > 1 }
 
 fn is_among(text: Str, listed: [Text]) -> Bool {
   key = names.key(text)
@@ -152,8 +151,11 @@ fn Heading.add_label(edit self, text: Str, layout: Layout) -> Label {
   :listed(position)
 }
 
+// A figure, and how many decimals it was written with, if its step was taken from them.
+data Reading { figure: Figure, decimals: Size? = none }
+
 // Returns none for a withheld cell.
-fn read_figure(text: Str, layout: Layout) -> Figure? {
+fn read_figure(text: Str, layout: Layout) -> Reading? {
   // No marker of staff's own for a withheld cell is read as a figure, whatever else it looks like.
   claim if is_among(text, layout.withheld) and layout.withheld != usual_withheld {
     succeeds and result is none
@@ -168,7 +170,10 @@ fn read_figure(text: Str, layout: Layout) -> Figure? {
 
   if layout.marks_withheld(text) { return none }
   rounding = layout.rounding
-  if is_among(text, layout.zero) { return Figure { value: 0, step: amounts.smallest, rounding } }
+  if is_among(text, layout.zero) {
+    return Reading { figure: Figure { value: 0, step: amounts.smallest, rounding } }
+  }
+
   if text.bytes is ['(', '1'..='9', ')'] {
     fail Problem(
       "\"{text}\" may be a footnote mark, so list it under \"withheld\", or write it with a minus sign"
@@ -183,7 +188,7 @@ fn read_figure(text: Str, layout: Layout) -> Figure? {
   }
 
   decimals = if layout.rounded_to is none { written.decimals } else { none }
-  Figure { value: written.value, step, rounding, decimals }
+  Reading { figure: Figure { value: written.value, step, rounding }, decimals }
 }
 
 fn check_header(header: [Text], layout: Layout) {
@@ -237,10 +242,11 @@ fn Table.add_row(edit self, row: [Text], layout: Layout) {
     prove place.size == @headings.size and not place.has(:unlisted)
     name = if labels.is_empty() { @header[column] } else { labels.join(" / ") }
     if @cell_at.has(place) { fail Problem("there's already a cell for {name}") }
-    figure = read_figure(row[column], layout)
+    reading = read_figure(row[column], layout)
+    if reading?.decimals is some(decimals) { @decimals_seen.add(decimals) }
     add_starts(edit @row_starts, place[..@row_heading_count])
     @cell_at[place] = @cells.size
-    @cells.push(Cell { name, place, figure })
+    @cells.push(Cell { name, place, figure: reading?.figure })
   }
 }
 

@@ -10,12 +10,7 @@ pub table Rounding | mode: Round {
 pub type Step = Amount where it >= 1
 
 // A published number, which was rounded to a multiple of `step`.
-pub data Figure {
-  value: Amount,
-  step: Step,
-  rounding: Rounding,
-  decimals: Size? = none,  // how many it was written with, if its step was taken from them
-} where value % step == 0
+pub data Figure { value: Amount, step: Step, rounding: Rounding } where value % step == 0
 
 spec fn magnitude(n: Int) -> Int {
   if n < 0 { -n } else { n }

@@ -92,9 +92,9 @@ fn is_among(text: Str, listed: [Text]) -> Bool {
 }
 
 fn Layout.heading_names(self) -> List<Text> {
-  var names = copy @rows
-  if @columns is some(name) { names.push(name) }
-  names + @whole_table.keys()
+  var given = copy @rows
+  if @columns is some(name) { given.push(name) }
+  given + @whole_table.keys()
 }
 
 // The usual markers are only a guess, so they give way to `zero`. A list of staff's own never does.
@@ -105,12 +105,12 @@ fn Layout.marks_withheld(self, text: Str) -> Bool {
 
 // Fails if the layout makes no sense, whatever the table holds.
 pub fn Layout.check(self) {
-  names = @heading_names()
-  for at, name in names {
-    if is_among(name, names[..at]) { fail Problem("the heading \"{name}\" is given twice") }
+  given = @heading_names()
+  for at, name in given {
+    if is_among(name, given[..at]) { fail Problem("the heading \"{name}\" is given twice") }
   }
 
-  if @years is some(name) and not is_among(name, names) {
+  if @years is some(name) and not is_among(name, given) {
     fail Problem("\"years\" is \"{name}\", which isn't one of the table's headings")
   }
 

@@ -104,12 +104,12 @@ pub fn figures_text(told: [Verdict], summary: Table) -> Text {
 
 fn difference_row(shown: Difference?, cell: Cell, summary: Table) -> List<Text> {
   figure = cell.figure else panic("a withheld cell never disagrees")
-  published = amount_text(figure.value, cell, summary)
-  difference = shown else return [cell.name, published, "not shown", "not shown"]
+  official = amount_text(figure.value, cell, summary)
+  difference = shown else return [cell.name, official, "not shown", "not shown"]
   sign = if difference.amount() > 0 { "+" } else { "" }
   [
     cell.name,
-    published,
+    official,
     amount_text(difference.recomputed, cell, summary),
     "{sign}{amount_text(difference.amount(), cell, summary)}",
   ]
@@ -236,8 +236,8 @@ pub fn rivals_text(rivals: [Rival], chosen: Fit) -> Text {
 }
 
 fn agreeing_text(score: Fit, summary: Table) -> Text {
-  published = summary.published_count()
-  "{published - score.disagreeing} of {published}"
+  compared = summary.published_count()
+  "{compared - score.disagreeing} of {compared}"
 }
 
 fn suggestion_text(number: Size, pairing: Pairing, summary: Table) -> Text {

@@ -83,8 +83,8 @@ fn read_input(file: cli.File) -> Input {
   Input { name: file.text(), text: io.read_text(file.path()) }
 }
 
-fn check_apart(out: cli.File, inputs: [cli.File]) {
-  for input in inputs {
+fn check_apart(out: cli.File, input_files: [cli.File]) {
+  for input in input_files {
     if io.is_same_file(out.path(), input.path()) {
       fail Problem("the recipe would overwrite {input.text()}")
     }

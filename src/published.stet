@@ -169,9 +169,10 @@ fn read_figure(text: Str, layout: Layout) -> Reading? {
   }
 
   if layout.marks_withheld(text) { return none }
-  rounding = layout.rounding
   if is_among(text, layout.zero) {
-    return Reading { figure: Figure { value: 0, step: amounts.smallest, rounding } }
+    return Reading {
+      figure: Figure { value: 0, step: amounts.smallest, rounding: layout.rounding },
+    }
   }
 
   if text.bytes is ['(', '1'..='9', ')'] {
@@ -188,7 +189,7 @@ fn read_figure(text: Str, layout: Layout) -> Reading? {
   }
 
   decimals = if layout.rounded_to is none { written.decimals } else { none }
-  Reading { figure: Figure { value: written.value, step, rounding }, decimals }
+  Reading { figure: Figure { value: written.value, step, rounding: layout.rounding }, decimals }
 }
 
 fn check_header(header: [Text], layout: Layout) {

@@ -125,8 +125,8 @@ test "withholding any one cell changes the totals as in the model" (seed: u64) {
   world.shape = :subtotals
   world.is_open = [false; 7]
   world.settle(:totals, "without_withheld")
-  for hidden in world.shape.spots() {
-    world.withhold(spot => spot == hidden)
+  for withheld in world.shape.spots() {
+    world.withhold(spot => spot == withheld)
     check_against_model(world)
   }
 }

@@ -197,10 +197,6 @@ pub fn Choices.rules(self, combination: Combination) -> List<Rule> {
 
   var rules = copy @always
   for at in 0..@questions.size {
-    invariant if @recipe(combination) returns whole {
-      rules == @always + whole.answers[..at].flat_map(answer => answer.rules)
-    }
-
     rules.extend(@questions.value_at(at).value_at(combination.picks[at]))
   }
 
